@@ -1,0 +1,48 @@
+// The work that's saved: a stack of layers on one canvas, and a shelf of stamps.
+import ./cell { Cell, blank }
+import ./geometry { Area, Length, Point }
+import ./grid { Grid }
+
+pub data Layer { name: Text, is_visible: Bool = true, grid: Grid }
+
+// The first layer is the bottom one.
+pub data Artwork { width: Length, height: Length, layers: List<Layer>, stamps: List<Grid> }
+  where layers.size >= 1,
+    layers.all(layer => layer.grid.width == width and layer.grid.height == height)
+
+pub fn Artwork.new(width: Length, height: Length) -> Artwork {
+  Artwork {
+    width,
+    height,
+    layers: [Layer { name: "Layer 1", grid: Grid(width, height) }],
+    stamps: [],
+  }
+}
+
+// Returns what's seen at a point, looking down through the visible layers.
+pub fn Artwork.seen_at(self, point: Point) -> Cell {
+  var seen = blank
+  for layer in @layers {
+    if layer.is_visible { seen = layer.grid.at(point).over(seen) }
+  }
+
+  seen
+}
+
+pub fn Artwork.flattened(self) -> Grid { Grid.filled_by(@width, @height, point => @seen_at(point)) }
+
+// Inserts a blank layer, under a name that no other has.
+pub fn Artwork.add_layer(edit self, position: Size) {
+  require position <= @layers.size
+
+  var number = @layers.size + 1
+  while @layers.any(layer => layer.name == "Layer {number}") { number += 1 }
+  @layers.insert(position, Layer { name: "Layer {number}", grid: Grid(@width, @height) })
+}
+
+// Moves the right and bottom edges, cutting off whatever no longer fits.
+pub fn Artwork.resized(self, width: Length, height: Length) -> Artwork {
+  area = Area { corner: Point(0, 0), width, height }
+  layers = @layers.map(layer => Layer { ..layer, grid: layer.grid.crop(area) })
+  Artwork { ..self, width, height, layers }
+}
