@@ -1,0 +1,112 @@
+// The editor: its state, and what each action does. It knows nothing of keys, screens or files.
+import ./artwork { Artwork }
+import ./geometry { Point }
+import ./history { History }
+import ./ink { Effect, Ink }
+import ./shapes { Brush }
+import ./workspace { Workspace }
+
+pub table Direction | x: Int | y: Int {
+  left              | -1     | 0
+  right             | 1      | 0
+  up                | 0      | -1
+  down              | 0      | 1
+}
+
+pub type Stride = step | leap | to_edge
+
+const leap = Point(8, 4)
+
+pub type Action =
+  | move(Direction, Stride)
+  | paint
+  | erase
+  | toggle_pen
+  | next_brush
+  | next_effect
+  | pick_up_ink
+  | cancel
+  | undo
+  | redo
+
+pub type Mode =
+  | pen_up
+  | pen_down  // The pen paints every cell that it crosses.
+
+pub type Studio {
+  pub readonly workspace: Workspace,
+  pub readonly mode: Mode = :pen_up,
+  pub ink: Ink = Ink {},
+  pub readonly brush: Brush = :point,
+  history: History = History(),
+}
+
+pub fn Studio.new(take artwork: Artwork) -> Studio { Studio { workspace: Workspace(artwork) } }
+
+// Every change to the artwork comes through here, so every one can be undone.
+pub fn Studio.apply(edit self, action: Action) {
+  before = copy @workspace
+  @perform(action)
+  if action is not :undo | :redo and @workspace.artwork != before.artwork {
+    @history.record(before)
+  }
+}
+
+fn Studio.perform(edit self, action: Action) {
+  match action {
+    :move(direction, stride) => @move(direction, stride)
+    :paint => @dab(@ink)
+    :erase => @dab(Ink { effect: :erase })
+    :toggle_pen => @toggle_pen()
+    :next_brush => @brush = Brush.all[(Int(@brush) + 1) % Brush.all.size]
+    :next_effect => @ink.effect = Effect.all[(Int(@ink.effect) + 1) % Effect.all.size]
+    :pick_up_ink => @pick_up_ink()
+    :cancel => @mode = :pen_up
+    :undo => {
+      @history.undo(edit @workspace)
+      @mode = :pen_up
+    }
+    :redo => {
+      @history.redo(edit @workspace)
+      @mode = :pen_up
+    }
+  }
+}
+
+fn Studio.move(edit self, direction: Direction, stride: Stride) {
+  reach = match stride {
+    :step => Point(1, 1)
+    :leap => leap
+    :to_edge => Point(@workspace.artwork.width, @workspace.artwork.height)
+  }
+
+  offset = Point(direction.x * reach.x, direction.y * reach.y)
+  from = @workspace.pen
+  @workspace.move_pen(from.plus(offset))
+  if @mode is :pen_down { @draw(:line, from) }
+}
+
+// Draws a shape from a point to the pen.
+fn Studio.draw(edit self, shape: shapes.Shape, from: Point) {
+  to = @workspace.pen
+  @workspace.change_grid((edit grid) => shape.draw(edit grid, from, to, @ink, @brush))
+}
+
+fn Studio.dab(edit self, ink: Ink) {
+  points = @brush.footprint(@workspace.pen)
+  @workspace.change_grid((edit grid) => ink.paint(edit grid, points))
+}
+
+fn Studio.toggle_pen(edit self) {
+  if @mode is :pen_down {
+    @mode = :pen_up
+  } else {
+    @dab(@ink)
+    @mode = :pen_down
+  }
+}
+
+fn Studio.pick_up_ink(edit self) {
+  cell = @workspace.artwork.seen_at(@workspace.pen)
+  @ink = Ink { ..@ink, glyph: cell.glyph, foreground: cell.foreground, background: cell.background }
+}

@@ -1,0 +1,69 @@
+import ./artwork { Layer }
+import ./pictures { picture, sketch }
+
+const right = Action.move(:right, :step)
+const down = Action.move(:down, :step)
+
+// Returns a studio whose one layer held this picture before these actions.
+fn after(start: Str, actions: [Action]) -> Studio {
+  grid = picture(start)
+  layers: List<Layer> = [Layer { name: "Layer 1", grid }]
+  var studio = Studio(Artwork { width: grid.width, height: grid.height, layers, stamps: [] })
+  for action in actions { studio.apply(action) }
+  studio
+}
+
+fn Studio.canvas(self) -> Text { sketch(@workspace.artwork.flattened()) }
+
+test "the pen paints only while it's down" {
+  actions: List<Action> = [
+    right,
+    :toggle_pen,
+    :move(:right, :leap),
+    down,
+    :toggle_pen,
+    :move(:left, :step),
+  ]
+  expect after("....|....", actions).canvas() == ".###|...#".replace("#", "█")
+}
+
+test "the pen stops at the edges" {
+  expect after("...|...", [:move(:up, :leap), :move(:right, :to_edge), right]).workspace.pen
+    == Point(2, 0)
+}
+
+test "the eraser is as wide as the brush" {
+  expect after("abcde", [right, right, :next_brush, :erase]).canvas() == "a...e"
+}
+
+test "ink can be picked up from the picture" {
+  expect after("a.", [:pick_up_ink, right, :paint]).canvas() == "aa"
+}
+
+test "undo skips what changed nothing, and a new change ends redo" {
+  var studio = after("..", [:paint, :paint, right, :undo])
+  expect studio.canvas() == ".." and studio.workspace.pen == Point(0, 0)
+  expect studio.apply(:undo) fails :nothing_to_undo
+  studio.apply(:paint)
+  expect studio.apply(:redo) fails :nothing_to_redo
+}
+
+test "undo and redo retrace every version of the artwork" (actions: List<Action>) {
+  var studio = after("ab..|.c/.|...d", [])
+  var versions: List<Artwork> = [studio.workspace.artwork]
+  for action in actions {
+    if action is :undo | :redo { continue }
+    studio.apply(action) catch _ { expect studio.workspace.artwork == versions.last() }
+    if studio.workspace.artwork != versions.last() { versions.push(studio.workspace.artwork) }
+  }
+
+  for _, version in reverse versions[..versions.size - 1] {
+    studio.apply(:undo)
+    expect studio.workspace.artwork == version
+  }
+
+  for version in versions[1..] {
+    studio.apply(:redo)
+    expect studio.workspace.artwork == version
+  }
+}

@@ -1,0 +1,42 @@
+// An artwork, and the place in it where the user is working. Undo restores all of this, so that it
+// also takes the user back to where the change was.
+import ./artwork { Artwork }
+import ./geometry { Point }
+import ./grid { Grid }
+
+// Why something that the user asked for wasn't done.
+pub table Refusal | message: Str {
+  hidden_layer    | "This layer is hidden. Show it before you change it."
+  nothing_to_undo | "There's nothing to undo."
+  nothing_to_redo | "There's nothing to redo."
+}
+
+pub type Workspace {
+  pub readonly artwork: Artwork,
+  pub readonly layer: Size,
+  pub readonly pen: Point,
+}
+  claim @layer < @artwork.layers.size
+  claim 0 <= @pen.x < @artwork.width and 0 <= @pen.y < @artwork.height
+
+pub fn Workspace.new(take artwork: Artwork) -> Workspace {
+  Workspace { layer: artwork.layers.size - 1, pen: Point(0, 0), artwork }
+}
+
+// The pen stops at the canvas's edges.
+pub fn Workspace.move_pen(edit self, to: Point) {
+  claim @artwork == old @artwork
+
+  @pen = Point(to.x.clamp(0, @artwork.width - 1), to.y.clamp(0, @artwork.height - 1))
+}
+
+// The cells of the current layer.
+pub fn Workspace.grid(self) -> read Grid { @artwork.layers[@layer].grid }
+
+// Changes the cells of the current layer. A change that the user couldn't see is refused.
+pub fn Workspace.change_grid(edit self, change: fn(edit Grid)) {
+  if not @artwork.layers[@layer].is_visible { fail Refusal.hidden_layer }
+  var grid = copy @grid()
+  change(edit grid)
+  @artwork.layers[@layer].grid = grid
+}
