@@ -1,0 +1,38 @@
+// Draws the part of the canvas that fits on the screen.
+import extra/term_ui as ui
+import ./geometry { Point }
+import ./studio { Studio }
+import ./styles
+
+// `scroll` is the canvas's cell at the top left of the screen. It follows the pen.
+pub fn show(studio: Studio, edit scroll: Point) {
+  ui.canvas((edit frame) => {
+    artwork = studio.workspace.artwork
+    pen = studio.workspace.pen
+    scroll = Point(
+      following(scroll.x, pen.x, frame.columns, artwork.width),
+      following(scroll.y, pen.y, frame.rows, artwork.height),
+    )
+
+    for row in 0..frame.rows {
+      for column in 0..frame.columns {
+        point = scroll.plus(Point(column, row))
+        if point.x < artwork.width and point.y < artwork.height {
+          cell = artwork.seen_at(point)
+          frame.put(column, row, "{cell.glyph}", styles.of_cell(cell))
+        } else {
+          frame.put(column, row, "·", styles.muted)
+        }
+      }
+    }
+
+    frame.cursor = (pen.x - scroll.x, pen.y - scroll.y)
+  })
+}
+
+// Scrolls along one axis by as little as will show the pen and waste no room.
+fn following(scroll: Int, pen: Int, shown: Size, total: Size) -> Int {
+  claim if 0 <= pen < total and shown > 0 { 0 <= result <= pen < result + shown }
+
+  max(min(scroll, pen), pen - shown + 1).clamp(0, max(total - shown, 0))
+}

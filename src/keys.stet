@@ -1,0 +1,65 @@
+// What each key does in each mode. The hints on the screen come from the same lists.
+import extra/tui { Keystroke }
+import ./studio { Action, Direction, Mode }
+
+pub type Command = act(Action) | quit
+
+// `key` is a name that `Keystroke.read` accepts.
+pub data Binding { key: Text, help: Text, command: Command }
+
+fn Binding.new(key: Str, help: Str, command: Command) -> Binding { Binding { key, help, command } }
+
+const drawing: List<Binding> = [
+  Binding("space", "paint", :act(:paint)),
+  Binding("d", "pen down/up", :act(:toggle_pen)),
+  Binding("x", "erase", :act(:erase)),
+  Binding("b", "next brush", :act(:next_brush)),
+  Binding("m", "next ink effect", :act(:next_effect)),
+  Binding("i", "pick up ink", :act(:pick_up_ink)),
+  Binding("u", "undo", :act(:undo)),
+  Binding("U", "redo", :act(:redo)),
+  Binding("q", "quit", :quit),
+]
+
+// These work in every mode, and have no hint.
+const anywhere: List<Binding> = [
+  Binding("home", "left edge", :act(:move(:left, :to_edge))),
+  Binding("end", "right edge", :act(:move(:right, :to_edge))),
+  Binding("pageup", "top edge", :act(:move(:up, :to_edge))),
+  Binding("pagedown", "bottom edge", :act(:move(:down, :to_edge))),
+  Binding("esc", "cancel", :act(:cancel)),
+]
+
+// The most useful come first, since the screen shows only as many hints as fit.
+pub fn bindings(mode: Mode) -> [Binding] {
+  match mode {
+    :pen_up | :pen_down => drawing
+  }
+}
+
+table arrow(key: tui.Key) -> Direction? {
+  :left  => :left
+  :right => :right
+  :up    => :up
+  :down  => :down
+  else   => none
+}
+
+pub fn command_for(mode: Mode, stroke: Keystroke) -> Command? {
+  if arrow(stroke.key) is some(direction) {
+    return :act(:move(direction, if stroke.mods is :plain { :step } else { :leap }))
+  }
+
+  bound_to(bindings(mode), stroke) else bound_to(anywhere, stroke)
+}
+
+fn bound_to(choices: [Binding], stroke: Keystroke) -> Command? {
+  choices.first_where(binding => Keystroke.read(binding.key) == stroke)?.command
+}
+
+test "every binding can be reached by its key" (mode: Mode) {
+  for binding in bindings(mode) + anywhere {
+    stroke = Keystroke.read(binding.key) else panic("{binding.key} isn't a key")
+    expect command_for(mode, stroke) == binding.command
+  }
+}
