@@ -7,7 +7,7 @@ import ./styles
 // `scroll` is the canvas's cell at the top left of the screen. It follows the pen.
 pub fn show(studio: Studio, edit scroll: Point) {
   ui.canvas((edit frame) => {
-    artwork = studio.workspace.artwork
+    artwork = studio.preview()
     pen = studio.workspace.pen
     scroll = Point(
       following(scroll.x, pen.x, frame.columns, artwork.width),

@@ -13,12 +13,33 @@ const drawing: List<Binding> = [
   Binding("space", "paint", :act(:paint)),
   Binding("d", "pen down/up", :act(:toggle_pen)),
   Binding("x", "erase", :act(:erase)),
+  Binding("l", "line", :act(:start_shape(:line))),
+  Binding("o", "ellipse", :act(:start_shape(:ellipse))),
+  Binding("r", "box", :act(:start_shape(:box))),
+  Binding("f", "fill", :act(:fill)),
   Binding("b", "next brush", :act(:next_brush)),
   Binding("m", "next ink effect", :act(:next_effect)),
   Binding("i", "pick up ink", :act(:pick_up_ink)),
   Binding("u", "undo", :act(:undo)),
   Binding("U", "redo", :act(:redo)),
   Binding("q", "quit", :quit),
+  Binding("O", "solid ellipse", :act(:start_shape(:solid_ellipse))),
+  Binding("R", "solid box", :act(:start_shape(:solid_box))),
+  Binding("1", "fill by character", :act(:toggle_respect(:character))),
+  Binding("2", "fill by color", :act(:toggle_respect(:foreground))),
+  Binding("3", "fill by background", :act(:toggle_respect(:background))),
+]
+
+const shaping: List<Binding> = [
+  Binding("enter", "draw it", :act(:confirm)),
+  Binding("esc", "cancel", :act(:cancel)),
+  Binding("l", "line", :act(:start_shape(:line))),
+  Binding("o", "ellipse", :act(:start_shape(:ellipse))),
+  Binding("O", "solid ellipse", :act(:start_shape(:solid_ellipse))),
+  Binding("r", "box", :act(:start_shape(:box))),
+  Binding("R", "solid box", :act(:start_shape(:solid_box))),
+  Binding("b", "next brush", :act(:next_brush)),
+  Binding("m", "next ink effect", :act(:next_effect)),
 ]
 
 // These work in every mode, and have no hint.
@@ -34,6 +55,7 @@ const anywhere: List<Binding> = [
 pub fn bindings(mode: Mode) -> [Binding] {
   match mode {
     :pen_up | :pen_down => drawing
+    :shaping(_, _) => shaping
   }
 }
 

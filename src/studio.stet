@@ -1,9 +1,10 @@
 // The editor: its state, and what each action does. It knows nothing of keys, screens or files.
 import ./artwork { Artwork }
+import ./fill { Respects }
 import ./geometry { Point }
 import ./history { History }
-import ./ink { Effect, Ink }
-import ./shapes { Brush }
+import ./ink { Effect, Ink, is_painted }
+import ./shapes { Brush, Shape }
 import ./workspace { Workspace }
 
 pub table Direction | x: Int | y: Int {
@@ -17,6 +18,8 @@ pub type Stride = step | leap | to_edge
 
 const leap = Point(8, 4)
 
+pub type Respect = character | foreground | background
+
 pub type Action =
   | move(Direction, Stride)
   | paint
@@ -25,6 +28,10 @@ pub type Action =
   | next_brush
   | next_effect
   | pick_up_ink
+  | fill
+  | toggle_respect(Respect)
+  | start_shape(Shape)
+  | confirm
   | cancel
   | undo
   | redo
@@ -32,12 +39,14 @@ pub type Action =
 pub type Mode =
   | pen_up
   | pen_down  // The pen paints every cell that it crosses.
+  | shaping(Shape, anchor: Point)
 
 pub type Studio {
   pub readonly workspace: Workspace,
   pub readonly mode: Mode = :pen_up,
   pub ink: Ink = Ink {},
   pub readonly brush: Brush = :point,
+  pub readonly respects: Respects = Respects {},
   history: History = History(),
 }
 
@@ -52,6 +61,21 @@ pub fn Studio.apply(edit self, action: Action) {
   }
 }
 
+// What to show: the artwork as it would be if the user confirmed what they're doing.
+pub fn Studio.preview(self) -> Artwork {
+  (@confirmed() catch _ { @workspace }).artwork
+}
+
+fn Studio.confirmed(self) -> Workspace {
+  var workspace = copy @workspace
+  match @mode {
+    :shaping(shape, anchor) => workspace.draw(shape, anchor, @ink, @brush)
+    :pen_up | :pen_down => {}
+  }
+
+  workspace
+}
+
 fn Studio.perform(edit self, action: Action) {
   match action {
     :move(direction, stride) => @move(direction, stride)
@@ -61,6 +85,15 @@ fn Studio.perform(edit self, action: Action) {
     :next_brush => @brush = Brush.all[(Int(@brush) + 1) % Brush.all.size]
     :next_effect => @ink.effect = Effect.all[(Int(@ink.effect) + 1) % Effect.all.size]
     :pick_up_ink => @pick_up_ink()
+    :fill => @fill()
+    :toggle_respect(:character) => @respects.character = not @respects.character
+    :toggle_respect(:foreground) => @respects.foreground = not @respects.foreground
+    :toggle_respect(:background) => @respects.background = not @respects.background
+    :start_shape(shape) => @start_shape(shape)
+    :confirm => {
+      @workspace = @confirmed()
+      @mode = :pen_up
+    }
     :cancel => @mode = :pen_up
     :undo => {
       @history.undo(edit @workspace)
@@ -83,13 +116,30 @@ fn Studio.move(edit self, direction: Direction, stride: Stride) {
   offset = Point(direction.x * reach.x, direction.y * reach.y)
   from = @workspace.pen
   @workspace.move_pen(from.plus(offset))
-  if @mode is :pen_down { @draw(:line, from) }
+  if @mode is :pen_down { @workspace.draw(:line, from, @ink, @brush) }
 }
 
-// Draws a shape from a point to the pen.
-fn Studio.draw(edit self, shape: shapes.Shape, from: Point) {
-  to = @workspace.pen
-  @workspace.change_grid((edit grid) => shape.draw(edit grid, from, to, @ink, @brush))
+// Choosing another shape partway through keeps the anchor.
+fn Studio.start_shape(edit self, shape: Shape) {
+  @workspace.check_visible()
+  @mode = :shaping(shape, if @mode is :shaping(_, anchor) { anchor } else { @workspace.pen })
+}
+
+fn Studio.fill(edit self) {
+  // The ink goes on the fill's region, and nowhere else in the layer.
+  claim if succeeds {
+    is_painted(
+      old @workspace.grid(),
+      @workspace.grid(),
+      @ink,
+      fill.region(old @workspace.grid(), old @workspace.pen, @respects),
+    )
+  }
+
+  claim succeeds == old @workspace.artwork.layers[@workspace.layer].is_visible
+
+  points = fill.region(@workspace.grid(), @workspace.pen, @respects)
+  @workspace.change_grid((edit grid) => @ink.paint(edit grid, points))
 }
 
 fn Studio.dab(edit self, ink: Ink) {

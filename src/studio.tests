@@ -67,3 +67,11 @@ test "undo and redo retrace every version of the artwork" (actions: List<Action>
     expect studio.workspace.artwork == version
   }
 }
+
+test "a shape is only a preview until it's confirmed" {
+  var studio = after("...|...", [:start_shape(:line), right, down, :start_shape(:solid_box)])
+  expect sketch(studio.preview().flattened()) == "██.|██." and studio.canvas() == "...|..."
+  (ending, expected) = each((Action.confirm, "██.|██."), (Action.cancel, "...|..."))
+  studio.apply(ending)
+  expect studio.canvas() == expected and studio.mode is :pen_up
+}

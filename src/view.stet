@@ -4,6 +4,7 @@ import extra/tui { Run }
 import ./app { App }
 import ./canvas_view
 import ./cell { Cell, Color }
+import ./fill { Respects }
 import ./keys
 import ./studio { Mode, Studio }
 import ./styles
@@ -40,6 +41,7 @@ fn mode_name(mode: Mode) -> Text {
   match mode {
     :pen_up => "Pen up"
     :pen_down => "Pen down"
+    :shaping(shape, _) => shape.label
   }
 }
 
@@ -54,7 +56,17 @@ fn pen_settings(studio: Studio) -> List<Run> {
     Run { text: ink.effect.label },
     caption("  brush "),
     Run { text: studio.brush.name },
+    caption("  fill by "),
+    Run { text: respects_name(studio.respects) },
   ]
+}
+
+fn respects_name(respects: Respects) -> Text {
+  var names = List<Text>()
+  if respects.character { names.push("char") }
+  if respects.foreground { names.push("fg") }
+  if respects.background { names.push("bg") }
+  if names.is_empty() { "nothing" } else { names.join("+") }
 }
 
 fn caption(text: Str) -> Run { Run { text, style: styles.muted } }

@@ -42,3 +42,20 @@ test "a refusal is shown until the next key" {
   expect not player.press(" ").text().contains("nothing to undo")
   expect player.canvas() == "█."
 }
+
+test "a box holds a fill in, until the fill stops comparing characters" {
+  var player = Player(5, 3)
+  player.press("r{right}{right}{down}{down}\r{right}")
+  player.app.studio.ink.glyph = '~'
+  expect player.press("f").text().contains("fill by char+fg+bg")
+  expect player.canvas() == "███~~|█.█~~|███~~"
+  expect player.press("12f").text().contains("fill by bg")
+  expect player.canvas() == "~~~~~|~~~~~|~~~~~"
+  expect player.press("3").text().contains("fill by nothing")
+}
+
+test "a line is shown while its end is being placed" {
+  var player = Player(4, 1)
+  expect player.press("l{right}{right}").text().lines()[1].starts_with("███ ·")
+  expect player.press("\x1b").text().lines()[1].starts_with("    ·")
+}

@@ -3,6 +3,8 @@
 import ./artwork { Artwork }
 import ./geometry { Point }
 import ./grid { Grid }
+import ./ink { Ink }
+import ./shapes { Brush, Shape }
 
 // Why something that the user asked for wasn't done.
 pub table Refusal | message: Str {
@@ -33,10 +35,21 @@ pub fn Workspace.move_pen(edit self, to: Point) {
 // The cells of the current layer.
 pub fn Workspace.grid(self) -> read Grid { @artwork.layers[@layer].grid }
 
-// Changes the cells of the current layer. A change that the user couldn't see is refused.
-pub fn Workspace.change_grid(edit self, change: fn(edit Grid)) {
+// A change that the user couldn't see is refused.
+pub fn Workspace.check_visible(self) {
   if not @artwork.layers[@layer].is_visible { fail Refusal.hidden_layer }
+}
+
+// Changes the cells of the current layer.
+pub fn Workspace.change_grid(edit self, change: fn(edit Grid)) {
+  @check_visible()
   var grid = copy @grid()
   change(edit grid)
   @artwork.layers[@layer].grid = grid
+}
+
+// Draws a shape from a point to the pen.
+pub fn Workspace.draw(edit self, shape: Shape, from: Point, ink: Ink, brush: Brush) {
+  to = @pen
+  @change_grid((edit grid) => shape.draw(edit grid, from, to, ink, brush))
 }
