@@ -14,9 +14,16 @@ pub type App {
 
 pub fn App.new(take artwork: Artwork) -> App { App { studio: Studio(artwork) } }
 
-// Returns false if the key means nothing here.
-pub fn App.press(edit self, stroke: tui.Keystroke) -> Bool {
-  @run(keys.command_for(@studio.mode, stroke) else return false)
+// Returns false if the event means nothing here.
+pub fn App.handle(edit self, event: tui.Event) -> Bool {
+  match event {
+    :key(key, mods) =>
+      @run(keys.command_for(@studio.mode, tui.Keystroke { key, mods }) else return false)
+    :paste(text) if @studio.mode is :typing(_) => @run(:act(:write(text)))
+    :paste(_) => @notice = "Text can only be pasted while you're typing."
+    else => return false
+  }
+
   true
 }
 

@@ -17,6 +17,7 @@ const drawing: List<Binding> = [
   Binding("o", "ellipse", :act(:start_shape(:ellipse))),
   Binding("r", "box", :act(:start_shape(:box))),
   Binding("f", "fill", :act(:fill)),
+  Binding("t", "type", :act(:start_typing)),
   Binding("b", "next brush", :act(:next_brush)),
   Binding("m", "next ink effect", :act(:next_effect)),
   Binding("i", "pick up ink", :act(:pick_up_ink)),
@@ -42,6 +43,12 @@ const shaping: List<Binding> = [
   Binding("m", "next ink effect", :act(:next_effect)),
 ]
 
+const typing: List<Binding> = [
+  Binding("esc", "stop typing", :act(:cancel)),
+  Binding("enter", "next line", :act(:write("\n"))),
+  Binding("backspace", "erase", :act(:backspace)),
+]
+
 // These work in every mode, and have no hint.
 const anywhere: List<Binding> = [
   Binding("home", "left edge", :act(:move(:left, :to_edge))),
@@ -56,6 +63,7 @@ pub fn bindings(mode: Mode) -> [Binding] {
   match mode {
     :pen_up | :pen_down => drawing
     :shaping(_, _) => shaping
+    :typing(_) => typing
   }
 }
 
@@ -70,6 +78,10 @@ table arrow(key: tui.Key) -> Direction? {
 pub fn command_for(mode: Mode, stroke: Keystroke) -> Command? {
   if arrow(stroke.key) is some(direction) {
     return :act(:move(direction, if stroke.mods is :plain { :step } else { :leap }))
+  }
+
+  if mode is :typing(_) and stroke.key is :char(character) and stroke.mods is :plain {
+    return :act(:write("{character}"))
   }
 
   bound_to(bindings(mode), stroke) else bound_to(anywhere, stroke)

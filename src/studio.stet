@@ -1,5 +1,6 @@
 // The editor: its state, and what each action does. It knows nothing of keys, screens or files.
 import ./artwork { Artwork }
+import ./caret { Caret }
 import ./fill { Respects }
 import ./geometry { Point }
 import ./history { History }
@@ -31,6 +32,9 @@ pub type Action =
   | fill
   | toggle_respect(Respect)
   | start_shape(Shape)
+  | start_typing
+  | write(Text)
+  | backspace
   | confirm
   | cancel
   | undo
@@ -40,6 +44,7 @@ pub type Mode =
   | pen_up
   | pen_down  // The pen paints every cell that it crosses.
   | shaping(Shape, anchor: Point)
+  | typing(Caret)
 
 pub type Studio {
   pub readonly workspace: Workspace,
@@ -70,7 +75,7 @@ fn Studio.confirmed(self) -> Workspace {
   var workspace = copy @workspace
   match @mode {
     :shaping(shape, anchor) => workspace.draw(shape, anchor, @ink, @brush)
-    :pen_up | :pen_down => {}
+    :pen_up | :pen_down | :typing(_) => {}
   }
 
   workspace
@@ -90,6 +95,12 @@ fn Studio.perform(edit self, action: Action) {
     :toggle_respect(:foreground) => @respects.foreground = not @respects.foreground
     :toggle_respect(:background) => @respects.background = not @respects.background
     :start_shape(shape) => @start_shape(shape)
+    :start_typing => {
+      @workspace.check_visible()
+      @mode = :typing(Caret(@workspace.pen))
+    }
+    :write(text) => if edit @mode is :typing(caret) { caret.write(edit @workspace, text, @ink) }
+    :backspace => if edit @mode is :typing(caret) { caret.backspace(edit @workspace) }
     :confirm => {
       @workspace = @confirmed()
       @mode = :pen_up
@@ -117,6 +128,7 @@ fn Studio.move(edit self, direction: Direction, stride: Stride) {
   from = @workspace.pen
   @workspace.move_pen(from.plus(offset))
   if @mode is :pen_down { @workspace.draw(:line, from, @ink, @brush) }
+  if edit @mode is :typing(caret) { caret.position = @workspace.pen }
 }
 
 // Choosing another shape partway through keeps the anchor.

@@ -22,7 +22,7 @@ pub fn show(edit app: App) {
     }
   })
 
-  ui.on_event(event => tui.Keystroke.from_event(event) is some(stroke) and app.press(stroke))
+  ui.on_event(event => app.handle(event))
   if app.has_quit { ui.quit() }
 }
 
@@ -42,6 +42,7 @@ fn mode_name(mode: Mode) -> Text {
     :pen_up => "Pen up"
     :pen_down => "Pen down"
     :shaping(shape, _) => shape.label
+    :typing(_) => "Typing"
   }
 }
 

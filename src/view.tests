@@ -59,3 +59,27 @@ test "a line is shown while its end is being placed" {
   expect player.press("l{right}{right}").text().lines()[1].starts_with("███ ·")
   expect player.press("\x1b").text().lines()[1].starts_with("    ·")
 }
+
+test "while typing, letters are text, and a new line starts under the first" {
+  var player = Player(5, 2)
+  player.press("{right}tq U\rén\x7fx\x1b ")
+  expect player.canvas() == ".q.U.|.éx█."
+}
+
+test "text that passes an edge is cut off" {
+  var player = Player(3, 1)
+  player.press("tabcde\x7f\rz")
+  expect player.canvas() == "abc"
+}
+
+test "a paste is one change, and is refused whole if a character wouldn't fit a cell" {
+  var player = Player(2, 2)
+  player.press("t")
+  player.session.send_event(:paste(each("a漢", "a\x1b[2J", "a\t")))
+  expect player.press("").text().contains("one column wide") and player.canvas() == "..|.."
+  player.session.send_event(:paste("ab\r\ncd"))
+  player.press("\x1b")
+  expect player.canvas() == "ab|cd"
+  player.press("u")
+  expect player.canvas() == "..|.."
+}

@@ -9,6 +9,7 @@ import ./shapes { Brush, Shape }
 // Why something that the user asked for wasn't done.
 pub table Refusal | message: Str {
   hidden_layer    | "This layer is hidden. Show it before you change it."
+  not_a_glyph     | "A cell can only hold a character that's one column wide."
   nothing_to_undo | "There's nothing to undo."
   nothing_to_redo | "There's nothing to redo."
 }
