@@ -19,6 +19,8 @@ pub fn Artwork.new(width: Length, height: Length) -> Artwork {
   }
 }
 
+pub fn Artwork.canvas(self) -> Area { Area { corner: Point(0, 0), width: @width, height: @height } }
+
 // Returns what's seen at a point, looking down through the visible layers.
 pub fn Artwork.seen_at(self, point: Point) -> Cell {
   var seen = blank

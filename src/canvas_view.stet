@@ -1,5 +1,7 @@
 // Draws the part of the canvas that fits on the screen.
 import extra/term_ui as ui
+import extra/tui
+import ./cell { Cell }
 import ./geometry { Point }
 import ./studio { Studio }
 import ./styles
@@ -9,6 +11,7 @@ pub fn show(studio: Studio, edit scroll: Point) {
   ui.canvas((edit frame) => {
     artwork = studio.preview()
     pen = studio.workspace.pen
+    selection = studio.selection()
     scroll = Point(
       following(scroll.x, pen.x, frame.columns, artwork.width),
       following(scroll.y, pen.y, frame.rows, artwork.height),
@@ -19,7 +22,10 @@ pub fn show(studio: Studio, edit scroll: Point) {
         point = scroll.plus(Point(column, row))
         if point.x < artwork.width and point.y < artwork.height {
           cell = artwork.seen_at(point)
-          frame.put(column, row, "{cell.glyph}", styles.of_cell(cell))
+          is_selected = selection is some(area) and area.has(point)
+          frame.put_row(column, row, [
+            if is_selected { highlighted(cell) } else { styles.cell_run(cell) },
+          ])
         } else {
           frame.put(column, row, "·", styles.muted)
         }
@@ -28,6 +34,12 @@ pub fn show(studio: Studio, edit scroll: Point) {
 
     frame.cursor = (pen.x - scroll.x, pen.y - scroll.y)
   })
+}
+
+// A full block would vanish in reverse video, so it's shown as a shade.
+fn highlighted(cell: Cell) -> tui.Run {
+  glyph = if cell.glyph == '█' { '▒' } else { cell.glyph }
+  tui.Run { text: "{glyph}", style: tui.Style { ..styles.of_cell(cell), reverse: true } }
 }
 
 // Scrolls along one axis by as little as will show the pen and waste no room.

@@ -27,6 +27,8 @@ pub fn Area.has(self, point: Point) -> Bool {
   0 <= point.x - @corner.x < @width and 0 <= point.y - @corner.y < @height
 }
 
+pub fn Area.center(self) -> Point { @corner.plus(Point(@width / 2, @height / 2)) }
+
 // Lists the area's cells, row by row.
 pub fn Area.points(self) -> List<Point> {
   var points = List<Point>()

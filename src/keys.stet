@@ -1,6 +1,7 @@
 // What each key does in each mode. The hints on the screen come from the same lists.
 import extra/tui { Keystroke }
-import ./studio { Action, Direction, Mode }
+import ./motion { Direction }
+import ./studio { Action, Mode }
 
 pub type Command = act(Action) | quit
 
@@ -18,6 +19,7 @@ const drawing: List<Binding> = [
   Binding("r", "box", :act(:start_shape(:box))),
   Binding("f", "fill", :act(:fill)),
   Binding("t", "type", :act(:start_typing)),
+  Binding("v", "select", :act(:start_selection)),
   Binding("b", "next brush", :act(:next_brush)),
   Binding("m", "next ink effect", :act(:next_effect)),
   Binding("i", "pick up ink", :act(:pick_up_ink)),
@@ -49,6 +51,22 @@ const typing: List<Binding> = [
   Binding("backspace", "erase", :act(:backspace)),
 ]
 
+const selecting: List<Binding> = [
+  Binding("enter", "lift", :act(:lift)),
+  Binding("c", "lift a copy", :act(:lift_copy)),
+  Binding("x", "erase", :act(:erase)),
+  Binding("esc", "cancel", :act(:cancel)),
+]
+
+const floating: List<Binding> = [
+  Binding("enter", "drop", :act(:confirm)),
+  Binding("space", "drop a copy", :act(:paint)),
+  Binding("h", "flip left-right", :act(:flip(:left_right))),
+  Binding("v", "flip top-bottom", :act(:flip(:top_bottom))),
+  Binding("c", "center", :act(:center)),
+  Binding("esc", "cancel", :act(:cancel)),
+]
+
 // These work in every mode, and have no hint.
 const anywhere: List<Binding> = [
   Binding("home", "left edge", :act(:move(:left, :to_edge))),
@@ -64,6 +82,8 @@ pub fn bindings(mode: Mode) -> [Binding] {
     :pen_up | :pen_down => drawing
     :shaping(_, _) => shaping
     :typing(_) => typing
+    :selecting(_) => selecting
+    :floating(_) => floating
   }
 }
 

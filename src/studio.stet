@@ -2,22 +2,14 @@
 import ./artwork { Artwork }
 import ./caret { Caret }
 import ./fill { Respects }
-import ./geometry { Point }
+import ./floating { Floating }
+import ./geometry { Area, Point }
 import ./history { History }
 import ./ink { Effect, Ink, is_painted }
+import ./mirror { Flip }
+import ./motion { Direction, Stride }
 import ./shapes { Brush, Shape }
 import ./workspace { Workspace }
-
-pub table Direction | x: Int | y: Int {
-  left              | -1     | 0
-  right             | 1      | 0
-  up                | 0      | -1
-  down              | 0      | 1
-}
-
-pub type Stride = step | leap | to_edge
-
-const leap = Point(8, 4)
 
 pub type Respect = character | foreground | background
 
@@ -35,6 +27,11 @@ pub type Action =
   | start_typing
   | write(Text)
   | backspace
+  | start_selection
+  | lift
+  | lift_copy
+  | flip(Flip)
+  | center
   | confirm
   | cancel
   | undo
@@ -45,6 +42,8 @@ pub type Mode =
   | pen_down  // The pen paints every cell that it crosses.
   | shaping(Shape, anchor: Point)
   | typing(Caret)
+  | selecting(anchor: Point)
+  | floating(Floating)
 
 pub type Studio {
   pub readonly workspace: Workspace,
@@ -59,8 +58,16 @@ pub fn Studio.new(take artwork: Artwork) -> Studio { Studio { workspace: Workspa
 
 // Every change to the artwork comes through here, so every one can be undone.
 pub fn Studio.apply(edit self, action: Action) {
+  // While a selection floats, nothing but dropping it, or a copy of it, changes any layer.
+  claim if old @mode is :floating(_) and action is not :confirm | :paint {
+    @workspace.artwork.layers == old @workspace.artwork.layers
+  }
+
+  // Nor does lifting it.
+  claim if action is :lift | :lift_copy { @workspace.artwork == old @workspace.artwork }
+
   before = copy @workspace
-  @perform(action)
+  if @mode is :floating(floating) { @carry(floating, action) } else { @perform(action) }
   if action is not :undo | :redo and @workspace.artwork != before.artwork {
     @history.record(before)
   }
@@ -75,17 +82,50 @@ fn Studio.confirmed(self) -> Workspace {
   var workspace = copy @workspace
   match @mode {
     :shaping(shape, anchor) => workspace.draw(shape, anchor, @ink, @brush)
-    :pen_up | :pen_down | :typing(_) => {}
+    :floating(floating) => floating.drop_on(edit workspace)
+    :pen_up | :pen_down | :typing(_) | :selecting(_) => {}
   }
 
   workspace
+}
+
+pub fn Studio.selection(self) -> Area? {
+  if @mode is :selecting(anchor) { Area.between(anchor, @workspace.pen) } else { none }
+}
+
+// These are the only actions that do anything while a selection floats.
+fn Studio.carry(edit self, take floating: Floating, action: Action) {
+  canvas = @workspace.artwork.canvas()
+  match action {
+    :move(direction, stride) => floating.move(direction, stride, canvas)
+    :center => floating.corner.x = (canvas.width - floating.picture.width) / 2
+    :flip(flip) => floating.picture = mirror.flipped(floating.picture, flip)
+    :paint => {
+      floating.drop_on(edit @workspace)
+      floating.source = none
+    }
+    :confirm => return @confirm()
+    :cancel => {
+      @mode = :pen_up
+      return
+    }
+    else => return
+  }
+
+  @hold(floating)
+}
+
+// The pen rides in the middle of what it carries, so the screen scrolls to follow.
+fn Studio.hold(edit self, take floating: Floating) {
+  @workspace.move_pen(floating.area().center())
+  @mode = :floating(floating)
 }
 
 fn Studio.perform(edit self, action: Action) {
   match action {
     :move(direction, stride) => @move(direction, stride)
     :paint => @dab(@ink)
-    :erase => @dab(Ink { effect: :erase })
+    :erase => @erase()
     :toggle_pen => @toggle_pen()
     :next_brush => @brush = Brush.all[(Int(@brush) + 1) % Brush.all.size]
     :next_effect => @ink.effect = Effect.all[(Int(@ink.effect) + 1) % Effect.all.size]
@@ -101,10 +141,14 @@ fn Studio.perform(edit self, action: Action) {
     }
     :write(text) => if edit @mode is :typing(caret) { caret.write(edit @workspace, text, @ink) }
     :backspace => if edit @mode is :typing(caret) { caret.backspace(edit @workspace) }
-    :confirm => {
-      @workspace = @confirmed()
-      @mode = :pen_up
+    :start_selection => {
+      @workspace.check_visible()
+      @mode = :selecting(@workspace.pen)
     }
+    :lift => if @selection() is some(area) { @hold(Floating.lifted(@workspace, area)) }
+    :lift_copy => if @selection() is some(area) { @hold(Floating.copied(@workspace, area)) }
+    :flip(_) | :center => {}  // These need a floating selection.
+    :confirm => @confirm()
     :cancel => @mode = :pen_up
     :undo => {
       @history.undo(edit @workspace)
@@ -117,16 +161,14 @@ fn Studio.perform(edit self, action: Action) {
   }
 }
 
-fn Studio.move(edit self, direction: Direction, stride: Stride) {
-  reach = match stride {
-    :step => Point(1, 1)
-    :leap => leap
-    :to_edge => Point(@workspace.artwork.width, @workspace.artwork.height)
-  }
+fn Studio.confirm(edit self) {
+  @workspace = @confirmed()
+  @mode = :pen_up
+}
 
-  offset = Point(direction.x * reach.x, direction.y * reach.y)
+fn Studio.move(edit self, direction: Direction, stride: Stride) {
   from = @workspace.pen
-  @workspace.move_pen(from.plus(offset))
+  @workspace.move_pen(from.plus(motion.offset(direction, stride, @workspace.artwork.canvas())))
   if @mode is :pen_down { @workspace.draw(:line, from, @ink, @brush) }
   if edit @mode is :typing(caret) { caret.position = @workspace.pen }
 }
@@ -157,6 +199,12 @@ fn Studio.fill(edit self) {
 fn Studio.dab(edit self, ink: Ink) {
   points = @brush.footprint(@workspace.pen)
   @workspace.change_grid((edit grid) => ink.paint(edit grid, points))
+}
+
+fn Studio.erase(edit self) {
+  area = @selection() else return @dab(Ink { effect: :erase })
+  @workspace.change_grid((edit grid) => grid.clear(area))
+  @mode = :pen_up
 }
 
 fn Studio.toggle_pen(edit self) {

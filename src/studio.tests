@@ -57,6 +57,7 @@ test "undo and redo retrace every version of the artwork" (actions: List<Action>
     if studio.workspace.artwork != versions.last() { versions.push(studio.workspace.artwork) }
   }
 
+  studio.apply(:cancel)  // There's no undo while a selection floats.
   for _, version in reverse versions[..versions.size - 1] {
     studio.apply(:undo)
     expect studio.workspace.artwork == version
@@ -74,4 +75,51 @@ test "a shape is only a preview until it's confirmed" {
   (ending, expected) = each((Action.confirm, "██.|██."), (Action.cancel, "...|..."))
   studio.apply(ending)
   expect studio.canvas() == expected and studio.mode is :pen_up
+}
+
+test "a lifted selection passes over the picture, and changes it only where it's dropped" {
+  var studio = after("a.b12345", [:start_selection, right, right, :lift, right])
+  expect sketch(studio.preview().flattened()) == ".a.b2345"
+  studio.apply(:move(:right, :to_edge))
+  expect studio.canvas() == "a.b12345"
+  (ending, expected) = each((Action.confirm, "...12a4b"), (Action.cancel, "a.b12345"))
+  studio.apply(ending)
+  expect studio.canvas() == expected and studio.mode is :pen_up
+}
+
+test "a selection that's carried over an edge comes back whole" {
+  actions: List<Action> = [
+    :start_selection,
+    right,
+    right,
+    :lift,
+    :move(:left, :leap),
+    right,
+    right,
+    right,
+    :confirm,
+  ]
+  expect after("abc.", actions).canvas() == ".abc"
+}
+
+test "a copy can be flipped and centered, and leaves its original" {
+  actions: List<Action> = [
+    :start_selection,
+    right,
+    :lift_copy,
+    :flip(:left_right),
+    :center,
+    :confirm,
+  ]
+  expect after("(a......", actions).canvas() == "(a.a)..."
+}
+
+test "a lifted area is cleared only once, so a copy that's dropped there stays" {
+  expect after("a..", [:start_selection, :lift, :paint, right, right, :confirm]).canvas() == "a.a"
+}
+
+test "a selection can be erased, and an empty one can't be lifted" {
+  var studio = after("abc", [:start_selection, right, :erase, :start_selection])
+  expect studio.canvas() == "..c"
+  expect studio.apply(:lift) fails :empty_selection
 }

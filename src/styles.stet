@@ -14,3 +14,5 @@ pub fn screen_color(color: Color) -> tui.Color {
 pub fn of_cell(cell: Cell) -> Style {
   Style { color: screen_color(cell.foreground), background: screen_color(cell.background) }
 }
+
+pub fn cell_run(cell: Cell) -> tui.Run { tui.Run { text: "{cell.glyph}", style: of_cell(cell) } }

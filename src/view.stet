@@ -43,6 +43,8 @@ fn mode_name(mode: Mode) -> Text {
     :pen_down => "Pen down"
     :shaping(shape, _) => shape.label
     :typing(_) => "Typing"
+    :selecting(_) => "Selecting"
+    :floating(_) => "Floating"
   }
 }
 

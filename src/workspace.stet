@@ -1,7 +1,7 @@
 // An artwork, and the place in it where the user is working. Undo restores all of this, so that it
 // also takes the user back to where the change was.
 import ./artwork { Artwork }
-import ./geometry { Point }
+import ./geometry { Area, Point }
 import ./grid { Grid }
 import ./ink { Ink }
 import ./shapes { Brush, Shape }
@@ -10,6 +10,7 @@ import ./shapes { Brush, Shape }
 pub table Refusal | message: Str {
   hidden_layer    | "This layer is hidden. Show it before you change it."
   not_a_glyph     | "A cell can only hold a character that's one column wide."
+  empty_selection | "This layer has nothing in the selection."
   nothing_to_undo | "There's nothing to undo."
   nothing_to_redo | "There's nothing to redo."
 }
@@ -53,4 +54,10 @@ pub fn Workspace.change_grid(edit self, change: fn(edit Grid)) {
 pub fn Workspace.draw(edit self, shape: Shape, from: Point, ink: Ink, brush: Brush) {
   to = @pen
   @change_grid((edit grid) => shape.draw(edit grid, from, to, ink, brush))
+}
+
+pub fn Workspace.clear(edit self, layer: Size, area: Area) {
+  require layer < @artwork.layers.size
+
+  @artwork.layers[layer].grid.clear(area)
 }

@@ -1,0 +1,50 @@
+// A picture that hovers over the canvas. The artwork isn't touched until it's dropped, not even
+// where it was lifted from, so canceling or saving in the meantime can't lose anything.
+import ./geometry { Area, Point }
+import ./grid { Grid }
+import ./motion { Direction, Stride }
+import ./workspace { Refusal, Workspace }
+
+// Where a picture was lifted from. That area is cleared when it's dropped.
+pub data Source { layer: Size, area: Area }
+
+pub data Floating { picture: Grid, corner: Point, source: Source? = none }
+
+// Picks up a copy of an area of the current layer.
+pub fn Floating.copied(workspace: Workspace, area: Area) -> Floating {
+  picture = workspace.grid().crop(area)
+  if picture == Grid(area.width, area.height) { fail Refusal.empty_selection }
+  Floating { picture, corner: area.corner }
+}
+
+pub fn Floating.lifted(workspace: Workspace, area: Area) -> Floating {
+  Floating { ..Floating.copied(workspace, area), source: Source { layer: workspace.layer, area } }
+}
+
+pub fn Floating.area(self) -> Area {
+  Area { corner: @corner, width: @picture.width, height: @picture.height }
+}
+
+// It may hang over the canvas's edges, but one cell always stays inside.
+pub fn Floating.move(edit self, direction: Direction, stride: Stride, canvas: Area) {
+  if stride is :to_edge {
+    match direction {
+      :left => @corner.x = 0
+      :right => @corner.x = canvas.width - @picture.width
+      :up => @corner.y = 0
+      :down => @corner.y = canvas.height - @picture.height
+    }
+  } else {
+    Point { x, y } = @corner.plus(motion.offset(direction, stride, canvas))
+    @corner = Point(
+      x.clamp(1 - @picture.width, canvas.width - 1),
+      y.clamp(1 - @picture.height, canvas.height - 1),
+    )
+  }
+}
+
+pub fn Floating.drop_on(self, edit workspace: Workspace) {
+  workspace.check_visible()
+  if @source is some(source) { workspace.clear(source.layer, source.area) }
+  workspace.change_grid((edit grid) => grid.overlay(@picture, @corner))
+}
