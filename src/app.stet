@@ -2,12 +2,13 @@
 import extra/tui
 import ./artwork { Artwork }
 import ./geometry { Point }
-import ./keys { Command }
-import ./studio { Studio }
+import ./keys { Command, Dialog }
+import ./studio { Action, Studio }
 
 pub type App {
   pub studio: Studio,
   pub scroll: Point = Point(0, 0),
+  pub dialog: Dialog? = none,
   pub readonly notice: Text = "",  // This is shown until the next key.
   pub readonly has_quit: Bool = false,
 }
@@ -30,7 +31,13 @@ pub fn App.handle(edit self, event: tui.Event) -> Bool {
 pub fn App.run(edit self, command: Command) {
   @notice = ""
   match command {
-    :act(action) => @studio.apply(action) catch refusal { @notice = refusal.message }
+    :act(action) => @act(action) catch refusal { @notice = refusal.message }
+    :open(dialog) => @dialog = dialog
     :quit => @has_quit = true
   }
+}
+
+fn App.act(edit self, action: Action) {
+  @studio.apply(action)
+  if action is :keep_stamp { @notice = "It's on the shelf of stamps." }
 }

@@ -21,6 +21,12 @@ pub fn Floating.lifted(workspace: Workspace, area: Area) -> Floating {
   Floating { ..Floating.copied(workspace, area), source: Source { layer: workspace.layer, area } }
 }
 
+// Takes a copy of a stamp from the shelf, centered on the pen.
+pub fn Floating.stamp(workspace: Workspace, index: Size) -> Floating {
+  picture = workspace.artwork.stamps.get(index) else fail Refusal.no_such_stamp
+  Floating { picture, corner: workspace.pen.minus(Point(picture.width / 2, picture.height / 2)) }
+}
+
 pub fn Floating.area(self) -> Area {
   Area { corner: @corner, width: @picture.width, height: @picture.height }
 }

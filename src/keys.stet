@@ -3,7 +3,9 @@ import extra/tui { Keystroke }
 import ./motion { Direction }
 import ./studio { Action, Mode }
 
-pub type Command = act(Action) | quit
+pub type Dialog = stamps(selected: Size)
+
+pub type Command = act(Action) | open(Dialog) | quit
 
 // `key` is a name that `Keystroke.read` accepts.
 pub data Binding { key: Text, help: Text, command: Command }
@@ -20,6 +22,7 @@ const drawing: List<Binding> = [
   Binding("f", "fill", :act(:fill)),
   Binding("t", "type", :act(:start_typing)),
   Binding("v", "select", :act(:start_selection)),
+  Binding("s", "stamps", :open(:stamps(0))),
   Binding("b", "next brush", :act(:next_brush)),
   Binding("m", "next ink effect", :act(:next_effect)),
   Binding("i", "pick up ink", :act(:pick_up_ink)),
@@ -54,6 +57,7 @@ const typing: List<Binding> = [
 const selecting: List<Binding> = [
   Binding("enter", "lift", :act(:lift)),
   Binding("c", "lift a copy", :act(:lift_copy)),
+  Binding("s", "keep as stamp", :act(:keep_stamp)),
   Binding("x", "erase", :act(:erase)),
   Binding("esc", "cancel", :act(:cancel)),
 ]
@@ -64,6 +68,7 @@ const floating: List<Binding> = [
   Binding("h", "flip left-right", :act(:flip(:left_right))),
   Binding("v", "flip top-bottom", :act(:flip(:top_bottom))),
   Binding("c", "center", :act(:center)),
+  Binding("s", "keep as stamp", :act(:keep_stamp)),
   Binding("esc", "cancel", :act(:cancel)),
 ]
 

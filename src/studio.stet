@@ -32,6 +32,9 @@ pub type Action =
   | lift_copy
   | flip(Flip)
   | center
+  | keep_stamp
+  | use_stamp(Size)
+  | remove_stamp(Size)
   | confirm
   | cancel
   | undo
@@ -104,6 +107,7 @@ fn Studio.carry(edit self, take floating: Floating, action: Action) {
       floating.drop_on(edit @workspace)
       floating.source = none
     }
+    :keep_stamp => @workspace.keep_stamp(floating.picture)
     :confirm => return @confirm()
     :cancel => {
       @mode = :pen_up
@@ -148,6 +152,15 @@ fn Studio.perform(edit self, action: Action) {
     :lift => if @selection() is some(area) { @hold(Floating.lifted(@workspace, area)) }
     :lift_copy => if @selection() is some(area) { @hold(Floating.copied(@workspace, area)) }
     :flip(_) | :center => {}  // These need a floating selection.
+    :keep_stamp => if @selection() is some(area) {
+      @workspace.keep_stamp(Floating.copied(@workspace, area).picture)
+      @mode = :pen_up
+    }
+    :use_stamp(index) => {
+      @workspace.check_visible()
+      @hold(Floating.stamp(@workspace, index))
+    }
+    :remove_stamp(index) => @workspace.remove_stamp(index)
     :confirm => @confirm()
     :cancel => @mode = :pen_up
     :undo => {

@@ -4,6 +4,7 @@ import extra/tui { Run }
 import ./app { App }
 import ./canvas_view
 import ./cell { Cell, Color }
+import ./dialogs
 import ./fill { Respects }
 import ./keys
 import ./studio { Mode, Studio }
@@ -22,6 +23,7 @@ pub fn show(edit app: App) {
     }
   })
 
+  dialogs.show(edit app)
   ui.on_event(event => app.handle(event))
   if app.has_quit { ui.quit() }
 }

@@ -4,6 +4,7 @@ import ./pictures { sketch }
 
 const right = "\x1b[C"
 const down = "\x1b[B"
+const home = "\x1b[H"
 const end = "\x1b[F"
 const page_down = "\x1b[6~"
 
@@ -82,4 +83,19 @@ test "a paste is one change, and is refused whole if a character wouldn't fit a 
   expect player.canvas() == "ab|cd"
   player.press("u")
   expect player.canvas() == "..|.."
+}
+
+test "a stamp is kept, chosen from the shelf and flipped, and stays on the shelf as it was" {
+  var player = Player(6, 2)
+  player.press("t(/\x1b{home}vsv{right}s")
+  expect player.press("{down}s{down}").text().contains("2. 2×1")
+  player.press("\r {end}h\r")
+  expect player.canvas() == `(/....|(/..\)`
+  expect player.app.studio.workspace.artwork.stamps.map(sketch).join(" ") == "( (/"
+}
+
+test "the last stamp can be deleted, and undo brings it back" {
+  var player = Player(2, 1)
+  expect player.press(" vssx").text().contains("no stamps yet")
+  expect player.press("\x1bus").text().contains("1. 1×1")
 }

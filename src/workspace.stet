@@ -11,6 +11,7 @@ pub table Refusal | message: Str {
   hidden_layer    | "This layer is hidden. Show it before you change it."
   not_a_glyph     | "A cell can only hold a character that's one column wide."
   empty_selection | "This layer has nothing in the selection."
+  no_such_stamp   | "That stamp isn't on the shelf."
   nothing_to_undo | "There's nothing to undo."
   nothing_to_redo | "There's nothing to redo."
 }
@@ -60,4 +61,12 @@ pub fn Workspace.clear(edit self, layer: Size, area: Area) {
   require layer < @artwork.layers.size
 
   @artwork.layers[layer].grid.clear(area)
+}
+
+// A stamp that's already on the shelf isn't kept again.
+pub fn Workspace.keep_stamp(edit self, take picture: Grid) { @artwork.stamps.push_unique(picture) }
+
+pub fn Workspace.remove_stamp(edit self, index: Size) {
+  if index >= @artwork.stamps.size { fail Refusal.no_such_stamp }
+  _ = @artwork.stamps.remove(index)
 }
