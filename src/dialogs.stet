@@ -8,6 +8,7 @@ import ./styles
 pub fn show(edit app: App) {
   match app.dialog else return {
     :stamps(selected) => stamp_shelf(edit app, selected)
+    :layer_name(typed) => layer_name(edit app, typed)
   }
 }
 
@@ -49,5 +50,18 @@ fn picture(grid: Grid) {
     for y in 0..frame.rows {
       frame.put_row(0, y, List.filled_by(frame.columns, x => styles.cell_run(grid.at(Point(x, y)))))
     }
+  })
+}
+
+fn layer_name(edit app: App, take typed: Text) {
+  ui.dialog("layer name", "Name this layer", gap: 1, () => {
+    is_entered = ui.text_input("name", edit typed)
+    app.dialog = :layer_name(typed)
+    if is_entered {
+      app.dialog = none
+      if not typed.is_blank() { app.run(:act(:layer(:rename(typed.trim())))) }
+    }
+
+    close_on_escape(edit app)
   })
 }

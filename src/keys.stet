@@ -3,7 +3,7 @@ import extra/tui { Keystroke }
 import ./motion { Direction }
 import ./studio { Action, Mode }
 
-pub type Dialog = stamps(selected: Size)
+pub type Dialog = stamps(selected: Size) | layer_name(typed: Text)
 
 pub type Command = act(Action) | open(Dialog) | quit
 
@@ -34,6 +34,14 @@ const drawing: List<Binding> = [
   Binding("1", "fill by character", :act(:toggle_respect(:character))),
   Binding("2", "fill by color", :act(:toggle_respect(:foreground))),
   Binding("3", "fill by background", :act(:toggle_respect(:background))),
+  Binding("n", "new layer", :act(:layer(:add))),
+  Binding("N", "name layer", :open(:layer_name(""))),
+  Binding("h", "hide/show layer", :act(:layer(:toggle_visible))),
+  Binding("X", "delete layer", :act(:layer(:remove))),
+  Binding("[", "layer below", :act(:layer(:go(:below)))),
+  Binding("]", "layer above", :act(:layer(:go(:above)))),
+  Binding("\{", "lower layer", :act(:layer(:swap_with(:below)))),
+  Binding("}", "raise layer", :act(:layer(:swap_with(:above)))),
 ]
 
 const shaping: List<Binding> = [
@@ -68,6 +76,8 @@ const floating: List<Binding> = [
   Binding("h", "flip left-right", :act(:flip(:left_right))),
   Binding("v", "flip top-bottom", :act(:flip(:top_bottom))),
   Binding("c", "center", :act(:center)),
+  Binding("[", "layer below", :act(:layer(:go(:below)))),
+  Binding("]", "layer above", :act(:layer(:go(:above)))),
   Binding("s", "keep as stamp", :act(:keep_stamp)),
   Binding("esc", "cancel", :act(:cancel)),
 ]

@@ -9,7 +9,7 @@ import ./ink { Effect, Ink, is_painted }
 import ./mirror { Flip }
 import ./motion { Direction, Stride }
 import ./shapes { Brush, Shape }
-import ./workspace { Workspace }
+import ./workspace { LayerAction, Workspace }
 
 pub type Respect = character | foreground | background
 
@@ -35,6 +35,7 @@ pub type Action =
   | keep_stamp
   | use_stamp(Size)
   | remove_stamp(Size)
+  | layer(LayerAction)
   | confirm
   | cancel
   | undo
@@ -108,6 +109,7 @@ fn Studio.carry(edit self, take floating: Floating, action: Action) {
       floating.source = none
     }
     :keep_stamp => @workspace.keep_stamp(floating.picture)
+    :layer(:go(neighbor)) => @workspace.change_layers(:go(neighbor))
     :confirm => return @confirm()
     :cancel => {
       @mode = :pen_up
@@ -161,6 +163,10 @@ fn Studio.perform(edit self, action: Action) {
       @hold(Floating.stamp(@workspace, index))
     }
     :remove_stamp(index) => @workspace.remove_stamp(index)
+    :layer(change) => {
+      @workspace.change_layers(change)
+      @mode = :pen_up
+    }
     :confirm => @confirm()
     :cancel => @mode = :pen_up
     :undo => {

@@ -9,6 +9,7 @@ import ./fill { Respects }
 import ./keys
 import ./studio { Mode, Studio }
 import ./styles
+import ./workspace { Workspace }
 
 // This runs several times for each key, so only its handlers act on the app.
 pub fn show(edit app: App) {
@@ -32,11 +33,17 @@ fn title_bar(app: App) {
   workspace = app.studio.workspace
   ui.row(gap: 2, padding: (1, 0), style: styles.chosen, () => {
     ui.label(mode_name(app.studio.mode), style: tui.Style { bold: true })
-    ui.spacer()
+    ui.label(layer_summary(workspace), width: :fill)
     ui.label(
       "{workspace.pen.x + 1},{workspace.pen.y + 1} of {workspace.artwork.width}×{workspace.artwork.height}"
     )
   })
+}
+
+fn layer_summary(workspace: Workspace) -> Text {
+  layer = workspace.artwork.layers[workspace.layer]
+  state = if layer.is_visible { "" } else { ", hidden" }
+  "{layer.name} ({workspace.layer + 1}/{workspace.artwork.layers.size}{state})"
 }
 
 fn mode_name(mode: Mode) -> Text {

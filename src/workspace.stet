@@ -12,9 +12,22 @@ pub table Refusal | message: Str {
   not_a_glyph     | "A cell can only hold a character that's one column wide."
   empty_selection | "This layer has nothing in the selection."
   no_such_stamp   | "That stamp isn't on the shelf."
+  no_layer_above  | "This is the top layer."
+  no_layer_below  | "This is the bottom layer."
+  only_layer      | "The only layer can't be deleted."
   nothing_to_undo | "There's nothing to undo."
   nothing_to_redo | "There's nothing to redo."
 }
+
+pub type Neighbor = above | below
+
+pub type LayerAction =
+  | add
+  | remove
+  | toggle_visible
+  | rename(Text)
+  | go(Neighbor)
+  | swap_with(Neighbor)
 
 pub type Workspace {
   pub readonly artwork: Artwork,
@@ -69,4 +82,37 @@ pub fn Workspace.keep_stamp(edit self, take picture: Grid) { @artwork.stamps.pus
 pub fn Workspace.remove_stamp(edit self, index: Size) {
   if index >= @artwork.stamps.size { fail Refusal.no_such_stamp }
   _ = @artwork.stamps.remove(index)
+}
+
+pub fn Workspace.change_layers(edit self, action: LayerAction) {
+  match action {
+    :add => {
+      @artwork.add_layer(@layer + 1)
+      @layer += 1
+    }
+    :remove => {
+      if @artwork.layers.size == 1 { fail Refusal.only_layer }
+      _ = @artwork.layers.remove(@layer)
+      if @layer > 0 { @layer -= 1 }
+    }
+    :toggle_visible => @artwork.layers[@layer].is_visible = not @artwork.layers[@layer].is_visible
+    :rename(name) => @artwork.layers[@layer].name = name
+    :go(neighbor) => @layer = @position_of(neighbor)
+    :swap_with(neighbor) => {
+      other = @position_of(neighbor)
+      @artwork.layers.swap(@layer, other)
+      @layer = other
+    }
+  }
+}
+
+fn Workspace.position_of(self, neighbor: Neighbor) -> Size {
+  match neighbor {
+    :above => if @layer + 1 < @artwork.layers.size {
+      @layer + 1
+    } else {
+      fail Refusal.no_layer_above
+    }
+    :below => if @layer > 0 { @layer - 1 } else { fail Refusal.no_layer_below }
+  }
 }
