@@ -43,7 +43,7 @@ pub fn Artwork.add_layer(edit self, position: Size) {
 }
 
 // Moves the right and bottom edges, cutting off whatever no longer fits.
-pub fn Artwork.resized(self, width: Length, height: Length) -> Artwork {
+pub fn Artwork.resized(take self, width: Length, height: Length) -> Artwork {
   area = Area { corner: Point(0, 0), width, height }
   layers = @layers.map(layer => Layer { ..layer, grid: layer.grid.crop(area) })
   Artwork { ..self, width, height, layers }

@@ -2,16 +2,15 @@
 import extra/term_ui as ui
 import extra/tui
 import ./cell { Cell }
-import ./geometry { Point }
-import ./studio { Studio }
+import ./geometry { Area, Point }
 import ./styles
+import ./workspace { Workspace }
 
 // `scroll` is the canvas's cell at the top left of the screen. It follows the pen.
-pub fn show(studio: Studio, edit scroll: Point) {
+pub fn show(workspace: Workspace, selection: Area?, edit scroll: Point) {
   ui.canvas((edit frame) => {
-    artwork = studio.preview()
-    pen = studio.workspace.pen
-    selection = studio.selection()
+    artwork = workspace.artwork
+    pen = workspace.pen
     scroll = Point(
       following(scroll.x, pen.x, frame.columns, artwork.width),
       following(scroll.y, pen.y, frame.rows, artwork.height),

@@ -42,6 +42,7 @@ const drawing: List<Binding> = [
   Binding("]", "layer above", :act(:layer(:go(:above)))),
   Binding("\{", "lower layer", :act(:layer(:swap_with(:below)))),
   Binding("}", "raise layer", :act(:layer(:swap_with(:above)))),
+  Binding("z", "resize canvas", :act(:start_resizing)),
 ]
 
 const shaping: List<Binding> = [
@@ -82,6 +83,11 @@ const floating: List<Binding> = [
   Binding("esc", "cancel", :act(:cancel)),
 ]
 
+const resizing: List<Binding> = [
+  Binding("enter", "keep this size", :act(:confirm)),
+  Binding("esc", "cancel", :act(:cancel)),
+]
+
 // These work in every mode, and have no hint.
 const anywhere: List<Binding> = [
   Binding("home", "left edge", :act(:move(:left, :to_edge))),
@@ -99,6 +105,7 @@ pub fn bindings(mode: Mode) -> [Binding] {
     :typing(_) => typing
     :selecting(_) => selecting
     :floating(_) => floating
+    :resizing(_, _) => resizing
   }
 }
 

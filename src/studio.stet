@@ -3,7 +3,7 @@ import ./artwork { Artwork }
 import ./caret { Caret }
 import ./fill { Respects }
 import ./floating { Floating }
-import ./geometry { Area, Point }
+import ./geometry { Area, Length, Point }
 import ./history { History }
 import ./ink { Effect, Ink, is_painted }
 import ./mirror { Flip }
@@ -36,6 +36,7 @@ pub type Action =
   | use_stamp(Size)
   | remove_stamp(Size)
   | layer(LayerAction)
+  | start_resizing
   | confirm
   | cancel
   | undo
@@ -48,6 +49,7 @@ pub type Mode =
   | typing(Caret)
   | selecting(anchor: Point)
   | floating(Floating)
+  | resizing(width: Length, height: Length)
 
 pub type Studio {
   pub readonly workspace: Workspace,
@@ -77,9 +79,10 @@ pub fn Studio.apply(edit self, action: Action) {
   }
 }
 
-// What to show: the artwork as it would be if the user confirmed what they're doing.
-pub fn Studio.preview(self) -> Artwork {
-  (@confirmed() catch _ { @workspace }).artwork
+// What to show: how things would be if the user confirmed what they're doing. If that would be
+// refused, they'd stay as they are.
+pub fn Studio.preview(self) -> Workspace {
+  @confirmed() catch _ { @workspace }
 }
 
 fn Studio.confirmed(self) -> Workspace {
@@ -87,6 +90,7 @@ fn Studio.confirmed(self) -> Workspace {
   match @mode {
     :shaping(shape, anchor) => workspace.draw(shape, anchor, @ink, @brush)
     :floating(floating) => floating.drop_on(edit workspace)
+    :resizing(width, height) => workspace.resize(width, height)
     :pen_up | :pen_down | :typing(_) | :selecting(_) => {}
   }
 
@@ -167,6 +171,7 @@ fn Studio.perform(edit self, action: Action) {
       @workspace.change_layers(change)
       @mode = :pen_up
     }
+    :start_resizing => @mode = :resizing(@workspace.artwork.width, @workspace.artwork.height)
     :confirm => @confirm()
     :cancel => @mode = :pen_up
     :undo => {
@@ -186,8 +191,17 @@ fn Studio.confirm(edit self) {
 }
 
 fn Studio.move(edit self, direction: Direction, stride: Stride) {
+  offset = motion.offset(direction, stride, @workspace.artwork.canvas())
+  if @mode is :resizing(width, height) {
+    if stride is not :to_edge {
+      @mode = :resizing(max(width + offset.x, 1), max(height + offset.y, 1))
+    }
+
+    return
+  }
+
   from = @workspace.pen
-  @workspace.move_pen(from.plus(motion.offset(direction, stride, @workspace.artwork.canvas())))
+  @workspace.move_pen(from.plus(offset))
   if @mode is :pen_down { @workspace.draw(:line, from, @ink, @brush) }
   if edit @mode is :typing(caret) { caret.position = @workspace.pen }
 }

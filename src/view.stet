@@ -13,8 +13,9 @@ import ./workspace { Workspace }
 
 // This runs several times for each key, so only its handlers act on the app.
 pub fn show(edit app: App) {
-  title_bar(app)
-  canvas_view.show(app.studio, edit app.scroll)
+  preview = app.studio.preview()
+  title_bar(app, preview)
+  canvas_view.show(preview, app.studio.selection(), edit app.scroll)
   ui.styled_text(pen_settings(app.studio), wraps: false)
   ui.column(height: :fixed(2), () => {
     if app.notice.is_empty() {
@@ -29,8 +30,7 @@ pub fn show(edit app: App) {
   if app.has_quit { ui.quit() }
 }
 
-fn title_bar(app: App) {
-  workspace = app.studio.workspace
+fn title_bar(app: App, workspace: Workspace) {
   ui.row(gap: 2, padding: (1, 0), style: styles.chosen, () => {
     ui.label(mode_name(app.studio.mode), style: tui.Style { bold: true })
     ui.label(layer_summary(workspace), width: :fill)
@@ -54,6 +54,7 @@ fn mode_name(mode: Mode) -> Text {
     :typing(_) => "Typing"
     :selecting(_) => "Selecting"
     :floating(_) => "Floating"
+    :resizing(_, _) => "Resizing"
   }
 }
 

@@ -3,6 +3,7 @@ import ./artwork { Artwork }
 import ./pictures { sketch }
 
 const right = "\x1b[C"
+const left = "\x1b[D"
 const down = "\x1b[B"
 const home = "\x1b[H"
 const end = "\x1b[F"
@@ -125,4 +126,13 @@ test "a lifted selection can be dropped on another layer, but not on a hidden on
   player.press("]{right}\r")
   layers = player.app.studio.workspace.artwork.layers
   expect layers.map(layer => sketch(layer.grid)).join(" ") == ".. .. .█"
+}
+
+test "resizing cuts off only what's outside the size that's kept" {
+  var player = Player(3, 1)
+  expect player.press("tabc\x1bz{left}{left}{left}").text().contains("of 1×1")
+  player.press("{right}{down}\r")
+  expect player.canvas() == "ab|.."
+  player.press("u")
+  expect player.canvas() == "abc"
 }

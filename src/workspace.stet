@@ -1,7 +1,7 @@
 // An artwork, and the place in it where the user is working. Undo restores all of this, so that it
 // also takes the user back to where the change was.
 import ./artwork { Artwork }
-import ./geometry { Area, Point }
+import ./geometry { Area, Length, Point }
 import ./grid { Grid }
 import ./ink { Ink }
 import ./shapes { Brush, Shape }
@@ -46,6 +46,11 @@ pub fn Workspace.move_pen(edit self, to: Point) {
   claim @artwork == old @artwork
 
   @pen = Point(to.x.clamp(0, @artwork.width - 1), to.y.clamp(0, @artwork.height - 1))
+}
+
+pub fn Workspace.resize(edit self, width: Length, height: Length) {
+  @artwork = @artwork.resized(width, height)
+  @pen = Point(width - 1, height - 1)  // This keeps the corner that moved in sight.
 }
 
 // The cells of the current layer.
