@@ -33,6 +33,7 @@ pub fn App.run(edit self, command: Command) {
   match command {
     :act(action) => @act(action) catch refusal { @notice = refusal.message }
     :open(dialog) => @dialog = dialog
+    :choose(cell_part) => @dialog = :ink(cell_part, @studio.ink)
     :quit => @has_quit = true
   }
 }

@@ -15,6 +15,8 @@ pub type Glyph = Char where it is ' '..='~' or is_glyph(it)
 pub data Cell { glyph: Glyph = ' ', foreground: Color = none, background: Color = none }
   where glyph != ' ' or foreground is none
 
+pub type CellPart = character | foreground | background
+
 // The cell that holds nothing. Whatever is beneath it shows through.
 pub const blank = Cell {}
 

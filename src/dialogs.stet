@@ -1,14 +1,20 @@
 // The boxes that open over the canvas.
 import extra/term_ui as ui
 import ./app { App }
+import ./cell { CellPart }
 import ./geometry { Point }
 import ./grid { Grid }
+import ./ink { Ink }
+import ./keys
+import ./pickers
 import ./styles
 
 pub fn show(edit app: App) {
   match app.dialog else return {
     :stamps(selected) => stamp_shelf(edit app, selected)
     :layer_name(typed) => layer_name(edit app, typed)
+    :ink(cell_part, draft) => ink_picker(edit app, cell_part, draft)
+    :help => help(edit app)
   }
 }
 
@@ -61,6 +67,47 @@ fn layer_name(edit app: App, take typed: Text) {
       app.dialog = none
       if not typed.is_blank() { app.run(:act(:layer(:rename(typed.trim())))) }
     }
+
+    close_on_escape(edit app)
+  })
+}
+
+fn ink_picker(edit app: App, cell_part: CellPart, take draft: Ink) {
+  ui.dialog("ink", "The ink's {cell_part.name}", width: :fixed(76), gap: 1, () => {
+    match cell_part {
+      :character => pickers.glyph_chart(edit draft.glyph)
+      :foreground => pickers.color_chart(edit draft.foreground)
+      :background => pickers.color_chart(edit draft.background)
+    }
+
+    ui.styled_text(styles.ink_sample(draft))
+    if cell_part is :character {
+      ui.label("You can also type any character.", style: styles.muted)
+    }
+
+    app.dialog = :ink(cell_part, draft)
+    if ui.is_pressed(:enter, help: "choose") {
+      app.studio.ink = draft
+      app.dialog = none
+    }
+
+    close_on_escape(edit app)
+  })
+}
+
+fn help(edit app: App) {
+  ui.dialog("help", "Keys", width: :fixed(78), gap: 1, () => {
+    ui.text(
+      "Arrows move the pen, and leap with Shift. Home, End, Page Up and Page Down go to the edges. Shapes and selections start at the pen."
+    )
+    bindings = keys.bindings(:pen_up)
+    rows = bindings.size.ceil_div(3)
+    ui.canvas(height: :fixed(rows), (edit frame) => {
+      for i, binding in bindings {
+        frame.put(24 * (i / rows), i % rows, binding.key.pad_start(5), styles.accent)
+        frame.append(" {binding.help}", styles.plain)
+      }
+    })
 
     close_on_escape(edit app)
   })

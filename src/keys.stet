@@ -1,11 +1,18 @@
 // What each key does in each mode. The hints on the screen come from the same lists.
 import extra/tui { Keystroke }
+import ./cell { CellPart }
+import ./ink { Ink }
 import ./motion { Direction }
 import ./studio { Action, Mode }
 
-pub type Dialog = stamps(selected: Size) | layer_name(typed: Text)
+// Each dialog holds the choice that hasn't been confirmed yet.
+pub type Dialog =
+  | stamps(selected: Size)
+  | layer_name(typed: Text)
+  | ink(CellPart, draft: Ink)
+  | help
 
-pub type Command = act(Action) | open(Dialog) | quit
+pub type Command = act(Action) | open(Dialog) | choose(CellPart) | quit
 
 // `key` is a name that `Keystroke.read` accepts.
 pub data Binding { key: Text, help: Text, command: Command }
@@ -13,8 +20,12 @@ pub data Binding { key: Text, help: Text, command: Command }
 fn Binding.new(key: Str, help: Str, command: Command) -> Binding { Binding { key, help, command } }
 
 const drawing: List<Binding> = [
+  Binding("?", "all keys", :open(:help)),
   Binding("space", "paint", :act(:paint)),
   Binding("d", "pen down/up", :act(:toggle_pen)),
+  Binding("g", "character", :choose(:character)),
+  Binding("c", "color", :choose(:foreground)),
+  Binding("C", "background", :choose(:background)),
   Binding("x", "erase", :act(:erase)),
   Binding("l", "line", :act(:start_shape(:line))),
   Binding("o", "ellipse", :act(:start_shape(:ellipse))),
@@ -54,6 +65,9 @@ const shaping: List<Binding> = [
   Binding("r", "box", :act(:start_shape(:box))),
   Binding("R", "solid box", :act(:start_shape(:solid_box))),
   Binding("b", "next brush", :act(:next_brush)),
+  Binding("g", "character", :choose(:character)),
+  Binding("c", "color", :choose(:foreground)),
+  Binding("C", "background", :choose(:background)),
   Binding("m", "next ink effect", :act(:next_effect)),
 ]
 
@@ -109,7 +123,7 @@ pub fn bindings(mode: Mode) -> [Binding] {
   }
 }
 
-table arrow(key: tui.Key) -> Direction? {
+pub table arrow(key: tui.Key) -> Direction? {
   :left  => :left
   :right => :right
   :up    => :up

@@ -1,6 +1,7 @@
 // The editor: its state, and what each action does. It knows nothing of keys, screens or files.
 import ./artwork { Artwork }
 import ./caret { Caret }
+import ./cell { CellPart }
 import ./fill { Respects }
 import ./floating { Floating }
 import ./geometry { Area, Length, Point }
@@ -11,8 +12,6 @@ import ./motion { Direction, Stride }
 import ./shapes { Brush, Shape }
 import ./workspace { LayerAction, Workspace }
 
-pub type Respect = character | foreground | background
-
 pub type Action =
   | move(Direction, Stride)
   | paint
@@ -22,7 +21,7 @@ pub type Action =
   | next_effect
   | pick_up_ink
   | fill
-  | toggle_respect(Respect)
+  | toggle_respect(CellPart)
   | start_shape(Shape)
   | start_typing
   | write(Text)

@@ -59,14 +59,11 @@ fn mode_name(mode: Mode) -> Text {
 }
 
 fn pen_settings(studio: Studio) -> List<Run> {
-  ink = studio.ink
-  sample = Cell(ink.glyph, ink.foreground, ink.background)
-  [
-    caption(" ink "),
-    Run { text: "{ink.glyph}".repeat(3), style: styles.of_cell(sample) },
-    Run { text: " {color_name(ink.foreground)} on {color_name(ink.background)}" },
+  var runs: List<Run> = [caption(" ink ")]
+  runs += styles.ink_sample(studio.ink)
+  runs + [
     caption("  effect "),
-    Run { text: ink.effect.label },
+    Run { text: studio.ink.effect.label },
     caption("  brush "),
     Run { text: studio.brush.name },
     caption("  fill by "),
@@ -84,10 +81,6 @@ fn respects_name(respects: Respects) -> Text {
 
 fn caption(text: Str) -> Run { Run { text, style: styles.muted } }
 
-fn color_name(color: Color) -> Text {
-  if color is some(index) { "{index}" } else { "none" }
-}
-
 // Shows as many of the mode's keys as fit.
 fn hints(mode: Mode) {
   ui.canvas((edit frame) => {
@@ -96,7 +89,7 @@ fn hints(mode: Mode) {
       width = binding.key.size + 1 + binding.help.size
       if column + width > frame.columns { (column, row) = (1, row + 1) }
       frame.put(column, row, binding.key, styles.accent)
-      frame.put(column + binding.key.size + 1, row, binding.help, tui.Style {})
+      frame.put(column + binding.key.size + 1, row, binding.help, styles.plain)
       column += width + 2
     }
   })

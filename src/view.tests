@@ -1,5 +1,6 @@
 // These tests type keys into the view, with no terminal.
 import ./artwork { Artwork }
+import ./cell { Cell }
 import ./pictures { sketch }
 
 const right = "\x1b[C"
@@ -135,4 +136,20 @@ test "resizing cuts off only what's outside the size that's kept" {
   expect player.canvas() == "ab|.."
   player.press("u")
   expect player.canvas() == "abc"
+}
+
+test "the ink's character and colors are chosen from charts" {
+  var player = Player(2, 1)
+  player.press("g{down}{right}\rc{right}{right}\r")
+  expect player.press("C{down}{left}\r ").text().contains("│││ 1 on 51")
+  player.press("{right}gq\rc{right}\x1b ")
+  grid = player.app.studio.workspace.grid()
+  expect grid.rows[0].value == [Cell('│', 1, 51), Cell('q', 1, 51)]
+}
+
+test "the help shows every key on a small terminal, and keys don't paint through it" {
+  var player = Player(1, 1)
+  screen = player.press("? ").text()
+  for binding in keys.bindings(:pen_up) { expect screen.contains("{binding.key} {binding.help}") }
+  expect not player.press("\x1b").text().contains("Keys") and player.canvas() == "."
 }
