@@ -1,5 +1,7 @@
 // The studio, and what surrounds it on the screen.
+import io
 import extra/tui
+import ./art_file
 import ./artwork { Artwork }
 import ./geometry { Point }
 import ./keys { Command, Dialog }
@@ -7,13 +9,19 @@ import ./studio { Action, Studio }
 
 pub type App {
   pub studio: Studio,
+  pub readonly path: Path,
+  saved: Artwork,  // This is the work as it was last opened or saved.
   pub scroll: Point = Point(0, 0),
   pub dialog: Dialog? = none,
   pub readonly notice: Text = "",  // This is shown until the next key.
-  pub readonly has_quit: Bool = false,
+  pub has_quit: Bool = false,
 }
 
-pub fn App.new(take artwork: Artwork) -> App { App { studio: Studio(artwork) } }
+pub fn App.new(path: Path, artwork: Artwork) -> App {
+  App { studio: Studio(artwork), path, saved: artwork }
+}
+
+pub fn App.has_unsaved_work(self) -> Bool { @studio.workspace.artwork != @saved }
 
 // Returns false if the event means nothing here.
 pub fn App.handle(edit self, event: tui.Event) -> Bool {
@@ -34,11 +42,29 @@ pub fn App.run(edit self, command: Command) {
     :act(action) => @act(action) catch refusal { @notice = refusal.message }
     :open(dialog) => @dialog = dialog
     :choose(cell_part) => @dialog = :ink(cell_part, @studio.ink)
-    :quit => @has_quit = true
+    :save => @save(overwrites: false)
+    :quit => if @has_unsaved_work() { @dialog = :unsaved } else { @has_quit = true }
   }
 }
 
 fn App.act(edit self, action: Action) {
   @studio.apply(action)
   if action is :keep_stamp { @notice = "It's on the shelf of stamps." }
+}
+
+// Unless it `overwrites`, this asks before it replaces what something else has written.
+pub fn App.save(edit self, overwrites: Bool) {
+  @dialog = none
+  artwork = @studio.workspace.artwork
+  art_file.save(@path, artwork, @saved, overwrites) catch e {
+    match e {
+      art_file.ChangedElsewhere(_) => @dialog = :overwrite
+      io.Error(reason) => @notice = "Couldn't save {reason}"
+    }
+
+    return
+  }
+
+  @saved = artwork
+  @notice = "Saved {@path.display()}"
 }

@@ -1,4 +1,5 @@
 // The work that's saved: a stack of layers on one canvas, and a shelf of stamps.
+import bytes { Bytes }
 import ./cell { Cell, blank }
 import ./geometry { Area, Length, Point }
 import ./grid { Grid }
@@ -9,6 +10,8 @@ pub data Layer { name: Text, is_visible: Bool = true, grid: Grid }
 pub data Artwork { width: Length, height: Length, layers: List<Layer>, stamps: List<Grid> }
   where layers.size >= 1,
     layers.all(layer => layer.grid.width == width and layer.grid.height == height)
+
+pub Artwork is Bytes { is_saved = true }
 
 pub fn Artwork.new(width: Length, height: Length) -> Artwork {
   Artwork {

@@ -15,6 +15,8 @@ pub fn show(edit app: App) {
     :layer_name(typed) => layer_name(edit app, typed)
     :ink(cell_part, draft) => ink_picker(edit app, cell_part, draft)
     :help => help(edit app)
+    :unsaved => unsaved(edit app)
+    :overwrite => overwrite(edit app)
   }
 }
 
@@ -109,6 +111,27 @@ fn help(edit app: App) {
       }
     })
 
+    close_on_escape(edit app)
+  })
+}
+
+fn unsaved(edit app: App) {
+  ui.dialog("unsaved", "Unsaved work", gap: 1, () => {
+    ui.text("Save before you quit?")
+    if ui.is_pressed(:char('y'), help: "save and quit") {
+      app.save(overwrites: false)
+      app.has_quit = not app.has_unsaved_work()
+    }
+
+    if ui.is_pressed(:char('n'), help: "discard and quit") { app.has_quit = true }
+    close_on_escape(edit app)
+  })
+}
+
+fn overwrite(edit app: App) {
+  ui.dialog("overwrite", "The file has changed", gap: 1, () => {
+    ui.text("Overwrite it? Something else has written it since you opened or saved it.")
+    if ui.is_pressed(:char('y'), help: "overwrite") { app.save(overwrites: true) }
     close_on_escape(edit app)
   })
 }

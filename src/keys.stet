@@ -11,8 +11,10 @@ pub type Dialog =
   | layer_name(typed: Text)
   | ink(CellPart, draft: Ink)
   | help
+  | unsaved
+  | overwrite
 
-pub type Command = act(Action) | open(Dialog) | choose(CellPart) | quit
+pub type Command = act(Action) | open(Dialog) | choose(CellPart) | save | quit
 
 // `key` is a name that `Keystroke.read` accepts.
 pub data Binding { key: Text, help: Text, command: Command }
@@ -39,6 +41,7 @@ const drawing: List<Binding> = [
   Binding("i", "pick up ink", :act(:pick_up_ink)),
   Binding("u", "undo", :act(:undo)),
   Binding("U", "redo", :act(:redo)),
+  Binding("w", "save", :save),
   Binding("q", "quit", :quit),
   Binding("O", "solid ellipse", :act(:start_shape(:solid_ellipse))),
   Binding("R", "solid box", :act(:start_shape(:solid_box))),
@@ -104,6 +107,7 @@ const resizing: List<Binding> = [
 
 // These work in every mode, and have no hint.
 const anywhere: List<Binding> = [
+  Binding("ctrl+s", "save", :save),
   Binding("home", "left edge", :act(:move(:left, :to_edge))),
   Binding("end", "right edge", :act(:move(:right, :to_edge))),
   Binding("pageup", "top edge", :act(:move(:up, :to_edge))),

@@ -7,11 +7,19 @@ import screen_io { ScreenIo }
 import terminal
 import extra/term_ui as ui
 import ./app { App }
+import ./art_file
 import ./artwork { Artwork }
+import ./geometry { Length }
 import ./view
 
 // Paints banners and welcome screens in colored characters.
-data Options is cli.Cli {}
+data Options {
+  file: cli.File,   // the work to open, or to start if it doesn't exist
+  width: Length?,   // the columns of a new canvas (default 80)
+  height: Length?,  // the rows of a new canvas (default 20)
+}
+
+Options is cli.Cli { file as "FILE" }
 
 // A new canvas fills a terminal of 80 by 24, apart from the studio's own rows.
 const default_width = 80
@@ -34,9 +42,36 @@ fn run_on_screen(edit app: App) -> ui.Ending {
   ending
 }
 
+data AlreadySized {}
+
+fn open_artwork(options: Options) -> Artwork {
+  artwork = art_file.load(options.file.path()) catch io.Error { reason: :missing, .. } {
+    return Artwork(options.width else default_width, options.height else default_height)
+  }
+
+  if (options.width else artwork.width) != artwork.width
+      or (options.height else artwork.height) != artwork.height {
+    fail AlreadySized {}
+  }
+
+  artwork
+}
+
 fn main() -> u8 {
-  _ = cli.read<Options>("textart") catch e { return cli.report(e) }
-  var app = App(Artwork(default_width, default_height))
+  options = cli.read<Options>("textart") catch e { return cli.report(e) }
+  artwork = open_artwork(options) catch e {
+    return match e {
+      art_file.NotAnArtwork(_) =>
+        io.report(1, "textart: {options.file} isn't a textart file, or it's damaged")
+      AlreadySized(_) => io.report(
+        2,
+        "textart: --width and --height are for a new file. To resize this one, open it and press z",
+      )
+      io.Error(reason) => io.report(1, "textart: {reason}")
+    }
+  }
+
+  var app = App(options.file.path(), artwork)
   ending = run_on_screen(edit app) catch e {
     return io.report(1, "textart: can't use the terminal: {e}")
   }

@@ -1,38 +1,136 @@
-// These tests run the real main on a fake terminal. Time is simulated, so waiting takes no time.
-import sockets { FakeSignals }
-import system { FakeEnv, FakeLog, FakeStdin, FakeStdout }
-import unix { FakeTerminal }
+// These tests run the real main on a simulated machine, with a terminal and a disk.
+import extra/tui
+import server/scenarios {
+  CommandResult, HostProcess, becomes_true, read_file, read_file_bytes, run_command, set_disk_fault,
+  start_command, write_file,
+}
 
-with Env = FakeEnv.new(),
-  Log = FakeLog.new(),
-  Signals = FakeSignals.new(),
-  Stdin = FakeStdin { input: [], stays_open: true },
-  Stdout, Console = FakeStdout.new(),
-  Terminal = FakeTerminal.new()
+with scenarios
 
-test "q quits, and the terminal is put back" {
-  // If the q were lost, the program would rightly keep running.
-  run_as_written()
-  Stdin.after(1s, "b")
-  Stdin.after(2s, "q")
-  expect main() == 0 and Terminal.mode is :normal
-  expect Stdout.out.contains("dash")
+const leave_full_screen = "\x1b[?1049l"
+
+fn with_studio(scene: fn()) { scenarios.run(main, autostart: false, scene) }
+
+fn screen(studio: HostProcess) -> Text {
+  var pane = tui.Pane.new(80, 24, 0)
+  _ = pane.push(studio.terminal_output().bytes)
+  pane.frame(0).text()
+}
+
+// Types the keys, and waits for the screen to show the text.
+fn press(studio: HostProcess, keys: Str, expected: Str) {
+  studio.type_text(keys)
+  expect becomes_true(5s, () => screen(studio).contains(expected))
+}
+
+fn open(arguments: Str) -> HostProcess {
+  studio = start_command(arguments, has_terminal: true)
+  press(studio, "", "Pen up")
+  studio
+}
+
+fn leave(studio: HostProcess, keys: Str) {
+  studio.type_text(keys)
+  expect studio.wait_for_exit(5s) == 0
+  expect studio.terminal_output().contains(leave_full_screen)
+}
+
+test "q quits at once if nothing has changed, and the terminal is put back" {
+  with_studio(() => {
+    leave(open("art"), " uq")
+    expect read_file_bytes("art") is none
+  })
 }
 
 test "Ctrl-C isn't a success" {
-  run_as_written()
-  Stdin.after(1s, "\x03")
-  expect main() == 130
+  with_studio(() => {
+    studio = open("art")
+    studio.type_text("\x03")
+    expect studio.wait_for_exit(5s) == 130
+  })
 }
 
 test "the terminal is put back after SIGTERM" {
-  run_as_written()  // If the signal were lost, the program would rightly keep running.
-  Signals.after(1s, :term)
-  _ = main()
-  expect Terminal.mode is :normal and Signals.exit_signal == :term
+  with_studio(() => {
+    studio = open("art")
+    studio.signal(:term)
+    expect studio.wait_for_exit(5s) == 143
+    expect studio.terminal_output().contains(leave_full_screen)
+  })
 }
 
 test "it says so if there's no terminal" {
-  Terminal.attached = false
-  expect main() == 1 and Log.lines.any(line => line.contains("can't use the terminal"))
+  with_studio(() => {
+    result = run_command("art")
+    expect result.exit_code == 1 and result.stderr.contains("can't use the terminal")
+  })
+}
+
+test "the work opens again with its size, layers and stamps" {
+  with_studio(() => {
+    studio = open("art --width 9 --height 2")
+    press(studio, " vsnNTitle\rtHello\x1b", "art *")
+    press(studio, "w", "Saved")
+    leave(studio, "q")
+
+    again = open("art")
+    expect ["Hello", "Title (2/2)", "of 9×2"].all(text => screen(again).contains(text))
+    press(again, "s", "1. 1×1")
+  })
+}
+
+test "quitting with unsaved work asks first" {
+  (quit, answer) = (each("q", "\x03"), each("y", "n"))
+  with_studio(() => {
+    studio = open("art")
+    press(studio, "tHello\x1b{quit}", "Save before you quit?")
+    leave(studio, answer)
+    expect screen(open("art")).contains("Hello") == (answer == "y")
+  })
+}
+
+test "a save that fails keeps the earlier file, and the studio stays open" {
+  with_studio(() => {
+    studio = open("art")
+    press(studio, " w", "Saved")
+    earlier = read_file_bytes("art")
+    set_disk_fault(:full)
+    press(studio, "tHello\x1bqy", "Couldn't save")
+    expect read_file_bytes("art") == earlier
+    set_disk_fault(:ok)
+    leave(studio, "qy")
+    expect screen(open("art")).contains("Hello")
+  })
+}
+
+test "of two studios that save one file at once, one has to ask before it overwrites" {
+  with_studio(() => {
+    (first, second) = (open("art"), open("art"))
+    first.type_text("tFirst\x1bw")
+    second.type_text("tSecond\x1bw")
+    scenarios.wait(5s)
+    (asker, own, other) = if screen(first).contains("Saved") {
+      (second, "Second", "First")
+    } else {
+      (first, "First", "Second")
+    }
+
+    expect screen(asker).contains("Overwrite") and screen(open("art")).contains(other)
+    press(asker, "y", "Saved")
+    expect screen(open("art")).contains(own)
+  })
+}
+
+test "a file that isn't an artwork is refused, and so is a wrong size" {
+  with_studio(() => {
+    write_file("notes", "not art")
+    expect run_command("notes") == CommandResult {
+      exit_code: 1,
+      stderr: "textart: notes isn't a textart file, or it's damaged\n",
+    }
+
+    expect run_command("art --width 0").exit_code == 2
+    leave(open("art"), "wq")
+    expect run_command("art --height 5").exit_code == 2
+  })
 }

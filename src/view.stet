@@ -1,4 +1,5 @@
 // The screen: a title bar, the canvas, the pen's settings, and two rows of hints.
+import unicode
 import extra/term_ui as ui
 import extra/tui { Run }
 import ./app { App }
@@ -27,6 +28,14 @@ pub fn show(edit app: App) {
 
   dialogs.show(edit app)
   ui.on_event(event => app.handle(event))
+
+  // Ctrl-C would otherwise end the program at once.
+  ui.intercept_keys(event => {
+    should_ask = event is :key(:char('c'), :ctrl) and app.has_unsaved_work()
+    if should_ask { app.run(:quit) }
+    should_ask
+  })
+
   if app.has_quit { ui.quit() }
 }
 
@@ -34,6 +43,8 @@ fn title_bar(app: App, workspace: Workspace) {
   ui.row(gap: 2, padding: (1, 0), style: styles.chosen, () => {
     ui.label(mode_name(app.studio.mode), style: tui.Style { bold: true })
     ui.label(layer_summary(workspace), width: :fill)
+    name = unicode.truncate_start(app.path.display(), 22)
+    ui.label(if app.has_unsaved_work() { "{name} *" } else { name })
     ui.label(
       "{workspace.pen.x + 1},{workspace.pen.y + 1} of {workspace.artwork.width}×{workspace.artwork.height}"
     )

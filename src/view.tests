@@ -1,7 +1,10 @@
 // These tests type keys into the view, with no terminal.
+import system { FakeDisk }
 import ./artwork { Artwork }
 import ./cell { Cell }
 import ./pictures { sketch }
+
+with Fs, Disk, FileInfo, FileControl = FakeDisk.new()
 
 const right = "\x1b[C"
 const left = "\x1b[D"
@@ -13,7 +16,7 @@ const page_down = "\x1b[6~"
 type Player { app: App, session: ui.Session }
 
 fn Player.new(width: Int, height: Int) -> Player {
-  Player { app: App(Artwork(width, height)), session: ui.Session.new((80, 24)) }
+  Player { app: App("art", Artwork(width, height)), session: ui.Session.new((80, 24)) }
 }
 
 // Types the keys, and returns the screen.

@@ -1,0 +1,33 @@
+// The file that an artwork is kept in.
+import bytes
+import io
+import ./artwork { Artwork }
+
+pub data NotAnArtwork {}
+
+// Something else has written the file since this studio last read or saved it.
+pub data ChangedElsewhere {}
+
+fn encode(artwork: Artwork) -> List<u8> {
+  claim decode(result) == artwork
+
+  bytes.encode(artwork)
+}
+
+fn decode(contents: [u8]) -> Artwork? { bytes.try_decode<Artwork>(contents) }
+
+pub fn load(path: Path) -> Artwork { decode(io.read(path)) else fail NotAnArtwork {} }
+
+// Replaces the file in one step. If it holds something other than the `expected` work, it's left
+// alone, unless this `overwrites`.
+pub fn save(path: Path, artwork: Artwork, expected: Artwork, overwrites: Bool = false) {
+  io.update(path, contents => {
+    if not overwrites and contents is some(existing) {
+      // It may hold this very work, if an earlier save failed only when it was syncing.
+      found = decode(existing)
+      if found != expected and found != artwork { fail ChangedElsewhere {} }
+    }
+
+    encode(artwork)
+  })
+}
