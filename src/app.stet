@@ -3,6 +3,7 @@ import io
 import extra/tui
 import ./art_file
 import ./artwork { Artwork }
+import ./export
 import ./geometry { Point }
 import ./keys { Command, Dialog }
 import ./studio { Action, Studio }
@@ -43,6 +44,7 @@ pub fn App.run(edit self, command: Command) {
     :open(dialog) => @dialog = dialog
     :choose(cell_part) => @dialog = :ink(cell_part, @studio.ink)
     :save => @save(overwrites: false)
+    :export => @export()
     :quit => if @has_unsaved_work() { @dialog = :unsaved } else { @has_quit = true }
   }
 }
@@ -67,4 +69,14 @@ pub fn App.save(edit self, overwrites: Bool) {
 
   @saved = artwork
   @notice = "Saved {@path.display()}"
+}
+
+fn App.export(edit self) {
+  path: Path = "{@path}.ans"
+  io.save(path, export.colored_text(@studio.workspace.artwork.flattened())) catch e {
+    @notice = "Couldn't export {e}"
+    return
+  }
+
+  @notice = "Exported {path.display()}"
 }

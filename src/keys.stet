@@ -14,7 +14,7 @@ pub type Dialog =
   | unsaved
   | overwrite
 
-pub type Command = act(Action) | open(Dialog) | choose(CellPart) | save | quit
+pub type Command = act(Action) | open(Dialog) | choose(CellPart) | save | export | quit
 
 // `key` is a name that `Keystroke.read` accepts.
 pub data Binding { key: Text, help: Text, command: Command }
@@ -42,6 +42,7 @@ const drawing: List<Binding> = [
   Binding("u", "undo", :act(:undo)),
   Binding("U", "redo", :act(:redo)),
   Binding("w", "save", :save),
+  Binding("e", "export", :export),
   Binding("q", "quit", :quit),
   Binding("O", "solid ellipse", :act(:start_shape(:solid_ellipse))),
   Binding("R", "solid box", :act(:start_shape(:solid_box))),

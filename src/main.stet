@@ -9,15 +9,17 @@ import extra/term_ui as ui
 import ./app { App }
 import ./art_file
 import ./artwork { Artwork }
+import ./export
 import ./geometry { Length }
 import ./view
 
 // Paints banners and welcome screens in colored characters.
 data Options {
   file: cli.File,   // the work to open, or to start if it doesn't exist
+  print: Bool,      // print the work as colored text, without opening the studio
   width: Length?,   // the columns of a new canvas (default 80)
   height: Length?,  // the rows of a new canvas (default 20)
-}
+} where not print or (width is none and height is none), "--print doesn't take a size"
 
 Options is cli.Cli { file as "FILE" }
 
@@ -45,6 +47,7 @@ fn run_on_screen(edit app: App) -> ui.Ending {
 data AlreadySized {}
 
 fn open_artwork(options: Options) -> Artwork {
+  if options.print { return art_file.load(options.file.path()) }
   artwork = art_file.load(options.file.path()) catch io.Error { reason: :missing, .. } {
     return Artwork(options.width else default_width, options.height else default_height)
   }
@@ -69,6 +72,14 @@ fn main() -> u8 {
       )
       io.Error(reason) => io.report(1, "textart: {reason}")
     }
+  }
+
+  if options.print {
+    io.write_stdout(export.colored_text(artwork.flattened())) catch e {
+      return io.report(1, "textart: {e}")
+    }
+
+    return 0
   }
 
   var app = App(options.file.path(), artwork)

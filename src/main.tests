@@ -134,3 +134,25 @@ test "a file that isn't an artwork is refused, and so is a wrong size" {
     expect run_command("art --height 5").exit_code == 2
   })
 }
+
+test "the export has the visible layers, and is the same from the studio and from --print" {
+  with_studio(() => {
+    write_file("/club/readme", "")
+    studio = open("/club/art")
+    press(studio, "c\x1b[C\x1b[C\rtHi all\x1bn he", "Exported")
+    leave(studio, "qy")
+    expected = "\x1b[31mHi all\x1b[0m\n"
+    expect read_file("/club/art.ans") == expected
+    expect run_command("/club/art --print") == CommandResult { stdout: expected }
+    expect run_command("/club/art --print --width 3").exit_code == 2
+    expect run_command("missing --print").exit_code == 1
+  })
+}
+
+test "an export that fails says so" {
+  with_studio(() => {
+    studio = open("art")
+    set_disk_fault(:full)
+    press(studio, " e", "Couldn't export")
+  })
+}
