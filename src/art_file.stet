@@ -31,3 +31,19 @@ pub fn save(path: Path, artwork: Artwork, expected: Artwork, overwrites: Bool = 
     encode(artwork)
   })
 }
+
+// Keeps work that the user had no chance to save, beside its file and under a name that's free, and
+// returns that name.
+pub fn rescue(path: Path, artwork: Artwork) -> Path {
+  contents = encode(artwork)
+  var number = 1
+  loop {
+    copy_path: Path = "{path}.rescued-{number}"
+    io.save_new(copy_path, contents) catch io.Error { reason: :exists, .. } {
+      number += 1
+      continue
+    }
+
+    return copy_path
+  }
+}

@@ -30,8 +30,9 @@ const default_height = 20
 // How long the program has to finish after a signal such as SIGTERM.
 const time_to_stop = 5s
 
-// Takes over the terminal, runs the view until it ends, and then puts the terminal back.
-fn run_on_screen(edit app: App) -> ui.Ending {
+// Takes over the terminal, runs the view until it ends, and then puts the terminal back. Returns
+// the exit code.
+fn run_on_screen(edit app: App) -> u8 {
   (ending, received) = terminal.full_screen(time_to_stop, screen => with ScreenIo = screen.io() {
     options = ui.Options { uses_mouse: false, uses_alt: false }
     ui.run(edit app, options, (edit draft, edit provider) => with ui.View = edit provider {
@@ -41,7 +42,10 @@ fn run_on_screen(edit app: App) -> ui.Ending {
 
   // If a signal stopped the program, it exits by that signal once main has returned.
   if received is some(signal) { Signals.exit_with_signal(signal) }
-  ending
+  match ending {
+    :quit => 0
+    :interrupted => 130  // as a shell reports Ctrl-C
+  }
 }
 
 data AlreadySized {}
@@ -83,13 +87,16 @@ fn main() -> u8 {
   }
 
   var app = App(options.file.path(), artwork)
-  ending = run_on_screen(edit app) catch e {
-    return io.report(1, "textart: can't use the terminal: {e}")
+  exit_code = run_on_screen(edit app) catch e {
+    io.report(1, "textart: can't use the terminal: {e}")
   }
 
-  // Save the user's work however it ended, but act on what they chose only after a quit.
-  match ending {
-    :quit => 0
-    :interrupted => 130  // as a shell reports Ctrl-C
+  if app.has_quit or not app.has_unsaved_work() { return exit_code }
+
+  // The terminal closed or a signal came, so there was no chance to ask.
+  rescued = art_file.rescue(app.path, app.studio.workspace.artwork) catch e {
+    return io.report(1, "textart: your unsaved work was lost: {e}")
   }
+
+  io.report(exit_code, "textart: your unsaved work is in {rescued.display()}")
 }

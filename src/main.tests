@@ -156,3 +156,19 @@ test "an export that fails says so" {
     press(studio, " e", "Couldn't export")
   })
 }
+
+test "a signal's unsaved work is rescued, without replacing an earlier rescue" {
+  with_studio(() => {
+    for word in ["First", "Second"] {
+      studio = open("art")
+      press(studio, "t{word}", word)
+      studio.signal(:term)
+      expect studio.wait_for_exit(5s) == 143
+      expect studio.terminal_output().contains("your unsaved work is in")
+    }
+
+    expect run_command("art.rescued-1 --print").stdout == "First\n"
+    expect run_command("art.rescued-2 --print").stdout == "Second\n"
+    expect read_file_bytes("art") is none
+  })
+}
