@@ -84,7 +84,7 @@ fn ink_picker(edit app: App, cell_part: CellPart, take draft: Ink) {
 
     ui.styled_text(styles.ink_sample(draft))
     if cell_part is :character {
-      ui.label("You can also type any character.", style: styles.muted)
+      ui.label("You can also type or paste any character.", style: styles.muted)
     }
 
     app.dialog = :ink(cell_part, draft)
@@ -116,7 +116,7 @@ fn help(edit app: App) {
 }
 
 fn unsaved(edit app: App) {
-  ui.dialog("unsaved", "Unsaved work", gap: 1, () => {
+  ui.dialog("unsaved", "Unsaved work", width: :fixed(56), gap: 1, () => {
     ui.text("Save before you quit?")
     if ui.is_pressed(:char('y'), help: "save and quit") {
       app.save(overwrites: false)

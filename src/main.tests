@@ -172,3 +172,10 @@ test "a signal's unsaved work is rescued, without replacing an earlier rescue" {
     expect read_file_bytes("art") is none
   })
 }
+
+test "a new file's folder has to exist" {
+  with_studio(() => {
+    result = run_command("nowhere/art")
+    expect result.exit_code == 1 and result.stderr.contains("no such file or folder")
+  })
+}

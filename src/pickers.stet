@@ -70,14 +70,20 @@ pub fn color_chart(edit color: Color) {
   })
 }
 
-// Shows the chart with `glyph` marked. The arrow keys change it, and so does typing a character.
+// Shows the chart with `glyph` marked. The arrow keys change it, and so does a typed or pasted
+// character.
 pub fn glyph_chart(edit glyph: Glyph) {
   start = position_in(glyph_rows, Char(glyph))
   var marker = copy start
   steer(glyph_rows, edit marker)
   if marker != start { glyph = glyph_rows[marker.y][marker.x] }
   ui.on_event(event => {
-    :key(:char(typed), :plain) = event else return false
+    typed = match event {
+      :key(:char(character), :plain) => character
+      :paste(text) => text.char_list().first() else return false
+      else => return false
+    }
+
     if is_glyph(typed) { glyph = typed }
     true
   })

@@ -156,3 +156,11 @@ test "the help shows every key on a small terminal, and keys don't paint through
   for binding in keys.bindings(:pen_up) { expect screen.contains("{binding.key} {binding.help}") }
   expect not player.press("\x1b").text().contains("Keys") and player.canvas() == "."
 }
+
+test "a character that isn't in the chart can be pasted into it, if it fits a cell" {
+  var player = Player(1, 1)
+  player.press("g")
+  player.session.send_event(:paste("♞"))
+  player.press("漢\r ")
+  expect player.canvas() == "♞"
+}
