@@ -1,4 +1,7 @@
 import system { FakeDisk }
+import ./artwork { Layer }
+import ./export
+import ./pictures { Sample, picture }
 
 with Fs, Disk, FileInfo, FileControl = FakeDisk.new()
 
@@ -11,4 +14,27 @@ test "a power cut during a save leaves the old work or the new" {
   Disk.restart(each(0..10))
   found = load("art")
   expect found == later or (not is_saved and found == earlier)
+}
+
+test "a damaged file is refused, or else prints nothing but glyphs and color codes" (
+  sample: Sample,
+  position: u16,
+  new_byte: u8?,
+) {
+  grid = sample.grid()
+  layers: List<Layer> = [Layer { name: "Sky", grid }]
+  var contents = encode(Artwork { width: grid.width, height: grid.height, layers, stamps: [grid] })
+  index = Int(position) % contents.size
+  if new_byte is some(byte) { contents[index] = byte } else { contents.truncate(index) }
+  artwork = decode(contents) else return
+  expect new_byte is not none
+  text = export.colored_text(artwork.flattened()).replace("\x1b[", "").replace("\n", "")
+  expect text.char_list().all(character => not character.is_unsafe_to_print())
+}
+
+test "a file can't smuggle an escape character into a cell" {
+  layers: List<Layer> = [Layer { name: "Sky", grid: picture("Z") }]
+  contents = encode(Artwork { width: 1, height: 1, layers, stamps: [] })
+  expect decode(contents.replace("Z", "Y"))?.layers.first()?.grid == picture("Y")
+  expect decode(contents.replace("Z", "\x1b")) is none
 }

@@ -49,5 +49,7 @@ pub fn Artwork.add_layer(edit self, position: Size) {
 pub fn Artwork.resized(take self, width: Length, height: Length) -> Artwork {
   area = Area { corner: Point(0, 0), width, height }
   layers = @layers.map(layer => Layer { ..layer, grid: layer.grid.crop(area) })
+
+  // allow(slow-guard): It compares two numbers for each layer, which has just been copied whole.
   Artwork { ..self, width, height, layers }
 }

@@ -1,4 +1,5 @@
 // These tests type keys into the view, with no terminal.
+import random
 import system { FakeDisk }
 import ./artwork { Artwork }
 import ./cell { Cell }
@@ -163,4 +164,44 @@ test "a character that isn't in the chart can be pasted into it, if it fits a ce
   player.session.send_event(:paste("♞"))
   player.press("漢\r ")
   expect player.canvas() == "♞"
+}
+
+// The keys that aren't single characters, with the most useful ones repeated.
+const special_keys: List<Text> = [
+  right,
+  right,
+  down,
+  down,
+  left,
+  "\x1b[A",
+  "\x1b[1;2C",
+  "\x1b[1;2A",
+  home,
+  end,
+  page_down,
+  "\r",
+  "\r",
+  "\r",
+  "\x1b",
+  "\x1b",
+  "\x7f",
+]
+
+type ScreenLength = Int where 1 <= it <= 30
+
+test "no run of keys, on a screen of any size, panics or does what undo can't take back" (
+  seed: u64,
+  columns: ScreenLength,
+  rows: ScreenLength,
+) {
+  choices = special_keys + keys.bindings(:pen_up).map(binding => binding.key.replace("space", " "))
+  var player = Player(6, 4), rng = random.new(seed)
+  player.session.resize((columns, rows))
+  for _ in 0..100 { player.press(choices[rng.below(choices.size)]) }
+  player.app.studio.apply(:cancel)
+  loop {
+    player.app.studio.apply(:undo) catch :nothing_to_undo { break }
+  }
+
+  expect player.app.studio.workspace.artwork == Artwork(6, 4)
 }
