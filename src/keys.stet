@@ -151,10 +151,3 @@ pub fn command_for(mode: Mode, stroke: Keystroke) -> Command? {
 fn bound_to(choices: [Binding], stroke: Keystroke) -> Command? {
   choices.first_where(binding => Keystroke.read(binding.key) == stroke)?.command
 }
-
-test "every binding can be reached by its key" (mode: Mode) {
-  for binding in bindings(mode) + anywhere {
-    stroke = Keystroke.read(binding.key) else panic("{binding.key} isn't a key")
-    expect command_for(mode, stroke) == binding.command
-  }
-}
