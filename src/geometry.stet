@@ -9,7 +9,7 @@ pub fn Point.plus(self, offset: Point) -> Point { Point(@x + offset.x, @y + offs
 pub fn Point.minus(self, offset: Point) -> Point { Point(@x - offset.x, @y - offset.y) }
 
 // A width or a height, in cells.
-pub type Length = Size where it >= 1
+pub type Length = Int where 1 <= it <= Size.largest()
 
 // `corner` is the top left cell.
 pub data Area { corner: Point, width: Length, height: Length }
