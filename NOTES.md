@@ -17,3 +17,21 @@
 5. The export prints the picture that I see, has no color code that could be left out, and leaves my
    terminal in its usual colors.
 6. I never lose work without being asked: any change can be undone, and quitting asks first.
+
+## Other rules
+- A space with no background is see-through, and a character with no background takes the one
+  beneath it. That holds between layers and in a drop. A space has no foreground.
+- Painting, filling and selecting look only at the current layer. Picking up ink takes what's seen.
+- A hidden layer isn't exported, and can't be painted on, selected from or dropped on.
+- Whatever is painted, typed or dropped beyond an edge is cut off. So is what a resize leaves out.
+- A selection with nothing in it can't be lifted or kept, and a stamp isn't kept twice.
+- Flipping a stamp flips the floating copy, and not the one on the shelf.
+- There's no undo while a selection floats, and a save then keeps it where it was lifted from.
+- A box that's drawn with a line-drawing character gets that family's sides and corners.
+- Wide characters, combining marks and control characters, tabs included, are refused.
+- The export leaves out blank cells at the end of a row and blank rows at the bottom. It replaces
+  FILE.ans without asking.
+- A save asks first if something else has written the file in the meantime.
+- If the terminal closes or a signal comes, unsaved work goes to FILE.rescued-N, which opens like any
+  other file. A SIGKILL or a power cut loses what wasn't saved.
+- Only memory limits the canvas, the layers, the stamps and undo. The undo history isn't saved.

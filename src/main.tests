@@ -179,3 +179,24 @@ test "a new file's folder has to exist" {
     expect result.exit_code == 1 and result.stderr.contains("no such file or folder")
   })
 }
+
+test "the README's first banner" {
+  (up, down, right, left) = ("\x1b[A", "\x1b[B", "\x1b[C", "\x1b[D")
+  (home, end, page_down, shift_right) = ("\x1b[H", "\x1b[F", "\x1b[6~", "\x1b[1;2C")
+  with_studio(() => {
+    studio = open("welcome.art --width 30 --height 3")
+    studio.type_text("g{down}{down}\rc{left}{left}\r")
+    studio.type_text("r{end}{page_down}\r")
+    studio.type_text("{home}{up}{right}{right}t<(/\x1b")
+    studio.type_text("{left}v{left}{left}s")
+    studio.type_text("s\rh{end}{left}{left}\r")
+    studio.type_text("{home}{shift_right}tWelcome, club!\x1b")
+    leave(studio, "weq")
+    expect read_file("welcome.art.ans") == """
+      \x1b[96m╔════════════════════════════╗
+      ║ <(/   Welcome, club!   \\)> ║
+      ╚════════════════════════════╝\x1b[0m
+
+      """
+  })
+}
