@@ -2,6 +2,7 @@ import extra/tui
 import ./cell { Cell }
 import ./geometry { Point }
 import ./pictures { Sample, picture }
+import ./screens
 
 fn grid_of(width: Int, cells: [Cell]) -> Grid {
   Grid.filled_by(width, cells.size / width, point => cells[point.y * width + point.x])
@@ -23,31 +24,11 @@ test "only the color that changes is written, in its shortest form" {
     == "\x1b[91;44ma\x1b[48;5;200mb\x1b[39mc\x1b[38;5;16;49md\x1b[0m\n"
 }
 
-fn color_index(color: tui.Color) -> Color {
-  if color is :usual { return none }
-  if color is :numbered(index) { return index }
-  named: [tui.Color; 8] = [:black, :red, :green, :yellow, :blue, :magenta, :cyan, :white]
-  u8(named.find(color) else panic("the color isn't indexed"))
-}
-
 // Prints the text in the library's terminal emulator, and returns what's on its screen.
 fn printed(text: Str) -> Grid {
-  var pane = tui.Pane.new(8, 8, 0), screen = Grid(8, 8)
+  var pane = tui.Pane.new(8, 8, 0)
   _ = pane.push(text.replace("\n", "\r\n"))
-  for y, runs in pane.frame(0).runs() {
-    var x = 0
-    for run in runs {
-      for glyph in run.text.chars {
-        screen.set(
-          Point(x, y),
-          Cell(glyph, color_index(run.style.color), color_index(run.style.background)),
-        )
-        x += 1
-      }
-    }
-  }
-
-  screen
+  screens.cells(pane.frame(0))
 }
 
 fn on_screen(grid: Grid) -> Grid { Grid.filled_by(8, 8, point => grid.at(point)) }

@@ -4,18 +4,30 @@ import server/scenarios {
   CommandResult, HostProcess, becomes_true, read_file, read_file_bytes, run_command, set_disk_fault,
   start_command, write_file,
 }
+import ./geometry { Area, Point }
+import ./screens
 
 with scenarios
 
 const leave_full_screen = "\x1b[?1049l"
+const up = "\x1b[A"
+const down = "\x1b[B"
+const right = "\x1b[C"
+const left = "\x1b[D"
+const home = "\x1b[H"
+const end = "\x1b[F"
+const page_down = "\x1b[6~"
+const shift_right = "\x1b[1;2C"
 
 fn with_studio(scene: fn()) { scenarios.run(main, autostart: false, scene) }
 
-fn screen(studio: HostProcess) -> Text {
+fn frame(studio: HostProcess) -> tui.Frame {
   var pane = tui.Pane.new(80, 24, 0)
   _ = pane.push(studio.terminal_output().bytes)
-  pane.frame(0).text()
+  pane.frame(0)
 }
+
+fn screen(studio: HostProcess) -> Text { frame(studio).text() }
 
 // Types the keys, and waits for the screen to show the text.
 fn press(studio: HostProcess, keys: Str, expected: Str) {
@@ -181,8 +193,6 @@ test "a new file's folder has to exist" {
 }
 
 test "the README's first banner" {
-  (up, down, right, left) = ("\x1b[A", "\x1b[B", "\x1b[C", "\x1b[D")
-  (home, end, page_down, shift_right) = ("\x1b[H", "\x1b[F", "\x1b[6~", "\x1b[1;2C")
   with_studio(() => {
     studio = open("welcome.art --width 30 --height 3")
     studio.type_text("g{down}{down}\rc{left}{left}\r")
@@ -198,5 +208,97 @@ test "the README's first banner" {
       ╚════════════════════════════╝\x1b[0m
 
       """
+  })
+}
+
+// The tests below are about the backgrounds that the terminal shows.
+
+const small_canvas = Area { corner: Point(0, 1), width: 12, height: 3 }
+const all_red = "rrrrrrrrrrrr|rrrrrrrrrrrr|rrrrrrrrrrrr"
+const no_background = "............|............|............"
+
+fn open_with_red_background(width: Int = 12, height: Int = 3) -> HostProcess {
+  studio = open("art --width {width} --height {height}")
+  press(studio, "C{right}{right}\r", "none on 1  effect")
+  studio
+}
+
+fn backgrounds_after(studio: HostProcess, keys: Str, area: Area = small_canvas) -> Text {
+  studio.type_text(keys)
+  scenarios.wait(1s)
+  screens.backgrounds(frame(studio), area)
+}
+
+test "a typed space shows its background" {
+  with_studio(() => {
+    studio = open_with_red_background()
+    expect backgrounds_after(studio, "ta b\x1b") == "rrr.........|............|............"
+  })
+}
+
+test "a backdrop of spaces shows, and does again after a redo and when the file is opened" {
+  with_studio(() => {
+    studio = open_with_red_background()
+    expect backgrounds_after(studio, "g \rf") == all_red
+    expect backgrounds_after(studio, "u") == no_background
+    expect backgrounds_after(studio, "U") == all_red
+    leave(studio, "wq")
+    expect backgrounds_after(open("art"), "") == all_red
+  })
+}
+
+test "a backdrop shows through the layer above it, until it's hidden" {
+  with_studio(() => {
+    studio = open_with_red_background()
+    expect backgrounds_after(studio, "g \rfnC{left}{left}\rtH i\x1b") == all_red
+    expect screen(studio).lines()[1].starts_with("H i ")
+    expect backgrounds_after(studio, "[h") == no_background
+    expect screen(studio).lines()[1].starts_with("H i ")
+  })
+}
+
+test "a shape of spaces shows while it's being placed" {
+  with_studio(() => {
+    studio = open_with_red_background()
+    expect backgrounds_after(studio, "g \rR{right}{right}{down}")
+      == "rrr.........|rrr.........|............"
+    expect backgrounds_after(studio, "\x1b") == no_background
+  })
+}
+
+test "a stamp's spaces show on the shelf, and while it floats" {
+  with_studio(() => {
+    studio = open_with_red_background()
+    below_title = Area { corner: Point(0, 2), width: 80, height: 19 }
+    shelf = backgrounds_after(studio, "ta b  \x1b{home}v{right.repeat(4)}ss", below_title)
+    expect shelf.contains("rrrrr") and shelf.count("r") == 5
+    expect backgrounds_after(studio, "\r{down}") == "rrrrr.......|..rrrrr.....|............"
+  })
+}
+
+test "a backdrop reaches the edges of the screen" {
+  with_studio(() => {
+    studio = open_with_red_background(200, 50)
+    on_screen = Area { corner: Point(0, 1), width: 80, height: 20 }
+    for keys in ["g \rf", end, page_down] {
+      expect backgrounds_after(studio, keys, on_screen).count("r") == 80 * 20
+    }
+  })
+}
+
+test "selected spaces stand out from a backdrop" {
+  with_studio(() => {
+    studio = open_with_red_background()
+    expect backgrounds_after(studio, "g \rfv{right}") == "##rrrrrrrrrr|rrrrrrrrrrrr|rrrrrrrrrrrr"
+    expect backgrounds_after(studio, "\x1b") == all_red
+  })
+}
+
+test "a selection shows where it's empty" {
+  with_studio(() => {
+    studio = open("art --width 12 --height 3")
+    expect backgrounds_after(studio, "v{right.repeat(3)}{down}")
+      == "####........|####........|............"
+    expect backgrounds_after(studio, "\x1b") == no_background
   })
 }
