@@ -22,9 +22,8 @@ pub fn show(workspace: Workspace, selection: Area?, edit scroll: Point) {
         if point.x < artwork.width and point.y < artwork.height {
           cell = artwork.seen_at(point)
           is_selected = selection is some(area) and area.has(point)
-          frame.put_row(column, row, [
-            if is_selected { highlighted(cell) } else { styles.cell_run(cell) },
-          ])
+          run = if is_selected { highlighted(cell) } else { styles.cell_run(cell) }
+          frame.put(column, row, run.text, run.style)
         } else {
           frame.put(column, row, "·", styles.muted)
         }

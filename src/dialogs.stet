@@ -56,7 +56,10 @@ fn stamp_shelf(edit app: App, was_selected: Size) {
 fn picture(grid: Grid) {
   ui.canvas((edit frame) => {
     for y in 0..frame.rows {
-      frame.put_row(0, y, List.filled_by(frame.columns, x => styles.cell_run(grid.at(Point(x, y)))))
+      for x in 0..frame.columns {
+        run = styles.cell_run(grid.at(Point(x, y)))
+        frame.put(x, y, run.text, run.style)
+      }
     }
   })
 }
