@@ -17,10 +17,15 @@
 5. The export prints the picture that I see, has no color code that could be left out, and leaves my
    terminal in its usual colors.
 6. I never lose work without being asked: any change can be undone, and quitting asks first.
+7. When I'm not in the middle of a shape, a selection, a resize or a dialog, each cell of the canvas
+   that's on my screen has the character and colors that the export prints for it.
+8. I can see the whole rectangle that I'm selecting, also where it's empty.
 
 ## Other rules
 - A space with no background is see-through, and a character with no background takes the one
   beneath it. That holds between layers and in a drop. A space has no foreground.
+- A space's background shows wherever a picture does: on the canvas, in a shape that's being placed,
+  in a floating selection and on the shelf of stamps.
 - Painting, filling and selecting look only at the current layer. Picking up ink takes what's seen.
 - A hidden layer isn't exported, and can't be painted on, selected from or dropped on.
 - Whatever is painted, typed or dropped beyond an edge is cut off. So is what a resize leaves out.

@@ -56,8 +56,10 @@ Proved, for every input:
 Only tested:
 - The export shows the picture in a terminal emulator, leaks no color, and looks different if any one
   of its color codes is left out.
+- The canvas on the screen has the characters and colors that the export prints, and just the
+  selected cells are marked. That's tried with random pictures, keys and screen sizes.
 - Undo and redo, asking before a quit, and rescuing unsaved work after a signal.
-- Shapes, brushes, typing, layers, the screen, and which key does what.
+- Shapes, brushes, typing, layers, the rest of the screen, and which key does what.
 
 Checked at run time: a file that's opened has layers of one size, and only cells that are one column
 wide and safe to print.

@@ -1,8 +1,7 @@
-import extra/tui
 import ./cell { Cell }
 import ./geometry { Point }
 import ./pictures { Sample, picture }
-import ./screens
+import ./screens { printed }
 
 fn grid_of(width: Int, cells: [Cell]) -> Grid {
   Grid.filled_by(width, cells.size / width, point => cells[point.y * width + point.x])
@@ -22,13 +21,6 @@ test "only the color that changes is written, in its shortest form" {
   cells = [Cell('a', 9, 4), Cell('b', 9, 200), Cell('c', none, 200), Cell('d', 16, none)]
   expect colored_text(grid_of(4, cells))
     == "\x1b[91;44ma\x1b[48;5;200mb\x1b[39mc\x1b[38;5;16;49md\x1b[0m\n"
-}
-
-// Prints the text in the library's terminal emulator, and returns what's on its screen.
-fn printed(text: Str) -> Grid {
-  var pane = tui.Pane.new(8, 8, 0)
-  _ = pane.push(text.replace("\n", "\r\n"))
-  screens.cells(pane.frame(0))
 }
 
 fn on_screen(grid: Grid) -> Grid { Grid.filled_by(8, 8, point => grid.at(point)) }

@@ -26,10 +26,12 @@ pub fn Spot.cell(self) -> Cell {
   Cell(@glyph, color_index(@style.color), color_index(@style.background))
 }
 
-// The characters and colors of a whole screen.
-pub fn cells(frame: Frame) -> Grid {
-  rows = spots(frame)
-  Grid.filled_by(frame.columns, frame.rows, point => rows[point.y][point.x].cell())
+// Prints the text in the library's terminal emulator, and returns what's on its screen.
+pub fn printed(text: Str, columns: Int = 8, rows: Int = 8) -> Grid {
+  var pane = tui.Pane.new(columns, rows, 0)
+  _ = pane.push(text.replace("\n", "\r\n"))
+  screen = spots(pane.frame(0))
+  Grid.filled_by(columns, rows, point => screen[point.y][point.x].cell())
 }
 
 // Sketches an area's backgrounds, in rows that are separated by "|". A cell is "#" if it's in

@@ -1,9 +1,12 @@
 // These tests type keys into the view, with no terminal.
 import random
 import system { FakeDisk }
-import ./artwork { Artwork }
+import ./artwork { Artwork, Layer }
 import ./cell { Cell }
-import ./pictures { sketch }
+import ./export
+import ./geometry { Area, Point }
+import ./pictures { Sample, SampleLength, sketch }
+import ./screens
 
 with Fs, Disk, FileInfo, FileControl = FakeDisk.new()
 
@@ -187,6 +190,11 @@ const special_keys: List<Text> = [
   "\x7f",
 ]
 
+fn random_key(edit rng: random.Rng) -> Text {
+  choices = special_keys + keys.bindings(:pen_up).map(binding => binding.key.replace("space", " "))
+  choices[rng.below(choices.size)]
+}
+
 type ScreenLength = Int where 1 <= it <= 30
 
 test "no run of keys, on a screen of any size, panics or does what undo can't take back" (
@@ -194,14 +202,51 @@ test "no run of keys, on a screen of any size, panics or does what undo can't ta
   columns: ScreenLength,
   rows: ScreenLength,
 ) {
-  choices = special_keys + keys.bindings(:pen_up).map(binding => binding.key.replace("space", " "))
   var player = Player(6, 4), rng = random.new(seed)
   player.session.resize((columns, rows))
-  for _ in 0..100 { player.press(choices[rng.below(choices.size)]) }
+  for _ in 0..100 { player.press(random_key(edit rng)) }
   player.app.studio.apply(:cancel)
   loop {
     player.app.studio.apply(:undo) catch :nothing_to_undo { break }
   }
 
   expect player.app.studio.workspace.artwork == Artwork(6, 4)
+}
+
+// The title bar, the pen's settings and the hints take four of the screen's rows.
+const rows_of_bars = 4
+
+test "a terminal shows what the export prints, and marks just the selected cells" (
+  sample: Sample,
+  room_across: SampleLength,
+  room_down: SampleLength,
+  seed: u64,
+) {
+  grid = sample.grid()
+  artwork = Artwork { ..Artwork(grid.width, grid.height), layers: [Layer { name: "Sample", grid }] }
+  size = (room_across, room_down + rows_of_bars)
+  var player = Player { app: App("art", artwork), session: ui.Session.new(size) }
+  var display = tui.Display.new(tui.Modes {}), terminal = tui.Pane.new(size.0, size.1, 0)
+  var rng = random.new(seed)
+  for step in 0..60 {
+    // Random keys would mostly stay in a dialog or a shape, so this often leaves it.
+    key = if step % 6 == 0 { "\x1b" } else { random_key(edit rng) }
+    _ = terminal.push(display.draw(player.press(key)).bytes)
+    studio = player.app.studio
+    if player.app.dialog is not none
+        or studio.mode is :shaping(_, _) | :floating(_) | :resizing(_, _) {
+      continue
+    }
+
+    picture = studio.workspace.artwork.flattened()
+    printed = screens.printed(export.colored_text(picture), picture.width, picture.height + 1)
+    spots = screens.spots(terminal.frame(0))
+    for place in Area { corner: Point(0, 0), width: room_across, height: room_down }.points() {
+      (point, spot) = (place.plus(player.app.scroll), spots[place.y + 1][place.x])
+      if not picture.has(point) { continue }
+      is_selected = studio.selection() is some(area) and area.has(point)
+      expect spot.style.reverse == is_selected
+      if not is_selected { expect spot.cell() == printed.at(point) }
+    }
+  }
 }
