@@ -50,3 +50,64 @@ fn background_letter(spot: Spot) -> Text {
     else => "?"
   }
 }
+
+pub type Rgb = [Int; 3]
+
+// A terminal's usual colors, which a program doesn't know.
+pub table Theme | text: Rgb       | ground: Rgb {
+  dark          | [255, 255, 255] | [0, 0, 0]
+  soft_dark     | [192, 192, 192] | [40, 44, 52]
+  light         | [0, 0, 0]       | [255, 255, 255]
+  soft_light    | [60, 56, 54]    | [251, 241, 199]
+}
+
+// The 256 indexed colors, as xterm shows them.
+const xterm_colors: List<Rgb> = list_xterm_colors()
+
+fn list_xterm_colors() -> List<Rgb> {
+  var all: List<Rgb> = [[0, 0, 0], [205, 0, 0], [0, 205, 0], [205, 205, 0]]
+  all += [[0, 0, 238], [205, 0, 205], [0, 205, 205], [229, 229, 229]]
+  all += [[127, 127, 127], [255, 0, 0], [0, 255, 0], [255, 255, 0]]
+  all += [[92, 92, 255], [255, 0, 255], [0, 255, 255], [255, 255, 255]]
+  levels = [0, 95, 135, 175, 215, 255]
+  for red in levels {
+    for green in levels {
+      for blue in levels { all.push([red, green, blue]) }
+    }
+  }
+
+  for gray in 8..=238 by 10 { all.push([gray, gray, gray]) }
+  all
+}
+
+// How many quarters of its cell a character covers.
+table quarters(glyph: Char) -> Int {
+  ' '  => 0
+  '▒'  => 2
+  '▓'  => 3
+  '█'  => 4
+  else => 1
+}
+
+// The colors of a spot's four quarters, with those that its character covers first.
+fn Spot.look(self, theme: Theme) -> List<Rgb> {
+  text = color_index(@style.color).map(index => xterm_colors[index]) else theme.text
+  ground = color_index(@style.background).map(index => xterm_colors[index]) else theme.ground
+  List.filled_by(4, i => if (i < quarters(@glyph)) != @style.reverse { text } else { ground })
+}
+
+// Whether two spots have about the same colors in the same amounts.
+pub fn Spot.looks_like(self, other: Spot, theme: Theme) -> Bool {
+  (mine, theirs) = (@look(theme), other.look(theme))
+  are_close(mine, theirs) or are_close(mine, theirs.reversed())
+}
+
+fn are_close(a: [Rgb], b: [Rgb]) -> Bool {
+  for i, color in a {
+    for channel, level in color {
+      if (level - b[i][channel]).abs() > 32 { return false }
+    }
+  }
+
+  true
+}

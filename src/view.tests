@@ -5,8 +5,9 @@ import ./artwork { Artwork, Layer }
 import ./cell { Cell }
 import ./export
 import ./geometry { Area, Point }
+import ./ink { Ink }
 import ./pictures { Sample, SampleLength, sketch }
-import ./screens
+import ./screens { Theme }
 
 with Fs, Disk, FileInfo, FileControl = FakeDisk.new()
 
@@ -249,4 +250,18 @@ test "a terminal shows what the export prints, and marks just the selected cells
       if not is_selected { expect spot.cell() == printed.at(point) }
     }
   }
+}
+
+test "a selected cell is marked even if reverse video alone wouldn't change its look" {
+  var player = Player(1, 1)
+  player.app.studio.ink = each(
+    Ink { glyph: ' ', background: 15 },
+    Ink { glyph: '█', foreground: 1, background: 1 },
+    Ink { glyph: 'a', foreground: 0 },
+    Ink { glyph: '▒' },
+  )
+
+  plain = screens.spots(player.press(" "))[1][0]
+  selected = screens.spots(player.press("v"))[1][0]
+  expect not selected.looks_like(plain, :dark)
 }
