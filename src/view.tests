@@ -2,9 +2,10 @@
 import random
 import system { FakeDisk }
 import ./artwork { Artwork, Layer }
-import ./cell { Cell }
+import ./cell { Cell, Color, Glyph }
 import ./export
 import ./geometry { Area, Point }
+import ./grid { Grid }
 import ./ink { Ink }
 import ./pictures { Sample, SampleLength, sketch }
 import ./screens { Theme }
@@ -22,6 +23,11 @@ type Player { app: App, session: ui.Session }
 
 fn Player.new(width: Int, height: Int) -> Player {
   Player { app: App("art", Artwork(width, height)), session: ui.Session.new((80, 24)) }
+}
+
+fn Player.with_picture(grid: Grid, screen_size: (Int, Int)) -> Player {
+  artwork = Artwork { ..Artwork(grid.width, grid.height), layers: [Layer { name: "Sample", grid }] }
+  Player { app: App("art", artwork), session: ui.Session.new(screen_size) }
 }
 
 // Types the keys, and returns the screen.
@@ -223,10 +229,8 @@ test "a terminal shows what the export prints, and marks just the selected cells
   room_down: SampleLength,
   seed: u64,
 ) {
-  grid = sample.grid()
-  artwork = Artwork { ..Artwork(grid.width, grid.height), layers: [Layer { name: "Sample", grid }] }
   size = (room_across, room_down + rows_of_bars)
-  var player = Player { app: App("art", artwork), session: ui.Session.new(size) }
+  var player = Player.with_picture(sample.grid(), size)
   var display = tui.Display.new(tui.Modes {}), terminal = tui.Pane.new(size.0, size.1, 0)
   var rng = random.new(seed)
   for step in 0..60 {
@@ -264,4 +268,17 @@ test "a selected cell is marked even if reverse video alone wouldn't change its 
   plain = screens.spots(player.press(" "))[1][0]
   selected = screens.spots(player.press("v"))[1][0]
   expect not selected.looks_like(plain, :dark)
+}
+
+test "selecting a cell changes how it looks, in any two colors, on dark and light terminals" {
+  glyph: Glyph = each(' ', 'a', '░', '▒', '▓', '█')
+  colors: List<Color> = List.filled_by(257, i => u8.of(i))  // The last is none.
+  grid = Grid.filled_by(257, 257, point => Cell(glyph, colors[point.x], colors[point.y]))
+  var player = Player.with_picture(grid, (257, 257 + rows_of_bars))
+  plain = screens.spots(player.press(""))
+  selected = screens.spots(player.press("v{end}{page_down}"))
+  for point in player.app.studio.workspace.artwork.canvas().points() {
+    (before, after) = (plain[point.y + 1][point.x], selected[point.y + 1][point.x])
+    for theme in Theme.all { expect not after.looks_like(before, theme) }
+  }
 }
