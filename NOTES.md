@@ -5,7 +5,8 @@
   a fill stays inside a thin ellipse or a slanted line.
 - It doesn't list the respects in which cells can match. Here they are the character, the foreground
   color and the background color. With none chosen, every cell matches.
-- It doesn't say which terminals the export is for. Here it is UTF-8 with the 256 indexed colors.
+- It doesn't say which terminals the export is for. Here it is UTF-8 with the 256 indexed colors. A
+  terminal that reports fewer, or has NO_COLOR set, gets fewer on the screen, in spite of rule 7.
 
 ## Rules that must always hold
 1. A fill paints the cells that are connected to the starting cell and match it in the respects that
@@ -26,6 +27,8 @@
   beneath it. That holds between layers and in a drop. A space has no foreground.
 - A space's background shows wherever a picture does: on the canvas, in a shape that's being placed,
   in a floating selection and on the shelf of stamps.
+- A selected cell is shown in reverse video, with █ as ▒ and ▒ as ░. If its two colors might look
+  alike, another stands in for its foreground, on the screen only.
 - Painting, filling and selecting look only at the current layer. Picking up ink takes what's seen.
 - A hidden layer isn't exported, and can't be painted on, selected from or dropped on.
 - Whatever is painted, typed or dropped beyond an edge is cut off. So is what a resize leaves out.

@@ -2,6 +2,7 @@
 import extra/term_ui as ui
 import extra/tui
 import ./cell { Cell }
+import ./contrast
 import ./geometry { Area, Point }
 import ./styles
 import ./workspace { Workspace }
@@ -34,10 +35,17 @@ pub fn show(workspace: Workspace, selection: Area?, edit scroll: Point) {
   })
 }
 
-// A full block would vanish in reverse video, so it's shown as a shade.
+// Reverse video marks a cell only if its two colors differ. A full block would vanish in it, and a
+// half shade would look the same, so each is shown as a lighter shade.
 fn highlighted(cell: Cell) -> tui.Run {
-  glyph = if cell.glyph == '█' { '▒' } else { cell.glyph }
-  tui.Run { text: "{glyph}", style: tui.Style { ..styles.of_cell(cell), reverse: true } }
+  glyph = match cell.glyph {
+    '█' => '▒'
+    '▒' => '░'
+    else => cell.glyph
+  }
+
+  color = styles.screen_color(contrast.distinct_foreground(cell.foreground, cell.background))
+  tui.Run { text: "{glyph}", style: tui.Style { ..styles.of_cell(cell), color, reverse: true } }
 }
 
 // Scrolls along one axis by as little as will show the pen and waste no room.
