@@ -58,7 +58,8 @@ Only tested:
   of its color codes is left out.
 - The canvas on the screen has the characters and colors that the export prints, and just the
   selected cells are marked. That's tried with random pictures, keys and screen sizes.
-- Selecting a cell changes how it looks, for every pair of xterm's colors, on dark and light terminals.
+- Selecting a cell changes how it looks, for every pair of xterm's colors, on dark and light
+  terminals.
 - Undo and redo, asking before a quit, and rescuing unsaved work after a signal.
 - Shapes, brushes, typing, layers, the rest of the screen, and which key does what.
 

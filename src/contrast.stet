@@ -1,5 +1,4 @@
 // Which of a terminal's colors can be told apart.
-import arrays
 import ./cell { Color }
 
 const black: u8 = 16
@@ -31,8 +30,14 @@ fn channels(index: u8) -> [Int; 3] {
     7 => [229; 3]
     8 => [127; 3]
     12 => [92, 92, 255]
-    0..=15 => arrays.map([1, 2, 4], bit => n / bit % 2 * if n < 8 { 205 } else { 255 })
-    16..=231 => arrays.map([36, 6, 1], place => [0, 95, 135, 175, 215, 255][(n - 16) / place % 6])
+    0..=15 => {
+      level = if n < 8 { 205 } else { 255 }
+      [n % 2 * level, n / 2 % 2 * level, n / 4 % 2 * level]
+    }
+    16..=231 => {
+      (levels, in_cube) = ([0, 95, 135, 175, 215, 255], n - 16)
+      [levels[in_cube / 36], levels[in_cube / 6 % 6], levels[in_cube % 6]]
+    }
     else => [8 + 10 * (n - 232); 3]
   }
 }
