@@ -36,6 +36,18 @@ pub fn Artwork.seen_at(self, point: Point) -> Cell {
 
 pub fn Artwork.flattened(self) -> Grid { Grid.filled_by(@width, @height, point => @seen_at(point)) }
 
+// Whether this has the size, the stamps and the stack of layers that `before` has, whatever the
+// layers' cells hold.
+pub spec fn Artwork.differs_only_in_cells(self, before: Artwork) -> Bool {
+  @width == before.width
+    and @height == before.height
+    and @stamps == before.stamps
+    and @layers.size == before.layers.size
+    and every i, layer in @layers {
+      layer.name == before.layers[i].name and layer.is_visible == before.layers[i].is_visible
+    }
+}
+
 // Inserts a blank layer, under a name that no other has.
 pub fn Artwork.add_layer(edit self, position: Size) {
   require position <= @layers.size

@@ -71,6 +71,22 @@ pub fn Studio.apply(edit self, action: Action) {
   // Nor does lifting it.
   claim if action is :lift | :lift_copy { @workspace.artwork == old @workspace.artwork }
 
+  // A fill inks the region around the pen, and leaves the other layers and the stamps alone. It's
+  // refused only on a hidden layer.
+  claim if action is :fill and old @mode is not :floating(_) {
+    succeeds == (old @workspace).is_on_visible_layer()
+  }
+
+  claim if action is :fill and old @mode is not :floating(_) and succeeds {
+    @workspace.differs_only_in_grid(old @workspace)
+      and is_painted(
+        old @workspace.grid(),
+        @workspace.grid(),
+        old @ink,
+        fill.region(old @workspace.grid(), old @workspace.pen, old @respects),
+      )
+  }
+
   before = copy @workspace
   if @mode is :floating(floating) { @carry(floating, action) } else { @perform(action) }
   if action is not :undo | :redo and @workspace.artwork != before.artwork {

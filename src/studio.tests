@@ -123,3 +123,10 @@ test "a selection can be erased, and an empty one can't be lifted" {
   expect studio.canvas() == "..c"
   expect studio.apply(:lift) fails :empty_selection
 }
+
+test "a fill ignores the other layers, and leaves them and the stamps alone" {
+  var studio = after("a.b|a.b", [:start_selection, :keep_stamp, :layer(:add), :fill])
+  artwork = studio.workspace.artwork
+  expect artwork.layers.map(layer => sketch(layer.grid)).join(" ") == "a.b|a.b ███|███"
+  expect artwork.stamps == [picture("a")]
+}

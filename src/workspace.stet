@@ -56,6 +56,16 @@ pub fn Workspace.resize(edit self, width: Length, height: Length) {
 // The cells of the current layer.
 pub fn Workspace.grid(self) -> read Grid { @artwork.layers[@layer].grid }
 
+pub spec fn Workspace.is_on_visible_layer(self) -> Bool { @artwork.layers[@layer].is_visible }
+
+// Whether nothing but the cells of the current layer has changed since `before`.
+pub spec fn Workspace.differs_only_in_grid(self, before: Workspace) -> Bool {
+  @layer == before.layer
+    and @pen == before.pen
+    and @artwork.differs_only_in_cells(before.artwork)
+    and every i, layer in @artwork.layers { i == @layer or layer == before.artwork.layers[i] }
+}
+
 // A change that the user couldn't see is refused.
 pub fn Workspace.check_visible(self) {
   if not @artwork.layers[@layer].is_visible { fail Refusal.hidden_layer }
