@@ -48,6 +48,16 @@ fn Partners.partner(self, glyph: Glyph) -> Glyph {
 
 fn Partners.mirrored(self, cell: Cell) -> Cell { Cell { ..cell, glyph: @partner(cell.glyph) } }
 
+spec fn Partners.are_mirrored(self, a: Cell, b: Cell) -> Bool {
+  a.foreground == b.foreground
+    and a.background == b.background
+    and if @glyphs.find(a.glyph) is some(at) {
+      @glyphs.find(b.glyph) is some(other) and other != at and other / 2 == at / 2
+    } else {
+      b.glyph == a.glyph
+    }
+}
+
 fn Flip.mirrored(self, cell: Cell) -> Cell {
   match self {
     :left_right => left_right_partners.mirrored(cell)
@@ -63,6 +73,24 @@ fn Flip.opposite(self, grid: Grid, point: Point) -> Point {
 }
 
 pub fn flipped(grid: Grid, flip: Flip) -> Grid {
+  claim result.width == grid.width and result.height == grid.height
+
+  // Each cell crosses to the other side with its colors, and its character becomes its partner.
+  claim every point: Point {
+    if grid.has(point) {
+      match flip {
+        :left_right => left_right_partners.are_mirrored(
+          grid.at(point),
+          result.at(Point(grid.width - 1 - point.x, point.y)),
+        )
+        :top_bottom => top_bottom_partners.are_mirrored(
+          grid.at(point),
+          result.at(Point(point.x, grid.height - 1 - point.y)),
+        )
+      }
+    }
+  }
+
   Grid.filled_by(
     grid.width,
     grid.height,

@@ -71,6 +71,13 @@ pub fn Studio.apply(edit self, action: Action) {
   // Nor does lifting it.
   claim if action is :lift | :lift_copy { @workspace.artwork == old @workspace.artwork }
 
+  // A flip mirrors what floats, where it is, and not the stamp on the shelf.
+  claim if old @mode is :floating(held) and action is :flip(flip) {
+    succeeds
+      and @mode == :floating(Floating { ..held, picture: mirror.flipped(held.picture, flip) })
+      and @workspace.artwork == old @workspace.artwork
+  }
+
   // A fill inks the region around the pen, and leaves the other layers and the stamps alone. It's
   // refused only on a hidden layer.
   claim if action is :fill and old @mode is not :floating(_) {
