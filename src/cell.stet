@@ -27,6 +27,14 @@ pub fn Cell.new(glyph: Glyph, foreground: Color, background: Color) -> Cell {
 // Returns what's seen when this cell lies on another. A character with no background of its own
 // takes the one beneath it, so lettering can cross a colored sky.
 pub fn Cell.over(self, beneath: Cell) -> Cell {
+  claim if @glyph == ' ' and @background is none {
+    result == beneath
+  } else {
+    result.glyph == @glyph and result.foreground == @foreground
+  }
+
+  claim result.background == (@background else beneath.background)
+
   if self == blank { return beneath }
   Cell { ..self, background: @background else beneath.background }
 }

@@ -1,5 +1,6 @@
 // A picture that hovers over the canvas. The artwork isn't touched until it's dropped, not even
 // where it was lifted from, so canceling or saving in the meantime can't lose anything.
+import ./cell { Cell, blank }
 import ./geometry { Area, Point }
 import ./grid { Grid }
 import ./motion { Direction, Stride }
@@ -49,8 +50,52 @@ pub fn Floating.move(edit self, direction: Direction, stride: Stride, canvas: Ar
   }
 }
 
+// Whether `after` is `before` with this dropped on its current layer.
+pub spec fn Floating.is_dropped(self, before: Workspace, after: Workspace) -> Bool {
+  after.artwork.differs_only_in_cells(before.artwork) and every i, layer in after.artwork.layers {
+    every point: Point {
+      if layer.grid.has(point) { layer.grid.at(point) == @cell_after_drop(before, i, point) }
+    }
+  }
+}
+
+spec fn Floating.cell_after_drop(self, before: Workspace, layer: Int, point: Point) -> Cell {
+  require 0 <= layer < before.artwork.layers.size
+
+  beneath = if @was_lifted_from(layer, point) {
+    blank
+  } else {
+    before.artwork.layers[layer].grid.at(point)
+  }
+
+  if layer == before.layer { @picture.placed_at(@corner, point).over(beneath) } else { beneath }
+}
+
+pub spec fn Floating.was_lifted_from(self, layer: Int, point: Point) -> Bool {
+  @source is some(source) and source.layer == layer and source.area.covers(point)
+}
+
 pub fn Floating.drop_on(self, edit workspace: Workspace) {
+  claim succeeds == (old workspace).is_on_visible_layer()
+  claim if fails { workspace == old workspace } else { @is_dropped(old workspace, workspace) }
+  claim workspace.layer == old workspace.layer
+
   workspace.check_visible()
   if @source is some(source) { workspace.clear(source.layer, source.area) }
   workspace.change_grid((edit grid) => grid.overlay(@picture, @corner))
+}
+
+// A drop spares every cell that it neither lands on nor was lifted from, in every layer.
+pub proof fn drop_spares_the_rest(
+  held: Floating,
+  before: Workspace,
+  after: Workspace,
+  layer: Size,
+  point: Point,
+) {
+  require held.is_dropped(before, after), layer < before.artwork.layers.size
+  require not held.was_lifted_from(layer, point)
+  require layer != before.layer or not held.area().covers(point)
+
+  claim after.artwork.layers[layer].grid.at(point) == before.artwork.layers[layer].grid.at(point)
 }

@@ -1,5 +1,4 @@
 import ./artwork { Artwork, Layer }
-import ./cell { blank }
 import ./pictures { Sample }
 
 type Coordinate = Int where -3 <= it <= 6

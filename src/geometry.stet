@@ -23,7 +23,13 @@ pub fn Area.between(a: Point, b: Point) -> Area {
   }
 }
 
+pub spec fn Area.covers(self, point: Point) -> Bool {
+  @corner.x <= point.x < @corner.x + @width and @corner.y <= point.y < @corner.y + @height
+}
+
 pub fn Area.has(self, point: Point) -> Bool {
+  claim result == @covers(point)
+
   0 <= point.x - @corner.x < @width and 0 <= point.y - @corner.y < @height
 }
 
@@ -31,9 +37,23 @@ pub fn Area.center(self) -> Point { @corner.plus(Point(@width / 2, @height / 2))
 
 // Lists the area's cells, row by row.
 pub fn Area.points(self) -> List<Point> {
+  claim every point: Point { result.has(point) == @covers(point) }
+
   var points = List<Point>()
   for y in 0..@height {
-    for x in 0..@width { points.push(@corner.plus(Point(x, y))) }
+    invariant every point: Point {
+      points.has(point) == (@covers(point) and point.y - @corner.y < y)
+    }
+
+    for x in 0..@width {
+      invariant every point: Point {
+        points.has(point)
+          == (@covers(point)
+            and (point.y - @corner.y < y or (point.y - @corner.y == y and point.x - @corner.x < x)))
+      }
+
+      points.push(@corner.plus(Point(x, y)))
+    }
   }
 
   points

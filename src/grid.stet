@@ -22,6 +22,12 @@ pub fn Grid.at(self, point: Point) -> Cell {
   if @has(point) { @rows[point.y].value[point.x] } else { blank }
 }
 
+// The cell that this grid has over a point, when its top left cell is at `corner`.
+pub spec fn Grid.placed_at(self, corner: Point, point: Point) -> Cell {
+  (x, y) = (point.x - corner.x, point.y - corner.y)
+  if 0 <= x < @width and 0 <= y < @height { @rows[y].value[x] } else { blank }
+}
+
 // Paint that falls beyond the edges is cut off.
 pub fn Grid.set(edit self, point: Point, cell: Cell) {
   claim @width == old @width and @height == old @height
@@ -40,15 +46,57 @@ pub fn Grid.crop(self, area: Area) -> Grid {
 pub fn Grid.clear(edit self, area: Area) {
   claim @width == old @width and @height == old @height
 
-  for point in area.points() { @set(point, blank) }
+  claim every point: Point {
+    @at(point) == if area.covers(point) { blank } else { (old self).at(point) }
+  }
+
+  points = area.points()
+  for done, point in points {
+    invariant @width == old @width and @height == old @height
+    invariant every other: Point {
+      @at(other) == if points[..done].has(other) { blank } else { (old self).at(other) }
+    }
+
+    @set(point, blank)
+  }
 }
 
 // Lays `top` on this grid, with its top left cell at `corner`.
 pub fn Grid.overlay(edit self, top: Grid, corner: Point) {
   claim @width == old @width and @height == old @height
 
+  claim every point: Point {
+    if @has(point) {
+      @at(point) == top.placed_at(corner, point).over((old self).at(point))
+    }
+  }
+
   for y, row in top.rows {
+    invariant @width == old @width and @height == old @height
+    invariant every point: Point {
+      if @has(point) {
+        @at(point)
+          == if point.y - corner.y < y {
+            top.placed_at(corner, point).over((old self).at(point))
+          } else {
+            (old self).at(point)
+          }
+      }
+    }
+
     for x, cell in row.value {
+      invariant @width == old @width and @height == old @height
+      invariant every point: Point {
+        if @has(point) {
+          @at(point)
+            == if point.y - corner.y < y or (point.y - corner.y == y and point.x - corner.x < x) {
+              top.placed_at(corner, point).over((old self).at(point))
+            } else {
+              (old self).at(point)
+            }
+        }
+      }
+
       point = corner.plus(Point(x, y))
       @set(point, cell.over(@at(point)))
     }

@@ -71,6 +71,21 @@ pub fn Studio.apply(edit self, action: Action) {
   // Nor does lifting it.
   claim if action is :lift | :lift_copy { @workspace.artwork == old @workspace.artwork }
 
+  // A drop is refused only on a hidden layer. What stays afloat after a copy is dropped has been
+  // lifted from nowhere, so the place that it came from is cleared only once.
+  claim if old @mode is :floating(held) and action is :confirm | :paint {
+    succeeds == (old @workspace).is_on_visible_layer()
+      and if succeeds {
+        held.is_dropped(old @workspace, @workspace)
+          and @mode
+            == if action is :confirm {
+              :pen_up
+            } else {
+              :floating(Floating { ..held, source: none })
+            }
+      }
+  }
+
   // A flip mirrors what floats, where it is, and not the stamp on the shelf.
   claim if old @mode is :floating(held) and action is :flip(flip) {
     succeeds
