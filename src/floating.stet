@@ -11,10 +11,42 @@ pub data Source { layer: Size, area: Area }
 
 pub data Floating { picture: Grid, corner: Point, source: Source? = none }
 
+// Whether this holds just what a grid has in an area, and hovers right over it.
+pub spec fn Floating.is_copy_of(self, grid: Grid, area: Area) -> Bool {
+  @area() == area and every point: Point {
+    if area.covers(point) { @picture.placed_at(@corner, point) == grid.at(point) }
+  }
+}
+
 // Picks up a copy of an area of the current layer.
 pub fn Floating.copied(workspace: Workspace, area: Area) -> Floating {
+  claim if succeeds {
+    result.is_copy_of(workspace.grid(), area) and result.source is none
+  }
+
+  claim fails == every point: Point {
+    not area.covers(point) or workspace.grid().at(point) == blank
+  }
+
   picture = workspace.grid().crop(area)
-  if picture == Grid(area.width, area.height) { fail Refusal.empty_selection }
+  prove every point: Point {
+    if area.covers(point) {
+      picture.placed_at(area.corner, point) == workspace.grid().at(point)
+    }
+  }
+
+  empty = Grid(area.width, area.height)
+  proof if every point: Point {
+    not area.covers(point) or workspace.grid().at(point) == blank
+  } {
+    prove every point: Point { not picture.has(point) or picture.at(point) == blank } by {
+      prove if picture.has(point) { area.covers(area.corner.plus(point)) }
+    }
+
+    grid.same_cells_are_equal(picture, empty)
+  }
+
+  if picture == empty { fail Refusal.empty_selection }
   Floating { picture, corner: area.corner }
 }
 

@@ -102,3 +102,21 @@ pub fn Grid.overlay(edit self, top: Grid, corner: Point) {
     }
   }
 }
+
+spec fn Grid.agrees_at(self, other: Grid, point: Point) -> Bool {
+  opaque
+  @at(point) == other.at(point)
+}
+
+pub proof fn same_cells_are_equal(a: Grid, b: Grid) {
+  require a.width == b.width and a.height == b.height
+  require every point: Point { a.at(point) == b.at(point) }
+  claim a == b
+
+  prove every point: Point { a.agrees_at(b, point) }
+  prove every y in 0..a.height {
+    every x in 0..a.width { a.rows[y].value[x] == b.rows[y].value[x] }
+  } by {
+    prove a.agrees_at(b, Point { x, y })
+  }
+}

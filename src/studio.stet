@@ -1,9 +1,9 @@
 // The editor: its state, and what each action does. It knows nothing of keys, screens or files.
 import ./artwork { Artwork }
 import ./caret { Caret }
-import ./cell { CellPart }
+import ./cell { CellPart, blank }
 import ./fill { Respects }
-import ./floating { Floating }
+import ./floating { Floating, Source }
 import ./geometry { Area, Length, Point }
 import ./history { History }
 import ./ink { Effect, Ink, is_painted }
@@ -70,6 +70,33 @@ pub fn Studio.apply(edit self, action: Action) {
 
   // Nor does lifting it.
   claim if action is :lift | :lift_copy { @workspace.artwork == old @workspace.artwork }
+
+  // What's lifted is what the current layer has in the selection. Unless it's a copy, that's also
+  // the place that its drop will clear.
+  claim if action is :lift | :lift_copy and (old self).selection() is some(area) {
+    if succeeds {
+      @mode is :floating(held)
+        and @workspace.layer == old @workspace.layer
+        and held.is_copy_of(old @workspace.grid(), area)
+        and (action is :lift_copy or held.source == Source { layer: old @workspace.layer, area })
+    } else {
+      every point: Point {
+        not area.covers(point) or (old @workspace).grid().at(point) == blank
+      }
+    }
+  }
+
+  // Nothing else that starts to float, such as a copy or a stamp, has a place to clear.
+  claim if old @mode is not :floating(_) and @mode is :floating(held) and action is not :lift {
+    held.source is none
+  }
+
+  // Carrying it changes neither that place nor, apart from a flip, its picture.
+  claim if old @mode is :floating(held) and action is not :confirm | :paint | :cancel {
+    @mode is :floating(carried)
+      and carried.source == held.source
+      and (action is :flip(_) or carried.picture == held.picture)
+  }
 
   // A drop is refused only on a hidden layer. What stays afloat after a copy is dropped has been
   // lifted from nowhere, so the place that it came from is cleared only once.
