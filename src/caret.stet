@@ -12,12 +12,20 @@ pub fn Caret.new(position: Point) -> Caret { Caret { position, margin: position.
 
 // Writes typed or pasted text in the ink's colors. If any of it is refused, none is written.
 pub fn Caret.write(edit self, edit workspace: Workspace, text: Str, ink: Ink) {
+  proved require workspace.is_on_visible_layer()
+  claim workspace.differs_only_in_grid(old workspace)
+  claim if fails {
+    identical(self, old self) and identical(workspace, old workspace)
+  }
+
   characters = text.replace("\r\n", "\n").replace("\r", "\n").char_list()
   if characters.any(character => character != '\n' and not is_glyph(character)) {
     fail Refusal.not_a_glyph
   }
 
   for character in characters {
+    invariant workspace.differs_only_in_grid(old workspace)
+
     if character == '\n' {
       @position = Point(@margin, @position.y + 1)
     } else {

@@ -103,6 +103,11 @@ spec fn Floating.cell_after_drop(self, before: Workspace, layer: Int, point: Poi
   if layer == before.layer { @picture.placed_at(@corner, point).over(beneath) } else { beneath }
 }
 
+pub spec fn Floating.has_no_hidden_source(self, workspace: Workspace) -> Bool {
+  source = @source else return true
+  workspace.artwork.layers.get(source.layer) is some(layer) and layer.is_visible
+}
+
 pub spec fn Floating.was_lifted_from(self, layer: Int, point: Point) -> Bool {
   @source is some(source) and source.layer == layer and source.area.covers(point)
 }

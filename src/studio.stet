@@ -58,11 +58,26 @@ pub type Studio {
   pub readonly respects: Respects = Respects {},
   history: History = History(),
 }
+  // Nothing is drawn, typed or selected on a hidden layer, so no stroke is refused halfway.
+  claim @mode is :pen_up | :floating(_) | :resizing(_, _) or @workspace.is_on_visible_layer()
+
+  // The layer that a drop will clear is still there, and can be seen.
+  claim if @mode is :floating(held) { held.has_no_hidden_source(@workspace) }
 
 pub fn Studio.new(take artwork: Artwork) -> Studio { Studio { workspace: Workspace(artwork) } }
 
 // Every change to the artwork comes through here, so every one can be undone.
 pub fn Studio.apply(edit self, action: Action) {
+  // An action that's refused changes nothing.
+  claim if fails { identical(self, old self) }
+
+  // A hidden layer changes only with the stack of layers, the canvas's size, an undo or a redo.
+  claim if action is not :layer(_) | :undo | :redo and old @mode is not :resizing(_, _) {
+    every i, layer in old @workspace.artwork.layers {
+      layer.is_visible or @workspace.artwork.layers.get(i) == layer
+    }
+  }
+
   // While a selection floats, nothing but dropping it, or a copy of it, changes any layer.
   claim if old @mode is :floating(_) and action is not :confirm | :paint {
     @workspace.artwork.layers == old @workspace.artwork.layers
@@ -128,6 +143,7 @@ pub fn Studio.apply(edit self, action: Action) {
 
   claim if action is :fill and old @mode is not :floating(_) and succeeds {
     @workspace.differs_only_in_grid(old @workspace)
+      and @workspace.pen == old @workspace.pen
       and is_painted(
         old @workspace.grid(),
         @workspace.grid(),
@@ -167,6 +183,8 @@ pub fn Studio.selection(self) -> Area? {
 
 // These are the only actions that do anything while a selection floats.
 fn Studio.carry(edit self, take floating: Floating, action: Action) {
+  proved require @mode == :floating(floating)
+
   canvas = @workspace.artwork.canvas()
   match action {
     :move(direction, stride) => floating.move(direction, stride, canvas)
@@ -191,11 +209,21 @@ fn Studio.carry(edit self, take floating: Floating, action: Action) {
 
 // The pen rides in the middle of what it carries, so the screen scrolls to follow.
 fn Studio.hold(edit self, take floating: Floating) {
+  proved require floating.has_no_hidden_source(@workspace)
+
   @workspace.move_pen(floating.area().center())
   @mode = :floating(floating)
 }
 
 fn Studio.perform(edit self, action: Action) {
+  proved require @mode is not :floating(_)
+  claim if fails { identical(self, old self) }
+  claim if action is not :layer(_) | :undo | :redo and old @mode is not :resizing(_, _) {
+    @workspace.artwork.layers == old @workspace.artwork.layers
+      or ((old @workspace).is_on_visible_layer()
+        and @workspace.differs_only_in_grid(old @workspace))
+  }
+
   match action {
     :move(direction, stride) => @move(direction, stride)
     :paint => @dab(@ink)
@@ -287,6 +315,7 @@ fn Studio.fill(edit self) {
     )
   }
 
+  claim @workspace.differs_only_in_grid(old @workspace)
   claim succeeds == old @workspace.artwork.layers[@workspace.layer].is_visible
 
   points = fill.region(@workspace.grid(), @workspace.pen, @respects)

@@ -58,10 +58,9 @@ pub fn Workspace.grid(self) -> read Grid { @artwork.layers[@layer].grid }
 
 pub spec fn Workspace.is_on_visible_layer(self) -> Bool { @artwork.layers[@layer].is_visible }
 
-// Whether nothing but the cells of the current layer has changed since `before`.
+// Whether nothing in the artwork but the cells of the current layer has changed since `before`.
 pub spec fn Workspace.differs_only_in_grid(self, before: Workspace) -> Bool {
   @layer == before.layer
-    and @pen == before.pen
     and @artwork.differs_only_in_cells(before.artwork)
     and every i, layer in @artwork.layers { i == @layer or layer == before.artwork.layers[i] }
 }
@@ -81,6 +80,9 @@ pub fn Workspace.change_grid(edit self, change: fn(edit Grid)) {
 
 // Draws a shape from a point to the pen.
 pub fn Workspace.draw(edit self, shape: Shape, from: Point, ink: Ink, brush: Brush) {
+  claim succeeds == (old self).is_on_visible_layer()
+  claim if succeeds { @differs_only_in_grid(old self) } else { identical(self, old self) }
+
   to = @pen
   @change_grid((edit grid) => shape.draw(edit grid, from, to, ink, brush))
 }
