@@ -5,6 +5,10 @@ pub type History { past: List<Frozen<Workspace>> = [], future: List<Frozen<Works
 
 pub fn History.new() -> History { History {} }
 
+// The versions that undo and redo can reach. In each list, the last is the nearest.
+pub spec fn History.undoable(self) -> [Workspace] { @past.map(version => version.value) }
+pub spec fn History.redoable(self) -> [Workspace] { @future.map(version => version.value) }
+
 // Remembers how things were before a change.
 pub fn History.record(edit self, take before: Workspace) {
   @past.push(Frozen.of(before))

@@ -1,9 +1,10 @@
 // The rules that take several actions to state. Each function does what a user would do, and is
 // proved to return true for every studio. The program never calls them.
+import ./artwork { Artwork }
 import ./geometry { Point }
 import ./grid
 import ./mirror { Flip }
-import ./studio { Studio }
+import ./studio { Action, Studio }
 
 // Whatever floats is back as it was, and where it was, after two flips in the same direction.
 pub fn two_flips_restore_what_floats(take studio: Studio, flip: Flip) -> Bool {
@@ -33,4 +34,52 @@ pub fn dropping_where_lifted_changes_nothing(take studio: Studio) -> Bool {
   }
 
   studio.workspace.artwork == artwork
+}
+
+// After any run of actions, undo goes back through every version of the artwork, and redo then goes
+// forward through them again.
+pub fn undo_and_redo_retrace_every_change(take studio: Studio, actions: [Action]) -> Bool {
+  claim succeeds and result
+
+  spec base = studio.undoable().size
+  var versions: List<Artwork> = [studio.workspace.artwork]
+  for action in actions {
+    invariant is_at(studio, base, versions, versions.size - 1)
+
+    if action is :undo | :redo { continue }
+    studio.apply(action) catch _ {}
+    if studio.workspace.artwork != versions.last() { versions.push(studio.workspace.artwork) }
+  }
+
+  studio.apply(:cancel)  // There's no undo while a selection floats.
+  for i in reverse 1..versions.size {
+    invariant studio.mode is :pen_up and is_at(studio, base, versions, i - 1)
+
+    studio.apply(:undo)
+    if studio.workspace.artwork != versions[i - 1] { return false }
+  }
+
+  for i in 1..versions.size {
+    invariant studio.mode is :pen_up and is_at(studio, base, versions, i - 1)
+
+    studio.apply(:redo)
+    if studio.workspace.artwork != versions[i] { return false }
+  }
+
+  true
+}
+
+// Whether the studio shows one of these versions, with the earlier ones ready to undo and the later
+// ones ready to redo. Its history has `base` steps from before the first.
+spec fn is_at(studio: Studio, base: Int, versions: [Artwork], current: Int) -> Bool {
+  (past, future) = (studio.undoable(), studio.redoable())
+  0 <= current < versions.size
+    and base >= 0
+    and studio.workspace.artwork == versions[current]
+    and past.size == base + current
+    and future.size >= versions.size - 1 - current
+    and (every i in 0..current { past[base + i].artwork == versions[i] })
+    and every i in current + 1..versions.size {
+      future[future.size + current - i].artwork == versions[i]
+    }
 }

@@ -64,12 +64,55 @@ pub type Studio {
   // The layer that a drop will clear is still there, and can be seen.
   claim if @mode is :floating(held) { held.has_no_hidden_source(@workspace) }
 
+  // An artwork that's replaced is only one undo or redo away.
+  claim every pub method {
+    @workspace.artwork == old @workspace.artwork
+      or @history.undoable().last() == old @workspace
+      or @history.redoable().last() == old @workspace
+  }
+
+pub spec fn Studio.undoable(self) -> [Workspace] { @history.undoable() }
+pub spec fn Studio.redoable(self) -> [Workspace] { @history.redoable() }
+
 pub fn Studio.new(take artwork: Artwork) -> Studio { Studio { workspace: Workspace(artwork) } }
 
 // Every change to the artwork comes through here, so every one can be undone.
 pub fn Studio.apply(edit self, action: Action) {
   // An action that's refused changes nothing.
   claim if fails { identical(self, old self) }
+
+  // Each change is one step of the history, and ends redo. Nothing else disturbs the history.
+  claim if action is not :undo | :redo or old @mode is :floating(_) {
+    if @workspace.artwork == old @workspace.artwork {
+      @undoable() == (old self).undoable() and @redoable() == (old self).redoable()
+    } else {
+      @undoable() == (old self).undoable() + [old @workspace] and @redoable().is_empty()
+    }
+  }
+
+  // Undo and redo take one step, whenever there's one to take and nothing floats.
+  claim if action is :undo and old @mode is not :floating(_) {
+    fails == (old self).undoable().is_empty()
+      and if succeeds {
+        @mode is :pen_up
+          and @undoable() + [@workspace] == (old self).undoable()
+          and @redoable() == (old self).redoable() + [old @workspace]
+      }
+  }
+
+  claim if action is :redo and old @mode is not :floating(_) {
+    fails == (old self).redoable().is_empty()
+      and if succeeds {
+        @mode is :pen_up
+          and @redoable() + [@workspace] == (old self).redoable()
+          and @undoable() == (old self).undoable() + [old @workspace]
+      }
+  }
+
+  // Canceling always works, and keeps the work as it is.
+  claim if action is :cancel {
+    succeeds and @mode is :pen_up and @workspace == old @workspace
+  }
 
   // A hidden layer changes only with the stack of layers, the canvas's size, an undo or a redo.
   claim if action is not :layer(_) | :undo | :redo and old @mode is not :resizing(_, _) {
