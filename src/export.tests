@@ -1,4 +1,3 @@
-import ./cell { Cell }
 import ./geometry { Point }
 import ./pictures { Sample, picture }
 import ./screens { printed }
