@@ -38,6 +38,12 @@ pub fn App.handle(edit self, event: tui.Event) -> Bool {
 }
 
 pub fn App.run(edit self, command: Command) {
+  // The export command always tries to write, and what it writes is the export of what's seen.
+  claim (command is :export) == (io.save called)
+  claim before io.save(_, text, _) {
+    text == export.colored_text(old @studio.workspace.artwork.flattened())
+  }
+
   @notice = ""
   match command {
     :act(action) => @act(action) catch refusal { @notice = refusal.message }

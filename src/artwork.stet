@@ -26,15 +26,35 @@ pub fn Artwork.canvas(self) -> Area { Area { corner: Point(0, 0), width: @width,
 
 // Returns what's seen at a point, looking down through the visible layers.
 pub fn Artwork.seen_at(self, point: Point) -> Cell {
+  claim is_seen_through(@layers, point, result)
+
   var seen = blank
-  for layer in @layers {
+  for done, layer in @layers {
+    invariant is_seen_through(@layers[..done], point, seen)
+
     if layer.is_visible { seen = layer.grid.at(point).over(seen) }
   }
 
   seen
 }
 
-pub fn Artwork.flattened(self) -> Grid { Grid.filled_by(@width, @height, point => @seen_at(point)) }
+// The character is that of the highest visible layer which has anything at the point, and the
+// background is that of the highest which has one. A hidden layer counts for nothing.
+spec fn is_seen_through(layers: [Layer], point: Point, seen: Cell) -> Bool {
+  cells = layers.filter(layer => layer.is_visible).map(layer => layer.grid.at(point))
+  top = cells.last_where(cell => cell != blank) else blank
+  backdrop = cells.last_where(cell => cell.background is not none) else blank
+  seen.glyph == top.glyph
+    and seen.foreground == top.foreground
+    and seen.background == backdrop.background
+}
+
+pub fn Artwork.flattened(self) -> Grid {
+  claim result.width == @width and result.height == @height
+  claim every point: Point { not result.has(point) or result.at(point) == @seen_at(point) }
+
+  Grid.filled_by(@width, @height, point => @seen_at(point))
+}
 
 // Whether this has the size, the stamps and the stack of layers that `before` has, whatever the
 // layers' cells hold.

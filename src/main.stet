@@ -68,6 +68,11 @@ fn open_artwork(options: Options) -> Artwork {
 }
 
 fn main() -> u8 {
+  // What --print prints is the export of the work that was opened.
+  claim before io.write_stdout(text) {
+    any open_artwork(_) returned opened { text == export.colored_text(opened.flattened()) }
+  }
+
   options = cli.read<Options>("textart") catch e { return cli.report(e) }
   artwork = open_artwork(options) catch e {
     return match e {
