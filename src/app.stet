@@ -17,6 +17,11 @@ pub type App {
   pub readonly notice: Text = "",  // This is shown until the next key.
   pub has_quit: Bool = false,
 }
+  // Work counts as saved only once it has been written to its file.
+  claim every method {
+    @saved == old @saved
+      or any art_file.save(path, written, _, _) returned _ { path == @path and written == @saved }
+  }
 
 pub fn App.new(path: Path, artwork: Artwork) -> App {
   App { studio: Studio(artwork), path, saved: artwork }
@@ -43,6 +48,10 @@ pub fn App.run(edit self, command: Command) {
   claim before io.save(_, text, _) {
     text == export.colored_text(old @studio.workspace.artwork.flattened())
   }
+
+  // No command quits while there's unsaved work. Quitting asks instead.
+  claim if @has_quit and not old @has_quit { @studio.workspace.artwork == @saved }
+  claim if command is :quit { @has_quit or @dialog is some(:unsaved) }
 
   @notice = ""
   match command {

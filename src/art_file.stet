@@ -21,7 +21,16 @@ pub fn load(path: Path) -> Artwork { decode(io.read(path)) else fail NotAnArtwor
 // Replaces the file in one step. If it holds something other than the `expected` work, it's left
 // alone, unless this `overwrites`.
 pub fn save(path: Path, artwork: Artwork, expected: Artwork, overwrites: Bool = false) {
+  // A save that succeeds has gone through the one call that replaces a file whole.
+  claim if succeeds {
+    any io.update(updated, _) returned _ { updated == path }
+  }
+
+  claim never uses files except [io.update]
+
   io.update(path, contents => {
+    claim if succeeds { decode(result) == artwork }
+
     if not overwrites and contents is some(existing) {
       // It may hold this very work, if an earlier save failed only when it was syncing.
       found = decode(existing)

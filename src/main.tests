@@ -185,6 +185,38 @@ test "a signal's unsaved work is rescued, without replacing an earlier rescue" {
   })
 }
 
+test "a rescue that fails says that the work was lost" {
+  with_studio(() => {
+    studio = open("art")
+    press(studio, "tHello", "Hello")
+    set_disk_fault(:full)
+    studio.signal(:term)
+    expect studio.wait_for_exit(5s) == 143
+    expect studio.terminal_output().contains("your unsaved work was lost")
+  })
+}
+
+test "Esc takes back a quit, and the work is still there and still unsaved" {
+  quit = each("q", "\x03")
+  with_studio(() => {
+    studio = open("art")
+    press(studio, "tHello\x1b{quit}", "Save before you quit?")
+    press(studio, "\x1b", "Hello")
+    press(studio, "t, club\x1b", "Hello, club")
+    press(studio, quit, "Save before you quit?")
+  })
+}
+
+test "saving to quit doesn't quit or overwrite if something else has written the file" {
+  with_studio(() => {
+    studio = open("art")
+    write_file("art", "someone else's")
+    press(studio, "tHello\x1bqy", "Overwrite it?")
+    press(studio, "\x1bq", "Save before you quit?")
+    expect read_file("art") == "someone else's"
+  })
+}
+
 test "a new file's folder has to exist" {
   with_studio(() => {
     result = run_command("nowhere/art")
