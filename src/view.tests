@@ -7,13 +7,14 @@ import ./export
 import ./geometry { Area, Point }
 import ./grid { Grid }
 import ./ink { Ink }
-import ./pictures { Sample, SampleLength, sketch }
+import ./pictures { Sample, SampleColor, SampleGlyph, SampleLength, sketch }
 import ./screens { Theme }
 
 with Fs, Disk, FileInfo, FileControl = FakeDisk.new()
 
 const right = "\x1b[C"
 const left = "\x1b[D"
+const up = "\x1b[A"
 const down = "\x1b[B"
 const home = "\x1b[H"
 const end = "\x1b[F"
@@ -26,8 +27,7 @@ fn Player.new(width: Int, height: Int) -> Player {
 }
 
 fn Player.with_picture(grid: Grid, screen_size: (Int, Int)) -> Player {
-  artwork = Artwork { ..Artwork(grid.width, grid.height), layers: [Layer { name: "Sample", grid }] }
-  Player { app: App("art", artwork), session: ui.Session.new(screen_size) }
+  Player { app: App("art", artwork_of(grid)), session: ui.Session.new(screen_size) }
 }
 
 // Types the keys, and returns the screen.
@@ -183,7 +183,7 @@ const special_keys: List<Text> = [
   down,
   down,
   left,
-  "\x1b[A",
+  up,
   "\x1b[1;2C",
   "\x1b[1;2A",
   home,
@@ -223,35 +223,150 @@ test "no run of keys, on a screen of any size, panics or does what undo can't ta
 // The title bar, the pen's settings and the hints take four of the screen's rows.
 const rows_of_bars = 4
 
+// A player whose screen is sent to a terminal emulator, as the changes since the key before.
+type Viewer { player: Player, display: tui.Display, terminal: tui.Pane }
+
+fn Viewer.new(take artwork: Artwork, columns: Int, rows: Int) -> Viewer {
+  Viewer {
+    player: Player { app: App("art", artwork), session: ui.Session.new((columns, rows)) },
+    display: tui.Display.new(tui.Modes {}),
+    terminal: tui.Pane.new(columns, rows, 0),
+  }
+}
+
+fn Viewer.press(edit self, typed: Str) {
+  _ = @terminal.push(@display.draw(@player.press(typed)).bytes)
+}
+
+fn as_exported(picture: Grid) -> Grid {
+  screens.printed(export.colored_text(picture), picture.width, picture.height + 1)
+}
+
+// Compares the canvas on the terminal with what the export would print, if whatever is being placed
+// were confirmed now.
+fn Viewer.expect_export(self) {
+  app = @player.app
+  var confirmed = copy app.studio
+  confirmed.apply(:confirm) catch :hidden_layer {}
+  picture = confirmed.workspace.artwork.flattened()
+  printed = as_exported(picture)
+  spots = screens.spots(@terminal.frame(0))
+  room = Area { corner: Point(0, 0), width: spots[0].size, height: spots.size - rows_of_bars }
+  for place in room.points() {
+    (point, spot) = (place.plus(app.scroll), spots[place.y + 1][place.x])
+    if not picture.has(point) { continue }
+    is_selected = app.studio.selection() is some(area) and area.has(point)
+    expect spot.style.reverse == is_selected
+    if not is_selected { expect spot.cell() == printed.at(point) }
+  }
+}
+
+// The upper layer is cut or padded to the size of the lower one.
+fn artwork_of(lower: Grid, upper: Grid? = none, stamps: [Grid] = []) -> Artwork {
+  var layers: List<Layer> = [Layer { name: "Lower", grid: lower }]
+  if upper is some(grid) {
+    layers.push(Layer {
+      name: "Upper",
+      grid: Grid.filled_by(lower.width, lower.height, point => grid.at(point)),
+    })
+  }
+
+  Artwork { width: lower.width, height: lower.height, layers, stamps }
+}
+
 test "a terminal shows what the export prints, and marks just the selected cells" (
   sample: Sample,
   room_across: SampleLength,
   room_down: SampleLength,
   seed: u64,
 ) {
-  size = (room_across, room_down + rows_of_bars)
-  var player = Player.with_picture(sample.grid(), size)
-  var display = tui.Display.new(tui.Modes {}), terminal = tui.Pane.new(size.0, size.1, 0)
+  var viewer = Viewer(artwork_of(sample.grid()), room_across, room_down + rows_of_bars)
   var rng = random.new(seed)
   for step in 0..60 {
     // Random keys would mostly stay in a dialog or a shape, so this often leaves it.
-    key = if step % 6 == 0 { "\x1b" } else { random_key(edit rng) }
-    _ = terminal.push(display.draw(player.press(key)).bytes)
-    studio = player.app.studio
-    if player.app.dialog is not none
-        or studio.mode is :shaping(_, _) | :floating(_) | :resizing(_, _) {
-      continue
-    }
+    viewer.press(if step % 6 == 0 { "\x1b" } else { random_key(edit rng) })
+    if viewer.player.app.dialog is none { viewer.expect_export() }
+  }
+}
 
-    picture = studio.workspace.artwork.flattened()
-    printed = screens.printed(export.colored_text(picture), picture.width, picture.height + 1)
-    spots = screens.spots(terminal.frame(0))
-    for place in Area { corner: Point(0, 0), width: room_across, height: room_down }.points() {
-      (point, spot) = (place.plus(player.app.scroll), spots[place.y + 1][place.x])
-      if not picture.has(point) { continue }
-      is_selected = studio.selection() is some(area) and area.has(point)
-      expect spot.style.reverse == is_selected
-      if not is_selected { expect spot.cell() == printed.at(point) }
+// Random keys seldom place anything that has colors, so the next tests start by doing that.
+const moves: List<Text> = [right, right, down, down, left, up, home, end, page_down]
+
+test "a shape that's being placed shows as it will be exported" (
+  lower: Sample,
+  upper: Sample,
+  ink: (SampleGlyph, SampleColor, SampleColor),
+  room_across: SampleLength,
+  room_down: SampleLength,
+  seed: u64,
+) {
+  var viewer = Viewer(artwork_of(lower.grid(), upper.grid()), room_across, room_down + rows_of_bars)
+  viewer.player.app.studio.ink = Ink {
+    glyph: ink.0.glyph,
+    foreground: ink.1.color,
+    background: ink.2.color,
+  }
+
+  var rng = random.new(seed)
+  choices = moves + ["l", "o", "O", "r", "R", "b", "m"]
+
+  // On the lower layer, the upper one covers parts of the shape.
+  viewer.press(if rng.below(2) == 0 { "l" } else { "[l" })
+  for _ in 0..20 {
+    expect viewer.player.app.studio.mode is :shaping(_, _)
+    viewer.expect_export()
+    viewer.press(choices[rng.below(choices.size)])
+  }
+}
+
+// The keys that start something floating, from the top left of the canvas.
+table Start | keys: Str {
+  lifted    | "v{right}{right}{down}\r"
+  copied    | "v{end}{page_down}c"
+  stamp     | "s\r"
+}
+
+test "a floating selection or stamp shows as it will be exported" (
+  lower: Sample,
+  upper: Sample,
+  stamp: Sample,
+  start: Start,
+  room_across: SampleLength,
+  room_down: SampleLength,
+  seed: u64,
+) {
+  var top = upper.grid()
+
+  // An empty selection can't be lifted.
+  if top.at(Point(0, 0)) == cell.blank { top.set(Point(0, 0), Cell(' ', none, 4)) }
+  artwork = artwork_of(lower.grid(), top, [stamp.grid()])
+  var viewer = Viewer(artwork, room_across, room_down + rows_of_bars), rng = random.new(seed)
+  choices = moves + ["h", "v", "c", "[", "]", " "]
+  viewer.press(start.keys)
+  for _ in 0..20 {
+    expect viewer.player.app.studio.mode is :floating(_)
+    viewer.expect_export()
+    viewer.press(choices[rng.below(choices.size)])
+  }
+}
+
+// Where the shelf shows the chosen stamp, on a terminal of 80 by 24.
+const shelf = Area { corner: Point(22, 4), width: 8, height: 8 }
+
+test "the shelf shows each stamp as it would be exported, and nothing of the canvas behind it" (
+  first: Sample,
+  second: Sample,
+) {
+  stamps = [first.grid(), second.grid()]
+  var viewer =
+    Viewer(artwork_of(Grid.filled_by(80, 20, _ => Cell('x', 2, 3)), stamps: stamps), 80, 24)
+  for (key, chosen) in [("s", 0), (down, 1), (up, 0)] {
+    viewer.press(key)
+    spots = screens.spots(viewer.terminal.frame(0))
+    printed = as_exported(stamps[chosen])
+    for point in shelf.points() {
+      spot = spots[point.y][point.x]
+      expect not spot.style.reverse and spot.cell() == printed.at(point.minus(shelf.corner))
     }
   }
 }
