@@ -24,8 +24,6 @@ pub fn Caret.write(edit self, edit workspace: Workspace, text: Str, ink: Ink) {
   }
 
   for character in characters {
-    invariant workspace.differs_only_in_grid(old workspace)
-
     if character == '\n' {
       @position = Point(@margin, @position.y + 1)
     } else {

@@ -87,6 +87,7 @@ fn Writer.add_row(edit self, row: [Cell], is_last: Bool) {
 
   end = row.find_last_where(cell => cell != blank).map(last => last + 1) else 0
   for x, cell in row[..end] {
+    // Each change of color shows in the very next character, which is why none is spare.
     invariant is_settled(printing(@text), @colors)
     invariant printing(@text).lines == start.lines
       and not printing(@text).has_bled

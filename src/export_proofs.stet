@@ -7,10 +7,6 @@ proof fn reads_in_turn(start: Terminal, first: [Int], second: [Int]) {
   if second.size > 0 { reads_in_turn(start, first, second[..second.size - 1]) }
 }
 
-proof fn reads_one_more(start: Terminal, first: [Int], last: Int) {
-  claim start.after(first + [last]) == start.after(first).receive(last)
-}
-
 proof fn reads_digits(start: Terminal, role: Role, n: Int) {
   require n >= 0, start.reading == :number(role, 0)
   claim start.after(decimal(n)) == start.now_reading(:number(role, n))
@@ -27,7 +23,6 @@ proof fn reads_number(start: Terminal, before: [u8], role: Role, n: Int, end: u8
 
   reads_digits(ready, role, n)
   reads_in_turn(start, before, decimal(n))
-  reads_one_more(start, before + decimal(n), end)
 }
 
 proof fn ascii_is_itself(text: [u8]) {
@@ -39,9 +34,7 @@ proof fn prints_ascii(text: [u8], more: [u8]) {
   require is_utf8(text), every byte in more { byte < 128 }
   claim printing(text + more) == printing(text).after(more)
 
-  utf8_chars_join(text, more)
   ascii_is_itself(more)
-  reads_in_turn(Terminal {}, utf8_chars(text), more)
 }
 
 proof fn prints_one_more(text: [u8], character: Char) {
@@ -49,7 +42,6 @@ proof fn prints_one_more(text: [u8], character: Char) {
   claim printing(text + "{character}") == printing(text).receive(Int(character))
 
   utf8_push(text, Int(character))
-  reads_one_more(Terminal {}, utf8_chars(text), Int(character))
 }
 
 // `end` is the ';' or the 'm' that follows a code.
@@ -96,8 +88,6 @@ proof fn reads_sequences(start: Terminal, colors: Colors) {
     == start.set(false, colors.foreground).set(true, colors.background).now_reading(:text)
 
   opening: [u8] = [0x1b, '[']
-  reads_one_more(start, [], 0x1b)
-  reads_one_more(start, [0x1b], '[')
   prove start.after(opening) == start.now_reading(:number(:code, 0))
   reads_number(start, opening, :code, 0, 'm')
   reads_code(start, opening, :foreground, colors.foreground, 'm')

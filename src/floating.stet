@@ -29,24 +29,8 @@ pub fn Floating.copied(workspace: Workspace, area: Area) -> Floating {
   }
 
   picture = workspace.grid().crop(area)
-  prove every point: Point {
-    if area.covers(point) {
-      picture.placed_at(area.corner, point) == workspace.grid().at(point)
-    }
-  }
-
-  empty = Grid(area.width, area.height)
-  proof if every point: Point {
-    not area.covers(point) or workspace.grid().at(point) == blank
-  } {
-    prove every point: Point { not picture.has(point) or picture.at(point) == blank } by {
-      prove if picture.has(point) { area.covers(area.corner.plus(point)) }
-    }
-
-    grid.same_cells_are_equal(picture, empty)
-  }
-
-  if picture == empty { fail Refusal.empty_selection }
+  proof grid.crop_copies_its_area(workspace.grid(), area)
+  if picture == Grid(area.width, area.height) { fail Refusal.empty_selection }
   Floating { picture, corner: area.corner }
 }
 
@@ -91,6 +75,7 @@ pub spec fn Floating.is_dropped(self, before: Workspace, after: Workspace) -> Bo
   }
 }
 
+// The place that it came from is cleared, and then the picture is laid over the current layer.
 spec fn Floating.cell_after_drop(self, before: Workspace, layer: Int, point: Point) -> Cell {
   require 0 <= layer < before.artwork.layers.size
 

@@ -41,19 +41,7 @@ pub fn Area.points(self) -> List<Point> {
 
   var points = List<Point>()
   for y in 0..@height {
-    invariant every point: Point {
-      points.has(point) == (@covers(point) and point.y - @corner.y < y)
-    }
-
-    for x in 0..@width {
-      invariant every point: Point {
-        points.has(point)
-          == (@covers(point)
-            and (point.y - @corner.y < y or (point.y - @corner.y == y and point.x - @corner.x < x)))
-      }
-
-      points.push(@corner.plus(Point(x, y)))
-    }
+    for x in 0..@width { points.push(@corner.plus(Point(x, y))) }
   }
 
   points

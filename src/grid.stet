@@ -52,7 +52,6 @@ pub fn Grid.clear(edit self, area: Area) {
 
   points = area.points()
   for done, point in points {
-    invariant @width == old @width and @height == old @height
     invariant every other: Point {
       @at(other) == if points[..done].has(other) { blank } else { (old self).at(other) }
     }
@@ -72,20 +71,8 @@ pub fn Grid.overlay(edit self, top: Grid, corner: Point) {
   }
 
   for y, row in top.rows {
-    invariant @width == old @width and @height == old @height
-    invariant every point: Point {
-      if @has(point) {
-        @at(point)
-          == if point.y - corner.y < y {
-            top.placed_at(corner, point).over((old self).at(point))
-          } else {
-            (old self).at(point)
-          }
-      }
-    }
-
     for x, cell in row.value {
-      invariant @width == old @width and @height == old @height
+      // The cells before this one have been laid down, and the rest are as they were.
       invariant every point: Point {
         if @has(point) {
           @at(point)
@@ -103,6 +90,7 @@ pub fn Grid.overlay(edit self, top: Grid, corner: Point) {
   }
 }
 
+// Naming a point in this has the prover apply what it knows of every point to that one.
 spec fn Grid.agrees_at(self, other: Grid, point: Point) -> Bool {
   opaque
   @at(point) == other.at(point)
@@ -113,10 +101,27 @@ pub proof fn same_cells_are_equal(a: Grid, b: Grid) {
   require every point: Point { a.at(point) == b.at(point) }
   claim a == b
 
-  prove every point: Point { a.agrees_at(b, point) }
   prove every y in 0..a.height {
     every x in 0..a.width { a.rows[y].value[x] == b.rows[y].value[x] }
   } by {
     prove a.agrees_at(b, Point { x, y })
+  }
+}
+
+pub proof fn crop_copies_its_area(grid: Grid, area: Area) {
+  spec picture = grid.crop(area)
+  spec is_empty = every point: Point { not area.covers(point) or grid.at(point) == blank }
+  claim every point: Point {
+    if area.covers(point) { picture.placed_at(area.corner, point) == grid.at(point) }
+  }
+
+  claim if is_empty { picture == Grid(area.width, area.height) }
+
+  if is_empty {
+    prove every point: Point { not picture.has(point) or picture.at(point) == blank } by {
+      prove if picture.has(point) { area.covers(area.corner.plus(point)) }
+    }
+
+    same_cells_are_equal(picture, Grid(area.width, area.height))
   }
 }

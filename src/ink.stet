@@ -33,8 +33,6 @@ pub fn Ink.paint(self, edit grid: Grid, points: [Point]) {
   claim is_painted(old grid, grid, self, points)
 
   for done, point in points {
-    invariant grid.width == old grid.width and grid.height == old grid.height
-
     // A point may be listed twice, which is harmless, since a second coat changes nothing.
     invariant is_painted(old grid, grid, self, points[..done])
 
