@@ -36,6 +36,15 @@ pub fn dropping_where_lifted_changes_nothing(take studio: Studio) -> Bool {
   studio.workspace.artwork == artwork
 }
 
+// What's shown while a shape, a selection or a size is being placed is what confirming gives.
+pub fn confirming_gives_the_preview(take studio: Studio) -> Bool {
+  claim result
+
+  shown = studio.preview()
+  studio.apply(:confirm) catch _ {}
+  studio.workspace.artwork == shown.artwork
+}
+
 // After any run of actions, undo goes back through every version of the artwork, and redo then goes
 // forward through them again.
 pub fn undo_and_redo_retrace_every_change(take studio: Studio, actions: [Action]) -> Bool {

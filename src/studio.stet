@@ -144,7 +144,16 @@ pub fn Studio.apply(edit self, action: Action) {
     }
   }
 
-  // Nothing else that starts to float, such as a copy or a stamp, has a place to clear.
+  // A stamp floats just as it is on the shelf, and stays there too.
+  claim if action is :use_stamp(index) and old @mode is not :floating(_) {
+    succeeds
+        == ((old @workspace).is_on_visible_layer() and index < old @workspace.artwork.stamps.size)
+      and @workspace.artwork == old @workspace.artwork
+      and (fails
+        or (@mode is :floating(held) and @workspace.artwork.stamps.get(index) == held.picture))
+  }
+
+  // Only a lifted selection has a place to clear, and not a copy or a stamp.
   claim if old @mode is not :floating(_) and @mode is :floating(held) and action is not :lift {
     held.source is none
   }
