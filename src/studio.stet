@@ -115,7 +115,8 @@ pub fn Studio.apply(edit self, action: Action) {
   }
 
   // A hidden layer changes only with the stack of layers, the canvas's size, an undo or a redo.
-  claim if action is not :layer(_) | :undo | :redo and old @mode is not :resizing(_, _) {
+  claim if action is not :layer(_) | :undo | :redo
+      and not (action is :confirm and old @mode is :resizing(_, _)) {
     every i, layer in old @workspace.artwork.layers {
       layer.is_visible or @workspace.artwork.layers.get(i) == layer
     }
@@ -270,7 +271,8 @@ fn Studio.hold(edit self, take floating: Floating) {
 fn Studio.perform(edit self, action: Action) {
   proved require @mode is not :floating(_)
   claim if fails { identical(self, old self) }
-  claim if action is not :layer(_) | :undo | :redo and old @mode is not :resizing(_, _) {
+  claim if action is not :layer(_) | :undo | :redo
+      and not (action is :confirm and old @mode is :resizing(_, _)) {
     @workspace.artwork.layers == old @workspace.artwork.layers
       or ((old @workspace).is_on_visible_layer()
         and @workspace.differs_only_in_grid(old @workspace))
