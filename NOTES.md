@@ -7,6 +7,8 @@
   color and the background color. With none chosen, every cell matches.
 - It doesn't say which terminals the export is for. Here it is UTF-8 with the 256 indexed colors. A
   terminal that reports fewer, or has NO_COLOR set, gets fewer on the screen, in spite of rule 7.
+- It doesn't say which color codes are redundant. Here it is any that could be deleted without
+  changing a cell's colors. The export isn't always the shortest text that shows the picture.
 
 ## Rules that must always hold
 1. A fill paints the cells that are connected to the starting cell and match it in the respects that
@@ -31,6 +33,9 @@
   alike, another stands in for its foreground, on the screen only.
 - Painting, filling and selecting look only at the current layer. Picking up ink takes what's seen.
 - A hidden layer isn't exported, and can't be painted on, selected from or dropped on.
+- A shape, a floating selection or a resize is shown as it would be if I confirmed it. So what
+  floats can't be seen while the current layer is hidden.
+- An action that's refused changes nothing.
 - Whatever is painted, typed or dropped beyond an edge is cut off. So is what a resize leaves out.
 - A selection with nothing in it can't be lifted or kept, and a stamp isn't kept twice.
 - Flipping a stamp flips the floating copy, and not the one on the shelf.

@@ -43,25 +43,52 @@ The bottom rows show the keys for what you're doing, and `?` lists the drawing k
 | The work | `u` undo, `U` redo, `z` resize, `w` or Ctrl-S save, `e` export to FILE.ans, `q` quit. |
 
 ## What's proved and what's tested
+The proofs are about the editor's actions, the export's text and the saved bytes. Which key gives
+which action, and everything on the screen, is only tested. They cover calls that return, and don't
+rule out a panic or running out of memory.
+
 Proved, for every input:
-- A fill puts the ink on all the cells of its layer that are connected to the starting cell and match
-  it in the chosen respects, and on no other cell of that layer.
-- Flipping a picture twice in the same direction restores every character and color. That the
-  partners are true mirror images is only tested, on samples.
-- Lifting a selection changes no layer, and nor does any action while it floats, apart from dropping
-  it or a copy. What a drop changes is only tested.
-- The bytes of a saved work decode to the same work, with its layers and stamps. Getting them safely
-  to the disk is only tested, with power cuts, a full disk and two studios saving at once.
+- **Fill.** The fill action puts the ink on all the cells of its layer that are connected to the
+  pen's cell and match it in the chosen respects. It changes no other cell, layer or stamp, and is
+  refused only on a hidden layer. What each of the ink's effects makes of a cell is only tested.
+- **Flip.** A flip action takes each cell of what floats to the other side, with its colors and its
+  character's partner, and leaves the shelf alone. Two in the same direction restore it exactly.
+  That the listed partners are true mirror images is only tested, on samples.
+- **Lift and carry.** A lift takes just what the current layer has in the selection, and a stamp
+  floats as it is on the shelf. Lifting changes no layer, and nor does any action while something
+  floats, apart from dropping it or a copy. How far a move goes, and which rectangle is selected, is
+  only tested.
+- **Drop.** A drop lays the picture over the current layer, and is refused only if that's hidden. A
+  lifted selection also clears the place that it came from, once, and a copy or a stamp clears
+  nothing. No other cell, layer or stamp changes. Dropping a selection straight back changes
+  nothing.
+- **Hidden layers.** Nothing changes a hidden layer but a layer action, a resize, an undo or a redo.
+- **Undo.** After any run of changes, undo goes back through every version of the artwork, and redo
+  goes forward through them again. An action that's refused changes nothing.
+- **Export.** What the export command writes and `--print` prints shows the visible layers, with
+  every character and color, and without trailing blanks. Each color code changes a color, and that
+  change shows before another code replaces it. No line ends with a background, and the terminal is
+  left in its usual colors. This is proved of a model of a terminal (src/terminal_model.stet), which
+  starts in its usual colors and never wraps a line. That the text reaches FILE.ans is only tested.
+- **Save.** The bytes that a save writes decode to the same work, with its layers and stamps. A
+  change counts as saved only once such a save has succeeded, and until then the quit command asks
+  first. The answers to that question, and Ctrl-C, are only tested. So is getting the bytes safely
+  to the disk, with power cuts, a full disk and two studios saving at once.
+
+The rules that take several actions to state are in src/promises.stet. `stet prove --list-claims`
+lists every claim.
 
 Only tested:
-- The export shows the picture in a terminal emulator, leaks no color, and looks different if any one
-  of its color codes is left out.
+- In a terminal emulator too, the export shows the picture, leaks no color, and looks different if
+  any one of its color codes is left out.
 - The canvas on the screen has the characters and colors that the export prints, and just the
-  selected cells are marked. That's tried with random pictures, keys and screen sizes.
+  selected cells are marked. A shape, a floating selection or a resize shows as it would be exported
+  if it were confirmed, and so does a stamp on the shelf. That's tried with random pictures and
+  keys, and for the canvas with random screen sizes.
 - Selecting a cell changes how it looks, for every pair of xterm's colors, on dark and light
   terminals.
-- Undo and redo, asking before a quit, and rescuing unsaved work after a signal.
-- Shapes, brushes, typing, layers, the rest of the screen, and which key does what.
+- Rescuing unsaved work after a signal.
+- Shapes, brushes, typing, resizing, the layer actions and the rest of the screen.
 
 Checked at run time: a file that's opened has layers of one size, and only cells that are one column
 wide and safe to print.
