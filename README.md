@@ -76,7 +76,7 @@ Proved, for every input:
   to the disk, with power cuts, a full disk and two studios saving at once.
 
 The rules that take several actions to state are in src/promises.stet. `stet prove --list-claims`
-lists every claim.
+lists the claims.
 
 Only tested:
 - In a terminal emulator too, the export shows the picture, leaks no color, and looks different if
