@@ -115,6 +115,19 @@ test "a save that fails keeps the earlier file, and the studio stays open" {
   })
 }
 
+test "quitting asks after a failed save, even if the change has been undone" {
+  with_studio(() => {
+    studio = open("art")
+    press(studio, "tHello\x1b{home}w", "Saved")
+    set_disk_fault(:error_after(1))  // The file is replaced, and then its folder can't be synced.
+    press(studio, "xw", "Couldn't save")
+    set_disk_fault(:ok)
+    press(studio, "uq", "Save before you quit?")
+    leave(studio, "y")
+    expect run_command("art --print").stdout == "Hello\n"
+  })
+}
+
 test "of two studios that save one file at once, one has to ask before it overwrites" {
   with_studio(() => {
     (first, second) = (open("art"), open("art"))
