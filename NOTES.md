@@ -16,7 +16,7 @@
 2. Flipping a stamp twice gives me back every character and color exactly.
 3. Moving a floating selection never damages what lies under it until I drop it.
 4. What I save opens again just as it was, with all its layers and stamps. A save that fails leaves
-   the earlier file whole.
+   a whole file: the earlier one, or the new one if only the last step failed.
 5. The export prints the picture that I see, has no color code that could be left out, and leaves my
    terminal in its usual colors.
 6. I never lose work without being asked: any change can be undone, and quitting asks first.
@@ -45,6 +45,7 @@
 - The export leaves out blank cells at the end of a row and blank rows at the bottom. It replaces
   FILE.ans without asking.
 - A save asks first if something else has written the file in the meantime.
+- After a save that didn't succeed, the work counts as unsaved until one does, even if I undo.
 - If the terminal closes or a signal comes, unsaved work goes to FILE.rescued-N, which opens like any
   other file. A SIGKILL or a power cut loses what wasn't saved.
 - Only memory limits the canvas, the layers, the stamps and undo. The undo history isn't saved.

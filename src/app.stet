@@ -12,6 +12,9 @@ pub type App {
   pub studio: Studio,
   pub readonly path: Path,
   saved: Artwork,  // This is the work as it was last opened or saved.
+
+  // A save can fail after it has replaced the file, which may then hold any of these instead.
+  failed_saves: List<Artwork> = [],
   pub scroll: Point = Point(0, 0),
   pub dialog: Dialog? = none,
   pub readonly notice: Text = "",  // This is shown until the next key.
@@ -19,7 +22,7 @@ pub type App {
 }
   // Work counts as saved only once it has been written to its file.
   claim every method {
-    @saved == old @saved
+    (@saved == old @saved and @failed_saves.size >= old @failed_saves.size)
       or any art_file.save(path, written, _, _) returned _ { path == @path and written == @saved }
   }
 
@@ -27,7 +30,9 @@ pub fn App.new(path: Path, artwork: Artwork) -> App {
   App { studio: Studio(artwork), path, saved: artwork }
 }
 
-pub fn App.has_unsaved_work(self) -> Bool { @studio.workspace.artwork != @saved }
+pub fn App.has_unsaved_work(self) -> Bool {
+  @studio.workspace.artwork != @saved or not @failed_saves.is_empty()
+}
 
 // Returns false if the event means nothing here.
 pub fn App.handle(edit self, event: tui.Event) -> Bool {
@@ -50,7 +55,10 @@ pub fn App.run(edit self, command: Command) {
   }
 
   // No command quits while there's unsaved work. Quitting asks instead.
-  claim if @has_quit and not old @has_quit { @studio.workspace.artwork == @saved }
+  claim if @has_quit and not old @has_quit {
+    @studio.workspace.artwork == @saved and @failed_saves.is_empty()
+  }
+
   claim if command is :quit { @has_quit or @dialog is some(:unsaved) }
 
   @notice = ""
@@ -71,9 +79,15 @@ fn App.act(edit self, action: Action) {
 
 // Unless it `overwrites`, this asks before it replaces what something else has written.
 pub fn App.save(edit self, overwrites: Bool) {
+  // After a save that didn't succeed, no version of the work counts as saved.
+  claim @failed_saves.is_empty() == (art_file.save returned _)
+
   @dialog = none
   artwork = @studio.workspace.artwork
-  art_file.save(@path, artwork, @saved, overwrites) catch e {
+
+  // allow(repeated-copy): Copies share their rows, and a save encodes every cell anyway.
+  art_file.save(@path, artwork, @failed_saves + [@saved], overwrites) catch e {
+    @failed_saves.push(artwork)
     match e {
       art_file.ChangedElsewhere(_) => @dialog = :overwrite
       io.Error(reason) => @notice = "Couldn't save {reason}"
@@ -83,6 +97,7 @@ pub fn App.save(edit self, overwrites: Bool) {
   }
 
   @saved = artwork
+  @failed_saves.clear()
   @notice = "Saved {@path.display()}"
 }
 

@@ -18,9 +18,9 @@ fn decode(contents: [u8]) -> Artwork? { bytes.try_decode<Artwork>(contents) }
 
 pub fn load(path: Path) -> Artwork { decode(io.read(path)) else fail NotAnArtwork {} }
 
-// Replaces the file in one step. If it holds something other than the `expected` work, it's left
-// alone, unless this `overwrites`.
-pub fn save(path: Path, artwork: Artwork, expected: Artwork, overwrites: Bool = false) {
+// Replaces the file in one step. If it holds neither this work nor one of the `expected` versions,
+// it's left alone, unless this `overwrites`.
+pub fn save(path: Path, artwork: Artwork, expected: [Artwork], overwrites: Bool = false) {
   // A save that succeeds has gone through the one call that replaces a file whole.
   claim if succeeds {
     any io.update(updated, _) returned _ { updated == path }
@@ -32,9 +32,8 @@ pub fn save(path: Path, artwork: Artwork, expected: Artwork, overwrites: Bool = 
     claim if succeeds { decode(result) == artwork }
 
     if not overwrites and contents is some(existing) {
-      // It may hold this very work, if an earlier save failed only when it was syncing.
-      found = decode(existing)
-      if found != expected and found != artwork { fail ChangedElsewhere {} }
+      found = decode(existing) else fail ChangedElsewhere {}
+      if found != artwork and not expected.has(found) { fail ChangedElsewhere {} }
     }
 
     encode(artwork)
