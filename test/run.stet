@@ -2,7 +2,6 @@
 // The canvas has a million cells, far more than any banner.
 import exec
 import io
-import net
 import settings
 import tasks
 import extra/tui
@@ -16,15 +15,10 @@ const steps: List<(Text, Text)> = [
   ("e", "Exported"),
 ]
 
-// Plays the program's output on `screen`, which is a terminal emulator, until that shows `text`.
-fn wait_for(terminal: net.Conn, edit screen: tui.Pane, text: Str) {
-  while not screen.frame(0).text().contains(text) {
-    output = tasks.limit_waits(60s, () => terminal.next()) catch _ { none }
-    _ = screen.push(output else panic("it didn't show {text}, but {screen.frame(0).text()}"))
-  }
-}
+// The program, and a terminal emulator that plays its output.
+type Running { child: exec.Child, screen: tui.Pane }
 
-fn main() {
+fn Running.new() -> Running {
   program = settings.text("PROGRAM") else panic("PROGRAM isn't set")
   options = exec.Start {
     input: :terminal,
@@ -36,20 +30,54 @@ fn main() {
 
   :started(child) =
     exec.start("{program} banner --width 1000 --height 1000", options) else panic("it didn't start")
-  terminal = Exec.stream(child, :input) else panic("it has no terminal")
-  var screen = tui.Pane.new(80, 24, 0)
-  wait_for(terminal, edit screen, "of 1000×1000")
-  for (keys, expected) in steps {
-    terminal.add(keys.bytes)
-    wait_for(terminal, edit screen, expected)
-  }
+  var studio = Running { child, screen: tui.Pane.new(80, 24, 0) }
+  studio.press("", "of 1000×1000")
+  studio
+}
 
-  terminal.add("q".bytes)
+// Types the keys, and waits for the screen to show the text.
+fn Running.press(edit self, keys: Str, text: Str) {
+  terminal = Exec.stream(@child, :input) else panic("it has no terminal")
+  terminal.add(keys.bytes)
+  while not @screen.frame(0).text().contains(text) {
+    output = tasks.limit_waits(60s, () => terminal.next()) catch _ { none }
+    _ = @screen.push(output else panic("it didn't show {text}, but {@screen.frame(0).text()}"))
+  }
+}
+
+fn Running.wait_for_end(self) -> exec.StopResult {
+  terminal = Exec.stream(@child, :input) else panic("it has no terminal")
 
   // Read to the end, since it can't end while the terminal's buffer is full.
-  while tasks.limit_waits(60s, () => terminal.next()) is not none {}
-  if not exec.wait_for_end(child) is :exited(0) { panic("it didn't end cleanly") }
+  while tasks.limit_waits(120s, () => terminal.next()) is not none {}
+  exec.wait_for_end(@child)
+}
+
+fn paints_and_exports() {
+  var studio = Running()
+  for (keys, expected) in steps { studio.press(keys, expected) }
+  studio.press("q", "")
+  if not studio.wait_for_end() is :exited(0) { panic("it didn't end cleanly") }
 
   exported = ("\\".repeat(1000) + "\n").repeat(1000)
   if io.read_text("banner.ans") != exported { panic("the export is wrong") }
+}
+
+fn rescues_while_busy() {
+  var studio = Running()
+  studio.press("tHello\x1b", "Hello")
+  studio.press("fu".repeat(20), "")  // These fills take some ten seconds, and spare the greeting.
+  _ = tasks.sleep(300ms)
+  _ = Exec.signal(studio.child, :hup, false)
+  _ = studio.wait_for_end()
+  if not io.exists("banner.rescued-1") { panic("the work wasn't rescued") }
+  program = settings.text("PROGRAM") else panic("PROGRAM isn't set")
+  if not exec.output("{program} banner.rescued-1 --print").starts_with("Hello") {
+    panic("the rescued work is wrong")
+  }
+}
+
+fn main() {
+  rescues_while_busy()
+  paints_and_exports()
 }
