@@ -68,6 +68,9 @@ fn open_artwork(options: Options) -> Artwork {
 }
 
 fn main() -> u8 {
+  // No signal starts a countdown, which could end the program before it has rescued the work.
+  claim before terminal.full_screen(grace, _) { grace == forever }
+
   // What --print prints is the export of the work that was opened.
   claim before io.write_stdout(text) {
     any open_artwork(_) returned opened { text == export.colored_text(opened.flattened()) }
