@@ -47,5 +47,7 @@
 - A save asks first if something else has written the file in the meantime.
 - After a save that didn't succeed, the work counts as unsaved until one does, even if I undo.
 - If the terminal closes or a signal comes, unsaved work goes to FILE.rescued-N, which opens like any
-  other file. A SIGKILL or a power cut loses what wasn't saved.
+  other file. The studio first catches up with the keys that it has read, and waits for a stalled
+  terminal to resume or close, however long that takes. A SIGKILL, a second SIGINT or a power cut
+  loses what wasn't saved.
 - Only memory limits the canvas, the layers, the stamps and undo. The undo history isn't saved.

@@ -27,13 +27,10 @@ Options is cli.Cli { file as "FILE" }
 const default_width = 80
 const default_height = 20
 
-// How long the program has to finish after a signal such as SIGTERM.
-const time_to_stop = 5s
-
 // Takes over the terminal, runs the view until it ends, and then puts the terminal back. Returns
 // the exit code.
 fn run_on_screen(edit app: App) -> u8 {
-  (ending, received) = terminal.full_screen(time_to_stop, screen => with ScreenIo = screen.io() {
+  (ending, received) = terminal.full_screen(grace: forever, screen => with ScreenIo = screen.io() {
     options = ui.Options { uses_mouse: false, uses_alt: false }
     ui.run(edit app, options, (edit draft, edit provider) => with ui.View = edit provider {
       view.show(edit draft)
