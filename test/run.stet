@@ -77,7 +77,18 @@ fn rescues_while_busy() {
   }
 }
 
+fn pastes_a_whole_canvas() {
+  var studio = Running()
+  start = Clock.monotonic()
+  text = ("x".repeat(1000) + "\n").repeat(1000)
+  studio.press("t\x1b[200~{text}\x1b[201~", "xxxxxxxx")
+  if Clock.monotonic() - start > 10s { panic("the paste froze the studio") }
+  studio.press("\x1bqn", "")
+  _ = studio.wait_for_end()
+}
+
 fn main() {
+  pastes_a_whole_canvas()
   rescues_while_busy()
   paints_and_exports()
 }
