@@ -81,6 +81,9 @@ pub fn Studio.apply(edit self, action: Action) {
   // An action that's refused changes nothing.
   claim if fails { identical(self, old self) }
 
+  // However many cells an action changes, it copies and checks their layer only once.
+  claim Workspace.change_grid.calls.size <= 1
+
   // Each change is one step of the history, and ends redo. Nothing else disturbs the history.
   claim if action is not :undo | :redo or old @mode is :floating(_) {
     if @workspace.artwork == old @workspace.artwork {
