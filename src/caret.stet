@@ -1,5 +1,5 @@
 // Typing text on the canvas.
-import ./cell { is_glyph }
+import ./cell { Cell, is_glyph }
 import ./geometry { Point }
 import ./ink { Ink }
 import ./workspace { Refusal, Workspace }
@@ -23,15 +23,16 @@ pub fn Caret.write(edit self, edit workspace: Workspace, text: Str, ink: Ink) {
     fail Refusal.not_a_glyph
   }
 
-  for character in characters {
-    if character == '\n' {
-      @position = Point(@margin, @position.y + 1)
-    } else {
-      letter = Ink { ..ink, glyph: character, effect: :everything }
-      workspace.change_grid((edit grid) => letter.paint(edit grid, [@position]))
-      @position.x += 1
+  workspace.change_grid((edit grid) => {
+    for character in characters {
+      if character == '\n' {
+        @position = Point(@margin, @position.y + 1)
+      } else {
+        grid.set(@position, Cell(character, ink.foreground, ink.background))
+        @position.x += 1
+      }
     }
-  }
+  })
 
   workspace.move_pen(@position)
 }
