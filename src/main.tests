@@ -1,4 +1,5 @@
 // These tests run the real main on a simulated machine, with a terminal and a disk.
+import file_details
 import extra/tui
 import server/scenarios {
   CommandResult, HostProcess, becomes_true, read_file, read_file_bytes, run_command, set_disk_fault,
@@ -234,6 +235,19 @@ test "a new file's folder has to exist" {
   with_studio(() => {
     result = run_command("nowhere/art")
     expect result.exit_code == 1 and result.stderr.contains("no such file or folder")
+  })
+}
+
+test "a new file that could never be saved is refused before anything is painted" {
+  path = each("read_only/art", "art/")
+  with_studio(() => {
+    scenarios.main_host().run_function(() => {
+      file_details.make_folder("read_only", 0o555) catch e { panic("{e}") }
+    })
+
+    studio = start_command(path, has_terminal: true)
+    expect studio.wait_for_exit(5s) == 1
+    expect studio.terminal_output().contains(path)
   })
 }
 
