@@ -44,6 +44,7 @@
 - Wide characters, combining marks and control characters, tabs included, are refused.
 - The export leaves out blank cells at the end of a row and blank rows at the bottom. It replaces
   FILE.ans without asking.
+- A new file that couldn't be saved is refused before the studio opens.
 - A save asks first if something else has written the file in the meantime.
 - After a save that didn't succeed, the work counts as unsaved until one does, even if I undo.
 - If the terminal closes or a signal comes, unsaved work goes to FILE.rescued-N, which opens like any

@@ -40,6 +40,13 @@ pub fn save(path: Path, artwork: Artwork, expected: [Artwork], overwrites: Bool 
   })
 }
 
+data Abandoned {}
+
+// Fails if a save couldn't even begin. It leaves the file as it is, or missing.
+pub fn check_can_save(path: Path) {
+  io.save_with(path, _ => fail Abandoned {}) catch Abandoned(_) {}
+}
+
 // Keeps work that the user had no chance to save, beside its file and under a name that's free, and
 // returns that name.
 pub fn rescue(path: Path, artwork: Artwork) -> Path {

@@ -51,8 +51,7 @@ fn open_artwork(options: Options) -> Artwork {
   if options.print { return art_file.load(options.file.path()) }
   artwork = art_file.load(options.file.path()) catch io.Error { reason: :missing, .. } {
     // Say so now if the work could never be saved, and not after it has been painted.
-    folder: Path = "{options.file.setting().parent_folder()}"
-    if not io.exists(folder) { fail io.error(folder, :missing) }
+    art_file.check_can_save(options.file.path())
     return Artwork(options.width else default_width, options.height else default_height)
   }
 
