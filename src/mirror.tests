@@ -6,6 +6,12 @@ test "a flip swaps slashes, brackets and corners for their partners" {
   expect sketch(flipped(stamp, :top_bottom)) == `╭[{<|╚(\a`
 }
 
+test "so are those that aren't in the chart, which can be typed or pasted" {
+  stamp = picture("⎡⟦⦃\u{29f8}|⎝⸢◸┡")
+  expect sketch(flipped(stamp, :left_right)) == "\u{29f9}⦄⟧⎤|┩◹⸣⎠"
+  expect sketch(flipped(stamp, :top_bottom)) == "⎛⸤◺┢|⎣⟦⦃\u{29f9}"
+}
+
 test "a symmetric picture looks the same after either flip" {
   symmetric = picture(
     each(
