@@ -31,6 +31,12 @@ const left_right_partners = Partners("""
   ┌┐ └┘ ├┤ ╭╮ ╰╯ ╴╶ ┏┓ ┗┛ ┣┫ ╸╺ ┍┑ ┕┙ ┎┒ ┖┚ ┝┥ ┠┨
   ╔╗ ╚╝ ╠╣ ╒╕ ╘╛ ╞╡ ╓╖ ╙╜ ╟╢ ⌜⌝ ⌞⌟ ⌈⌉ ⌊⌋
   ▌▐ ▏▕ ▘▝ ▖▗ ▛▜ ▙▟ ◤◥ ◣◢ ◀▶ ◄► ◁▷ ◐◑ ◜◝ ◟◞ ←→ ↖↗ ↙↘ ▚▞
+  ┞┦ ┟┧ ┡┩ ┢┪ ┭┮ ┱┲ ┵┶ ┹┺ ┽┾ ╃╄ ╅╆ ╉╊ ╼╾ ◸◹ ◺◿ ◰◳ ◱◲ ◴◷ ◵◶
+  ⎛⎞ ⎜⎟ ⎝⎠ ⎡⎤ ⎢⎥ ⎣⎦ ⎧⎫ ⎨⎬ ⎩⎭ ⎰⎱ ⸢⸣ ⸤⸥ ⦍⦐ ⦏⦎ ⹙⹚ ⹛⹜
+  ⁅⁆ ⁽⁾ ₍₎ ❨❩ ❪❫ ❬❭ ❮❯ ❰❱ ❲❳ \u{2774}\u{2775} ⟅⟆ ⟦⟧ ⟪⟫ ⟬⟭ ⟮⟯
+  ⦃⦄ ⦅⦆ ⦇⦈ ⦉⦊ ⦋⦌ ⦑⦒ ⦓⦔ ⦕⦖ ⦗⦘ ⧘⧙ ⧚⧛ ⧼⧽ ⸦⸧ ⸨⸩ ⹕⹖ ⹗⹘
+  ⸂⸃ ⸄⸅ ⸉⸊ ⸌⸍ ⸜⸝ ༺༻ ༼༽ ᚛᚜ ﴾﴿
+  \u{27cb}\u{27cd} \u{29f8}\u{29f9} \u{2215}\u{29f5}
   """)
 
 const top_bottom_partners = Partners("""
@@ -38,6 +44,9 @@ const top_bottom_partners = Partners("""
   ┌└ ┐┘ ┬┴ ╭╰ ╮╯ ╵╷ ┏┗ ┓┛ ┳┻ ╹╻ ┍┕ ┑┙ ┎┖ ┒┚ ┯┷ ┰┸
   ╔╚ ╗╝ ╦╩ ╒╘ ╕╛ ╤╧ ╓╙ ╖╜ ╥╨ ⌜⌞ ⌝⌟ ⌈⌊ ⌉⌋
   ▀▄ ▔▁ ▘▖ ▝▗ ▛▙ ▜▟ ◤◣ ◥◢ ▲▼ △▽ ◓◒ ◜◟ ◝◞ ↑↓ ↖↙ ↗↘ ▚▞
+  ┞┟ ┦┧ ┡┢ ┩┪ ┭┵ ┮┶ ┱┹ ┲┺ ╀╁ ╃╅ ╄╆ ╇╈ ╽╿ ◸◺ ◹◿ ◰◱ ◳◲ ◴◵ ◷◶
+  ⎛⎝ ⎞⎠ ⎡⎣ ⎤⎦ ⎧⎩ ⎫⎭ ⎰⎱ ⸢⸤ ⸣⸥ ⦍⦏ ⦐⦎ ⹙⹛ ⹚⹜ ⎴⎵ ⏜⏝ ⏞⏟ ⏠⏡
+  \u{27cb}\u{27cd} \u{29f8}\u{29f9} \u{2215}\u{29f5}
   """)
 
 // A character with no partner stays as it is.
