@@ -289,6 +289,12 @@ test "a terminal shows what the export prints, and marks just the selected cells
   }
 }
 
+test "the halves of a flag can't be given colors that the export wouldn't print" {
+  var viewer = Viewer(Artwork(3, 1), 80, 24)
+  viewer.press(each("t🇩\x1bc{right}{right}\rt🇪\x1b", "g🇩\r {right}c{right}{right}\r "))
+  viewer.expect_export()
+}
+
 // Random keys seldom place anything that has colors, so the next tests start by doing that.
 const moves: List<Text> = [right, right, down, down, left, up, home, end, page_down]
 
