@@ -1,6 +1,7 @@
 // These tests type keys into the view, with no terminal.
 import random
 import system { FakeDisk }
+import unicode
 import ./artwork { Artwork, Layer }
 import ./cell { Cell, Color, Glyph }
 import ./export
@@ -293,6 +294,28 @@ test "the halves of a flag can't be given colors that the export wouldn't print"
   var viewer = Viewer(Artwork(3, 1), 80, 24)
   viewer.press(each("t🇩\x1bc{right}{right}\rt🇪\x1b", "g🇩\r {right}c{right}{right}\r "))
   viewer.expect_export()
+}
+
+test "any character that can be typed keeps its own cell and colors in the export" {
+  set_time_limit(120s)
+  var accepted = 0
+  for code in 0..0x20000 {  // The planes above have only wide, invisible and private characters.
+    character = Char.of(u32(code)) else continue
+    if unicode.category(character) is :unassigned | :private_use { continue }
+    var studio = Studio(Artwork(4, 1))
+    studio.apply(:start_typing)
+    for i, typed in ['a', character, character, 'a'] {
+      studio.ink.background = u8(i)
+      studio.apply(:write("{typed}")) catch :not_a_glyph { break }
+    }
+
+    picture = studio.workspace.artwork.flattened()
+    if picture.at(Point(3, 0)) == cell.blank { continue }
+    accepted += 1
+    expect as_exported(picture).rows[0] == picture.rows[0]
+  }
+
+  expect accepted > 30_000
 }
 
 // Random keys seldom place anything that has colors, so the next tests start by doing that.
