@@ -41,7 +41,8 @@
 - Flipping a stamp flips the floating copy, and not the one on the shelf.
 - There's no undo while a selection floats, and a save then keeps it where it was lifted from.
 - A box that's drawn with a line-drawing character gets that family's sides and corners.
-- Wide characters, combining marks and control characters, tabs included, are refused.
+- Wide characters, flags, marks that take no column and control characters, tabs included, are
+  refused. A file that already has a flag still opens, though the flag prints in one color.
 - The export leaves out blank cells at the end of a row and blank rows at the bottom. It replaces
   FILE.ans without asking.
 - A new file that couldn't be saved is refused before the studio opens.

@@ -1,5 +1,5 @@
 // Typing text on the canvas.
-import ./cell { Cell, is_glyph }
+import ./cell { Cell, is_typable }
 import ./geometry { Point }
 import ./ink { Ink }
 import ./workspace { Refusal, Workspace }
@@ -19,7 +19,7 @@ pub fn Caret.write(edit self, edit workspace: Workspace, text: Str, ink: Ink) {
   }
 
   characters = text.replace("\r\n", "\n").replace("\r", "\n").char_list()
-  if characters.any(character => character != '\n' and not is_glyph(character)) {
+  if characters.any(character => character != '\n' and not is_typable(character)) {
     fail Refusal.not_a_glyph
   }
 

@@ -11,6 +11,12 @@ pub fn is_glyph(character: Char) -> Bool {
 
 pub type Glyph = Char where it is ' '..='~' or is_glyph(it)
 
+// Whether a character may be typed or pasted. The letters that make flags may not, since two of
+// them join into one wide character. They're still glyphs, so that a file which has them opens.
+pub fn is_typable(character: Char) -> Bool {
+  is_glyph(character) and character is not '\u{1f1e6}'..='\u{1f1ff}'
+}
+
 // A space has no foreground, so that no color which can't be seen stops a fill.
 pub data Cell { glyph: Glyph = ' ', foreground: Color = none, background: Color = none }
   where glyph != ' ' or foreground is none

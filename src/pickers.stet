@@ -1,7 +1,7 @@
 // The charts from which a color or a character is chosen.
 import extra/term_ui as ui
 import extra/tui { Style }
-import ./cell { Color, Glyph, is_glyph }
+import ./cell { Color, Glyph, is_typable }
 import ./geometry { Point }
 import ./keys
 import ./styles
@@ -84,7 +84,7 @@ pub fn glyph_chart(edit glyph: Glyph) {
       else => return false
     }
 
-    if is_glyph(typed) { glyph = typed }
+    if is_typable(typed) { glyph = typed }
     true
   })
 
@@ -102,5 +102,5 @@ test "the charts have every color, and no choice twice" {
   colors = color_rows.flat_map(row => row)
   expect colors.size == 257 and Set.of(colors).size == 257
   glyphs = glyph_rows.flat_map(row => row)
-  expect glyphs.all(is_glyph) and Set.of(glyphs).size == glyphs.size
+  expect glyphs.all(is_typable) and Set.of(glyphs).size == glyphs.size
 }
