@@ -175,6 +175,17 @@ test "the export has the visible layers, and is the same from the studio and fro
   })
 }
 
+test "an export doesn't replace a saved work that has its name" {
+  with_studio(() => {
+    leave(open("art.ans"), "tHello\x1bwq")
+    studio = open("art")
+    studio.type_text(" e")
+    scenarios.wait(1s)
+    expect run_command("art.ans --print") == CommandResult { stdout: "Hello\n" }
+    expect screen(studio).contains("Couldn't export")
+  })
+}
+
 test "an export that fails says so" {
   with_studio(() => {
     studio = open("art")
