@@ -54,6 +54,10 @@ pub fn App.run(edit self, command: Command) {
     text == export.colored_text(old @studio.workspace.artwork.flattened())
   }
 
+  // Nothing but a save writes to a file that was found to hold a work.
+  claim before io.save(target, _, _) { last art_file.holds_artwork(target) returned false }
+  claim never uses files except [art_file.save, art_file.holds_artwork, io.save]
+
   // No command quits while there's unsaved work. Quitting asks instead.
   claim if @has_quit and not old @has_quit {
     @studio.workspace.artwork == @saved and @failed_saves.is_empty()

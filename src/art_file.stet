@@ -18,6 +18,12 @@ fn decode(contents: [u8]) -> Artwork? { bytes.try_decode<Artwork>(contents) }
 
 pub fn load(path: Path) -> Artwork { decode(io.read(path)) else fail NotAnArtwork {} }
 
+// Whether this is a saved work, or a link to one.
+pub fn holds_artwork(path: Path) -> Bool {
+  // Reading a pipe could wait for ever.
+  io.stat(path)?.kind is some(:file) and decode(io.read(path)) is not none
+}
+
 // Replaces the file in one step. If it holds neither this work nor one of the `expected` versions,
 // it's left alone, unless this `overwrites`.
 pub fn save(path: Path, artwork: Artwork, expected: [Artwork], overwrites: Bool = false) {

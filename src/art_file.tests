@@ -1,3 +1,4 @@
+import file_details
 import system { FakeDisk }
 import ./artwork { Layer }
 import ./export
@@ -37,4 +38,15 @@ test "a file can't smuggle an escape character into a cell" {
   contents = encode(Artwork { width: 1, height: 1, layers, stamps: [] })
   expect decode(contents.replace("Z", "Y"))?.layers.first()?.grid == picture("Y")
   expect decode(contents.replace("Z", "\x1b")) is none
+}
+
+test "a saved work is known under any name, and nothing else is taken for one" {
+  save("art", Artwork(1, 1), [])
+  file_details.make_symlink("art", "link")
+  io.save("export", export.colored_text(picture("a")))
+  io.make_folders("folder")
+  expect holds_artwork("art") and holds_artwork("link")
+  expect not holds_artwork("export")
+    and not holds_artwork("folder")
+    and not holds_artwork("missing")
 }
