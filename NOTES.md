@@ -44,7 +44,7 @@
 - Wide characters, flags, marks that take no column and control characters, tabs included, are
   refused. A file that already has a flag still opens, though the flag prints in one color.
 - The export leaves out blank cells at the end of a row and blank rows at the bottom. It replaces
-  FILE.ans without asking.
+  FILE.ans without asking, but is refused if that's a saved work or can't be read.
 - A new file that couldn't be saved is refused before the studio opens.
 - A save asks first if something else has written the file in the meantime.
 - After a save that didn't succeed, the work counts as unsaved until one does, even if I undo.

@@ -48,8 +48,9 @@ pub fn App.handle(edit self, event: tui.Event) -> Bool {
 }
 
 pub fn App.run(edit self, command: Command) {
-  // The export command always tries to write, and what it writes is the export of what's seen.
-  claim (command is :export) == (io.save called)
+  // The export command writes whenever no work is in its way, and writes the export of what's seen.
+  claim (command is :export) == (art_file.holds_artwork called)
+  claim (art_file.holds_artwork returned false) == (io.save called)
   claim before io.save(_, text, _) {
     text == export.colored_text(old @studio.workspace.artwork.flattened())
   }
@@ -71,7 +72,7 @@ pub fn App.run(edit self, command: Command) {
     :open(dialog) => @dialog = dialog
     :choose(cell_part) => @dialog = :ink(cell_part, @studio.ink)
     :save => @save(overwrites: false)
-    :export => @export()
+    :export => @export() catch e { @notice = "Couldn't export {e}" }
     :quit => if @has_unsaved_work() { @dialog = :unsaved } else { @has_quit = true }
   }
 }
@@ -107,10 +108,11 @@ pub fn App.save(edit self, overwrites: Bool) {
 
 fn App.export(edit self) {
   path: Path = "{@path}.ans"
-  io.save(path, export.colored_text(@studio.workspace.artwork.flattened())) catch e {
-    @notice = "Couldn't export {e}"
+  if art_file.holds_artwork(path) {
+    @notice = "Couldn't export, since that would replace the work saved in {path.display()}"
     return
   }
 
+  io.save(path, export.colored_text(@studio.workspace.artwork.flattened()))
   @notice = "Exported {path.display()}"
 }

@@ -175,6 +175,13 @@ test "the export has the visible layers, and is the same from the studio and fro
   })
 }
 
+test "an export replaces the one before it" {
+  with_studio(() => {
+    leave(open("art"), "ta\x1betb\x1beqn")
+    expect read_file("art.ans") == "ab\n"
+  })
+}
+
 test "an export doesn't replace a saved work that has its name" {
   with_studio(() => {
     leave(open("art.ans"), "tHello\x1bwq")
