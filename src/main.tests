@@ -269,6 +269,24 @@ test "a new file that could never be saved is refused before anything is painted
   })
 }
 
+test "a work that couldn't be saved again opens with a warning, and no other does" {
+  (file_mode, folder_mode) = (each(0o644, 0o444), each(0o755, 0o555))
+  with_studio(() => {
+    write_file("club/readme", "")
+    leave(open("club/art"), "tHello\x1bwq")
+    scenarios.main_host().run_function(() => {
+      file_details.chmod("club/art", file_mode) catch e { panic("{e}") }
+      file_details.chmod("club", folder_mode) catch e { panic("{e}") }
+    })
+
+    studio = open("club/art")
+    expect screen(studio).contains("Hello")
+    has_warned = screen(studio).contains("won't be able to save")
+    press(studio, "xw", if has_warned { "Couldn't save" } else { "Saved" })
+    expect has_warned == (file_mode == 0o444 or folder_mode == 0o555)
+  })
+}
+
 test "the README's first banner" {
   with_studio(() => {
     studio = open("welcome.art --width 30 --height 3")
