@@ -67,6 +67,9 @@ fn main() -> u8 {
   // No signal starts a countdown, which could end the program before it has rescued the work.
   claim before terminal.full_screen(grace, _) { grace == forever }
 
+  // The studio never opens before a save has been tried, whether its file is new or not.
+  claim before run_on_screen(_) { art_file.check_can_save called }
+
   // What --print prints is the export of the work that was opened.
   claim before io.write_stdout(text) {
     any open_artwork(_) returned opened { text == export.colored_text(opened.flattened()) }
