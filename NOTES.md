@@ -45,7 +45,8 @@
   refused. A file that already has a flag still opens, though the flag prints in one color.
 - The export leaves out blank cells at the end of a row and blank rows at the bottom. It replaces
   FILE.ans without asking, but is refused if that's a saved work or can't be read.
-- A new file that couldn't be saved is refused before the studio opens.
+- A new file that couldn't be saved is refused before the studio opens. One that exists opens with a
+  warning.
 - A save asks first if something else has written the file in the meantime.
 - After a save that didn't succeed, the work counts as unsaved until one does, even if I undo.
 - If the terminal closes or a signal comes, unsaved work goes to FILE.rescued-N, which opens like any

@@ -34,6 +34,11 @@ pub fn App.has_unsaved_work(self) -> Bool {
   @studio.workspace.artwork != @saved or not @failed_saves.is_empty()
 }
 
+// A work that can't be saved may still be looked at, so this only warns.
+pub fn App.warn_if_unsavable(edit self) {
+  art_file.check_can_save(@path) catch e { @notice = "You won't be able to save {e}" }
+}
+
 // Returns false if the event means nothing here.
 pub fn App.handle(edit self, event: tui.Event) -> Bool {
   match event {

@@ -97,6 +97,7 @@ fn main() -> u8 {
   }
 
   var app = App(options.file.path(), artwork)
+  app.warn_if_unsavable()
   exit_code = run_on_screen(edit app) catch e {
     io.report(1, "textart: can't use the terminal: {e}")
   }
