@@ -58,6 +58,9 @@ Proved, for every input:
   floats as it is on the shelf. Lifting changes no layer, and nor does any action while something
   floats, apart from dropping it or a copy. How far a move goes, and which rectangle is selected, is
   only tested.
+- **The shelf.** Keeping a stamp adds just what's selected or floats, unless it's there already, and
+  is refused only for an empty selection. Removing one removes no other. Nothing else changes the
+  shelf but an undo or a redo.
 - **Drop.** A drop lays the picture over the current layer, and is refused only if that's hidden. A
   lifted selection also clears the place that it came from, once, and a copy or a stamp clears
   nothing. No other cell, layer or stamp changes. Dropping a selection straight back changes

@@ -68,6 +68,13 @@ pub spec fn Artwork.differs_only_in_cells(self, before: Artwork) -> Bool {
     }
 }
 
+// Whether this has the layers and stamps of `before`, and then the picture, unless that was there.
+pub spec fn Artwork.has_kept(self, picture: Grid, before: Artwork) -> Bool {
+  @layers == before.layers
+    and @stamps
+      == if before.stamps.has(picture) { before.stamps } else { before.stamps + [picture] }
+}
+
 // Inserts a blank layer, under a name that no other has.
 pub fn Artwork.add_layer(edit self, position: Size) {
   require position <= @layers.size

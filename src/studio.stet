@@ -148,6 +148,34 @@ pub fn Studio.apply(edit self, action: Action) {
     }
   }
 
+  // The shelf changes only when a stamp is kept or removed, or with an undo or a redo.
+  claim if action is not :keep_stamp | :remove_stamp(_) | :undo | :redo {
+    @workspace.artwork.stamps == old @workspace.artwork.stamps
+  }
+
+  // What's kept is what floats, or what's selected. Only an empty selection is refused.
+  claim if action is :keep_stamp and old @mode is :floating(held) {
+    succeeds and @workspace.artwork.has_kept(held.picture, old @workspace.artwork)
+  }
+
+  claim if action is :keep_stamp and (old self).selection() is some(area) {
+    if succeeds {
+      @workspace.artwork.has_kept((old @workspace).grid().crop(area), old @workspace.artwork)
+    } else {
+      every point: Point {
+        not area.covers(point) or (old @workspace).grid().at(point) == blank
+      }
+    }
+  }
+
+  // Removing a stamp removes just that one.
+  claim if action is :remove_stamp(index) and old @mode is not :floating(_) {
+    shelf = old @workspace.artwork.stamps
+    succeeds == (index < shelf.size)
+      and @workspace.artwork.layers == old @workspace.artwork.layers
+      and (fails or @workspace.artwork.stamps == shelf[..index] + shelf[index + 1..])
+  }
+
   // A stamp floats just as it is on the shelf, and stays there too.
   claim if action is :use_stamp(index) and old @mode is not :floating(_) {
     succeeds
