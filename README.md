@@ -65,6 +65,8 @@ Proved, for every input:
   lifted selection also clears the place that it came from, once, and a copy or a stamp clears
   nothing. No other cell, layer or stamp changes. Dropping a selection straight back changes
   nothing.
+- **Resize.** A resize keeps every layer, with its name, whether it's hidden, and each cell that
+  still fits. New cells are blank.
 - **Hidden layers.** Nothing changes a hidden layer but a layer action, a resize, an undo or a redo.
 - **Undo.** After any run of changes, undo goes back through every version of the artwork, and redo
   goes forward through them again. An action that's refused changes nothing.
@@ -91,7 +93,7 @@ Only tested:
 - Selecting a cell changes how it looks, for every pair of xterm's colors, on dark and light
   terminals.
 - Rescuing unsaved work after a signal.
-- Shapes, brushes, typing, resizing, the layer actions and the rest of the screen.
+- Shapes, brushes, typing, choosing a size, the layer actions and the rest of the screen.
 
 Checked at run time: a file that's opened has layers of one size, and only cells that are one column
 wide and safe to print.

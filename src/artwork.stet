@@ -86,6 +86,19 @@ pub fn Artwork.add_layer(edit self, position: Size) {
 
 // Moves the right and bottom edges, cutting off whatever no longer fits.
 pub fn Artwork.resized(take self, width: Length, height: Length) -> Artwork {
+  claim result.width == width and result.height == height and result.layers.size == @layers.size
+
+  // Each layer keeps its name, stays shown or hidden, and keeps every cell that still fits.
+  claim every i, layer in result.layers {
+    layer.name == @layers[i].name and layer.is_visible == @layers[i].is_visible
+  }
+
+  claim every i, layer in result.layers {
+    every point: Point {
+      if layer.grid.has(point) { layer.grid.at(point) == @layers[i].grid.at(point) }
+    }
+  }
+
   area = Area { corner: Point(0, 0), width, height }
   layers = @layers.map(layer => Layer { ..layer, grid: layer.grid.crop(area) })
 

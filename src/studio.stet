@@ -219,6 +219,11 @@ pub fn Studio.apply(edit self, action: Action) {
       and @workspace.artwork == old @workspace.artwork
   }
 
+  // Confirming a size always resizes the work to it.
+  claim if action is :confirm and old @mode is :resizing(width, height) {
+    succeeds and @workspace.artwork == (old @workspace.artwork).resized(width, height)
+  }
+
   // A fill inks the region around the pen, and leaves the other layers and the stamps alone. It's
   // refused only on a hidden layer.
   claim if action is :fill and old @mode is not :floating(_) {
