@@ -79,6 +79,8 @@ Proved, for every input:
   change counts as saved only once such a save has succeeded, and until then the quit command asks
   first. The answers to that question, and Ctrl-C, are only tested. So is getting the bytes safely
   to the disk, with power cuts, a full disk and two studios saving at once.
+- **Open.** Reading a file gives just the work that its bytes decode to. That the studio then starts
+  with that work is only tested.
 
 The rules that take several actions to state are in src/promises.stet. `stet prove --list-claims`
 lists the claims.

@@ -16,7 +16,16 @@ fn encode(artwork: Artwork) -> List<u8> {
 
 fn decode(contents: [u8]) -> Artwork? { bytes.try_decode<Artwork>(contents) }
 
-pub fn load(path: Path) -> Artwork { decode(io.read(path)) else fail NotAnArtwork {} }
+pub fn load(path: Path) -> Artwork {
+  // What's opened is what the file's bytes decode to, and bytes that decode are never refused.
+  claim if succeeds {
+    any io.read(opened, _) returned contents { opened == path and decode(contents) == result }
+  } else {
+    not any io.read(_, _) returned contents { decode(contents) is not none }
+  }
+
+  decode(io.read(path)) else fail NotAnArtwork {}
+}
 
 // Whether this is a saved work, or a link to one.
 pub fn holds_artwork(path: Path) -> Bool {

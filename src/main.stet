@@ -48,6 +48,11 @@ fn run_on_screen(edit app: App) -> u8 {
 data AlreadySized {}
 
 fn open_artwork(options: Options) -> Artwork {
+  // A work that was loaded is passed on as it is.
+  claim if succeeds and art_file.load returned _ {
+    any art_file.load(_) returned loaded { result == loaded }
+  }
+
   if options.print { return art_file.load(options.file.path()) }
   artwork = art_file.load(options.file.path()) catch io.Error { reason: :missing, .. } {
     // Say so now if the work could never be saved, and not after it has been painted.
