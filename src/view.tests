@@ -19,6 +19,7 @@ const up = "\x1b[A"
 const down = "\x1b[B"
 const home = "\x1b[H"
 const end = "\x1b[F"
+const page_up = "\x1b[5~"
 const page_down = "\x1b[6~"
 
 type Player { app: App, session: ui.Session }
@@ -109,6 +110,36 @@ test "a stamp is kept, chosen from the shelf and flipped, and stays on the shelf
   player.press("\r {end}h\r")
   expect player.canvas() == `(/....|(/..\)`
   expect player.app.studio.workspace.artwork.stamps.map(sketch).join(" ") == "( (/"
+}
+
+test "each flip key flips its own way" {
+  (key, expected) = each(("h", `\)|b╗`), ("v", `╚b|(\`))
+  var player = Player(2, 2)
+  player.press("t(/\r╔b\x1bv{up}{left}\r{key}\r")
+  expect player.canvas() == expected
+}
+
+test "a floating selection goes flush against each edge" {
+  (key, expected) = each(
+    (home, "....|ab..|....|...."),
+    (end, "....|..ab|....|...."),
+    (page_up, ".ab.|....|....|...."),
+    (page_down, "....|....|....|.ab."),
+  )
+  var player = Player(4, 4)
+  player.press("{right}{down}tab\x1b{left}v{left}\r{key}\r")
+  expect player.canvas() == expected
+}
+
+test "ink that's picked up has the character and both colors that are seen" {
+  var player = Player(1, 1)
+  player.app.studio.ink = Ink { glyph: ' ', background: 4 }
+  player.press(" n")
+  player.app.studio.ink = Ink { glyph: 'a', foreground: 1 }
+  player.press(" n")
+  player.app.studio.ink = Ink {}
+  player.press("i")
+  expect player.app.studio.ink == Ink { glyph: 'a', foreground: 1, background: 4 }
 }
 
 test "the last stamp can be deleted, and undo brings it back" {
