@@ -9,6 +9,15 @@
   terminal that reports fewer, or has NO_COLOR set, gets fewer on the screen, in spite of rule 7.
 - It doesn't say which color codes are redundant. Here it is any that could be deleted without
   changing a cell's colors. The export isn't always the shortest text that shows the picture.
+- It doesn't say what a terminal that's narrower than the picture should show. Here the export's
+  rows wrap. Cutting them off would take codes other than colors.
+- It doesn't ask for saving under another name, and there's no way to. So work is lost if its folder
+  stays unwritable, or if a signal comes and FILE.rescued-N is too long a name.
+- It gives no largest canvas. Here a size that doesn't fit in memory ends the program, and at 1000
+  by 1000 a selection of the whole canvas takes over a second to move a step. A limit would avoid
+  both.
+- It doesn't say whether a selection may be carried to a hidden layer. Here it may, to get past that
+  layer, and can't be seen meanwhile. The keys could skip hidden layers instead.
 
 ## Rules that must always hold
 1. A fill paints the cells that are connected to the starting cell and match it in the respects that
@@ -32,6 +41,7 @@
 - A selected cell is shown in reverse video, with █ as ▒ and ▒ as ░. If its two colors might look
   alike, another stands in for its foreground, on the screen only.
 - Painting, filling and selecting look only at the current layer. Picking up ink takes what's seen.
+- A pen that's down paints the cell that it leaves too, so a new ink starts there.
 - A hidden layer isn't exported, and can't be painted on, selected from or dropped on.
 - A shape, a floating selection or a resize is shown as it would be if I confirmed it. So what
   floats can't be seen while the current layer is hidden.

@@ -53,7 +53,8 @@ Proved, for every input:
   refused only on a hidden layer. What each of the ink's effects makes of a cell is only tested.
 - **Flip.** A flip action takes each cell of what floats to the other side, with its colors and its
   character's partner, and leaves the shelf alone. Two in the same direction restore it exactly.
-  That the listed partners are true mirror images is only tested, on samples.
+  Which characters are partners is only tested: brackets and line-drawing characters against
+  Unicode, and the rest on samples.
 - **Lift and carry.** A lift takes just what the current layer has in the selection, and a stamp
   floats as it is on the shelf. Lifting changes no layer, and nor does any action while something
   floats, apart from dropping it or a copy. How far a move goes, and which rectangle is selected, is
@@ -74,7 +75,8 @@ Proved, for every input:
   every character and color, and without trailing blanks. Each color code changes a color, and that
   change shows before another code replaces it. No line ends with a background, and the terminal is
   left in its usual colors. This is proved of a model of a terminal (src/terminal_model.stet), which
-  starts in its usual colors and never wraps a line. That the text reaches FILE.ans is only tested.
+  starts in its usual colors and never wraps a line. The command writes only to a file that it has
+  just checked for a saved work. That check, and that the text reaches FILE.ans, are only tested.
 - **Save.** The bytes that a save writes decode to the same work, with its layers and stamps. A
   change counts as saved only once such a save has succeeded, and until then the quit command asks
   first. The answers to that question, and Ctrl-C, are only tested. So is getting the bytes safely
@@ -94,7 +96,7 @@ Only tested:
   keys, and for the canvas with random screen sizes.
 - Selecting a cell changes how it looks, for every pair of xterm's colors, on dark and light
   terminals.
-- Rescuing unsaved work after a signal.
+- Rescuing unsaved work after a signal, and saying at the start that a file couldn't be saved.
 - Shapes, brushes, typing, choosing a size, the layer actions and the rest of the screen.
 
 Checked at run time: a file that's opened has layers of one size, and only cells that are one column
