@@ -1,23 +1,11 @@
 # Notes
 
 ## Open questions
-- SPEC.md doesn't say whether cells that touch only at a corner are connected. Here they aren't, so
-  a fill stays inside a thin ellipse or a slanted line.
-- It doesn't list the respects in which cells can match. Here they are the character, the foreground
-  color and the background color. With none chosen, every cell matches.
-- It doesn't say which terminals the export is for. Here it is UTF-8 with the 256 indexed colors. A
-  terminal that reports fewer, or has NO_COLOR set, gets fewer on the screen, in spite of rule 7.
-- It doesn't say which color codes are redundant. Here it is any that could be deleted without
-  changing a cell's colors. The export isn't always the shortest text that shows the picture.
-- It doesn't say what a terminal that's narrower than the picture should show. Here the export's
-  rows wrap. Cutting them off would take codes other than colors.
-- It doesn't ask for saving under another name, and there's no way to. So work is lost if its folder
-  stays unwritable, or if a signal comes and FILE.rescued-N is too long a name.
+- SPEC.md doesn't ask for saving under another name, and there's no way to. So work is lost if its
+  folder stays unwritable, or if a signal comes and FILE.rescued-N is too long a name.
 - It gives no largest canvas. Here a size that doesn't fit in memory ends the program, and at 1000
   by 1000 a selection of the whole canvas takes over a second to move a step. A limit would avoid
   both.
-- It doesn't say whether a selection may be carried to a hidden layer. Here it may, to get past that
-  layer, and can't be seen meanwhile. The keys could skip hidden layers instead.
 
 ## Rules that must always hold
 1. A fill paints the cells that are connected to the starting cell and match it in the respects that
@@ -30,10 +18,15 @@
    terminal in its usual colors.
 6. I never lose work without being asked: any change can be undone, and quitting asks first.
 7. When I'm not in the middle of a shape, a selection, a resize or a dialog, each cell of the canvas
-   that's on my screen has the character and colors that the export prints for it.
+   that's on my screen has the character and colors that the export prints for it. A terminal
+   with fewer than 256 colors, or with NO_COLOR set, shows fewer on the screen.
 8. I can see the whole rectangle that I'm selecting, also where it's empty.
 
 ## Other rules
+- Cells that touch only at a corner aren't connected, so a fill stays inside a thin ellipse or a
+  slanted line.
+- The respects in which cells can match are the character, the foreground and the background. With
+  none chosen, every cell matches.
 - A space with no background is see-through, and a character with no background takes the one
   beneath it. That holds between layers and in a drop. A space has no foreground.
 - A space's background shows wherever a picture does: on the canvas, in a shape that's being placed,
@@ -43,8 +36,8 @@
 - Painting, filling and selecting look only at the current layer. Picking up ink takes what's seen.
 - A pen that's down paints the cell that it leaves too, so a new ink starts there.
 - A hidden layer isn't exported, and can't be painted on, selected from or dropped on.
-- A shape, a floating selection or a resize is shown as it would be if I confirmed it. So what
-  floats can't be seen while the current layer is hidden.
+- A shape, a floating selection or a resize is shown as it would be if I confirmed it.
+- A selection may be carried to a hidden layer, where it can't be seen or dropped.
 - An action that's refused changes nothing.
 - Whatever is painted, typed or dropped beyond an edge is cut off. So is what a resize leaves out.
 - A selection with nothing in it can't be lifted or kept, and a stamp isn't kept twice.
@@ -53,6 +46,9 @@
 - A box that's drawn with a line-drawing character gets that family's sides and corners.
 - Wide characters, flags, marks that take no column and control characters, tabs included, are
   refused. A file that already has a flag still opens, though the flag prints in one color.
+- The export is UTF-8 with the 256 indexed colors. Its rows wrap on a narrower terminal.
+- A color code is redundant if it could be deleted without changing a cell's colors. The export
+  needn't be the shortest text that shows the picture.
 - The export leaves out blank cells at the end of a row and blank rows at the bottom. It replaces
   FILE.ans without asking, but is refused if that's a saved work or can't be read.
 - A new file that couldn't be saved is refused before the studio opens. One that exists opens with a
