@@ -20,7 +20,17 @@ const end = "\x1b[F"
 const page_down = "\x1b[6~"
 const shift_right = "\x1b[1;2C"
 
-fn with_studio(scene: fn()) { scenarios.run(main, autostart: false, scene) }
+fn with_studio(scene: fn()) {
+  files: [(Str, [u8])] = [("/home/ann/.profile", "")]
+  scenarios.run(main, autostart: false, settings: ["HOME=/home/ann"], files: files, scene)
+}
+
+// Does something to the files behind the studio's back.
+fn meanwhile(change: fn() fails io.Error) {
+  scenarios.main_host().run_function(() => change() catch e { panic("{e}") })
+}
+
+fn printed(path: Str) -> Text { run_command("{path} --print").stdout }
 
 fn frame(studio: HostProcess) -> tui.Frame {
   var pane = tui.Pane.new(80, 24, 0)
@@ -214,6 +224,40 @@ test "a signal's unsaved work is rescued, without replacing an earlier rescue" {
     expect run_command("art.rescued-1 --print").stdout == "First\n"
     expect run_command("art.rescued-2 --print").stdout == "Second\n"
     expect read_file_bytes("art") is none
+  })
+}
+
+// Types "hi" into a new work, art/w.art, whose folder is then renamed.
+fn open_and_lose_folder() -> HostProcess {
+  write_file("art/readme", "")
+  studio = open("art/w.art --width 10 --height 2")
+  press(studio, "thi\x1b", "art/w.art *")
+  meanwhile(() => io.rename("art", "moved"))
+  studio
+}
+
+fn hang_up(studio: HostProcess) {
+  studio.signal(:hup)
+  expect studio.wait_for_exit(5s) == 129
+}
+
+test "work whose folder has gone is rescued to the first free name in the home folder" {
+  with_studio(() => {
+    write_file("/home/ann/textart.rescued-1", "earlier")
+    studio = open_and_lose_folder()
+    hang_up(studio)
+    expect studio.terminal_output().contains("work is in /home/ann/textart.rescued-2")
+    expect printed("/home/ann/textart.rescued-2") == "hi\n"
+    expect read_file("/home/ann/textart.rescued-1") == "earlier"
+  })
+}
+
+test "work whose name leaves no room for a rescue's is rescued to the home folder" {
+  with_studio(() => {
+    studio = open("w".repeat(246))
+    press(studio, "thi", "hi")
+    hang_up(studio)
+    expect printed("/home/ann/textart.rescued-1") == "hi\n"
   })
 }
 
