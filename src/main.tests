@@ -261,6 +261,53 @@ test "work whose name leaves no room for a rescue's is rescued to the home folde
   })
 }
 
+// What may become of a work's folder while the studio is open.
+type Mishap = nothing | renamed | removed | made_a_file | made_a_loop | read_only | closed
+
+fn Mishap.befall(self, folder: Path) {
+  match self {
+    :nothing => {}
+    :renamed => io.rename(folder, "moved")
+    :removed => io.remove_tree(folder)
+    :made_a_file => {
+      io.remove_tree(folder)
+      io.save(folder, "")
+    }
+    :made_a_loop => {
+      io.remove_tree(folder)
+      file_details.make_symlink(folder, folder)
+    }
+    :read_only => file_details.chmod(folder, 0o555)
+    :closed => file_details.chmod(folder, 0o000)
+  }
+}
+
+test "whatever becomes of its folder, unsaved work is where the last message says it is" {
+  (mishap, letters, earlier_rescues) = (each(Mishap.all), each(1, 245, 246, 255), each(0, 9))
+  with_studio(() => {
+    path = "art/{"w".repeat(letters)}"
+    write_file("art/readme", "")
+    for number in 1..=earlier_rescues {
+      if letters <= 245 { write_file("{path}.rescued-{number}", "earlier") }
+      write_file("/home/ann/textart.rescued-{number}", "earlier")
+    }
+
+    studio = open(path)
+    press(studio, "thi", "hi")
+    meanwhile(() => mishap.befall("art"))
+    hang_up(studio)
+    place = studio.terminal_output().cut_text("your unsaved work is in ").1 else ""
+    expect printed(place.trim()) == "hi\n"
+
+    // The home folder is only for work that can't go beside its file.
+    fits_beside = letters + ".rescued-{earlier_rescues + 1}".size <= 255
+    expect place.starts_with("/home/ann/") == (mishap is not :nothing or not fits_beside)
+    for number in 1..=earlier_rescues {
+      expect read_file("/home/ann/textart.rescued-{number}") == "earlier"
+    }
+  })
+}
+
 test "a rescue that fails says that the work was lost" {
   with_studio(() => {
     studio = open("art")
