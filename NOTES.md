@@ -2,7 +2,7 @@
 
 ## Open questions
 - SPEC.md doesn't ask for saving under another name, and there's no way to. So work is lost if its
-  folder stays unwritable, or if a signal comes and FILE.rescued-N is too long a name.
+  folder stays unwritable.
 - It gives no largest canvas. Here a size that doesn't fit in memory ends the program, and at 1000
   by 1000 a selection of the whole canvas takes over a second to move a step. A limit would avoid
   both.
@@ -56,7 +56,10 @@
 - A save asks first if something else has written the file in the meantime.
 - After a save that didn't succeed, the work counts as unsaved until one does, even if I undo.
 - If the terminal closes or a signal comes, unsaved work goes to FILE.rescued-N, which opens like any
-  other file. The studio first catches up with the keys that it has read, and waits for a stalled
+  other file. If that can't be written, it goes to textart.rescued-N in the folder that HOME names.
+  N is the first number that's free, and the last message says where the work is. It's reported lost
+  only if neither can be written.
+- Before a rescue, the studio catches up with the keys that it has read, and waits for a stalled
   terminal to resume or close, however long that takes. A SIGKILL, a second SIGINT or a power cut
   loses what wasn't saved.
 - Only memory limits the canvas, the layers, the stamps and undo. The undo history isn't saved.

@@ -81,6 +81,8 @@ Proved, for every input:
   change counts as saved only once such a save has succeeded, and until then the quit command asks
   first. The answers to that question, and Ctrl-C, are only tested. So is getting the bytes safely
   to the disk, with power cuts, a full disk and two studios saving at once.
+- **Rescue.** A rescue that succeeds has written the work to the file that it names, and a rescue
+  never replaces a file. That a signal leads to one, and which folder it goes to, are only tested.
 - **Open.** Reading a file gives just the work that its bytes decode to. That the studio then starts
   with that work is only tested.
 
@@ -96,7 +98,7 @@ Only tested:
   keys, and for the canvas with random screen sizes.
 - Selecting a cell changes how it looks, for every pair of xterm's colors, on dark and light
   terminals.
-- Rescuing unsaved work after a signal, and saying at the start that a file couldn't be saved.
+- Saying at the start that a file couldn't be saved.
 - Shapes, brushes, typing, choosing a size, the layer actions and the rest of the screen.
 
 Checked at run time: a file that's opened has layers of one size, and only cells that are one column

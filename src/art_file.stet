@@ -1,6 +1,7 @@
 // The file that an artwork is kept in.
 import bytes
 import io
+import settings
 import ./artwork { Artwork }
 
 pub data NotAnArtwork {}
@@ -62,9 +63,25 @@ pub fn check_can_save(path: Path) {
   io.save_with(path, _ => fail Abandoned {}) catch Abandoned(_) {}
 }
 
-// Keeps work that the user had no chance to save, beside its file and under a name that's free, and
-// returns that name.
+// Keeps work that the user had no chance to save, beside its file or else in the home folder, and
+// returns where it is.
 pub fn rescue(path: Path, artwork: Artwork) -> Path {
+  // The work is in the file that's named, and no file has been replaced to put it there.
+  claim if succeeds {
+    any io.save_new(written, contents, _) returned _ {
+      written == result and decode(contents) == artwork
+    }
+  }
+
+  claim never uses files except [io.save_new]
+
+  rescue_beside(path, artwork) catch e {
+    home = settings.path("HOME") else fail e
+    rescue_beside("{home}/textart", artwork)
+  }
+}
+
+fn rescue_beside(path: Path, artwork: Artwork) -> Path {
   contents = encode(artwork)
   var number = 1
   loop {

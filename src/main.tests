@@ -319,6 +319,18 @@ test "a rescue that fails says that the work was lost" {
   })
 }
 
+test "with no home folder, a rescue goes beside the file or says that the work was lost" {
+  (mishap, message) = each((Mishap.nothing, "is in art/w.art.rescued-1"), (Mishap.renamed, "lost"))
+  scenarios.run(main, autostart: false, settings: [each("USER=ann", "HOME=", "HOME=/gone")], () => {
+    write_file("art/readme", "")
+    studio = open("art/w.art")
+    press(studio, "thi", "hi")
+    meanwhile(() => mishap.befall("art"))
+    hang_up(studio)
+    expect studio.terminal_output().contains(message)
+  })
+}
+
 test "Esc takes back a quit, and the work is still there and still unsaved" {
   quit = each("q", "\x03")
   with_studio(() => {
