@@ -17,6 +17,7 @@ const right = "\x1b[C"
 const left = "\x1b[D"
 const home = "\x1b[H"
 const end = "\x1b[F"
+const delete = "\x1b[3~"
 const page_down = "\x1b[6~"
 const shift_right = "\x1b[1;2C"
 
@@ -387,6 +388,67 @@ test "a work that couldn't be saved again opens with a warning, and no other doe
     has_warned = screen(studio).contains("won't be able to save")
     press(studio, "xw", if has_warned { "Couldn't save" } else { "Saved" })
     expect has_warned == (file_mode == 0o444 or folder_mode == 0o555)
+  })
+}
+
+fn title(studio: HostProcess) -> Text { screen(studio).lines()[0] }
+
+test "work whose folder has gone can be saved elsewhere on the way out, at the second try" {
+  with_studio(() => {
+    studio = open_and_lose_folder()
+    press(studio, "q", "W save as")
+    press(studio, "Wgone/b.art\r", "no such file")
+    expect title(studio).contains(" art/w.art * ")
+    leave(studio, "{home}{delete.repeat(5)}\r")
+    expect printed("b.art") == "hi\n"
+  })
+}
+
+test "after a save under another name, the title, saving and the export follow it" {
+  with_studio(() => {
+    leave(open("a.art"), "tA\x1bwq")
+    before = read_file_bytes("a.art")
+    studio = open("a.art")
+    press(studio, "{right}tB\x1bWb.art\r", "Saved b.art")
+    expect title(studio).contains(" b.art ") and not title(studio).contains("*")
+    press(studio, "tC\x1bwe", "Exported")
+    expect printed("b.art") == "ABC\n" and read_file("b.art.ans") == "ABC\n"
+    expect read_file_bytes("a.art") == before and read_file("a.art.ans") is none
+    press(studio, "uuq", "Save before you quit?")
+    expect screen(studio).lines()[1].trim() == "A"
+  })
+}
+
+test "saving over another file asks first" {
+  decline = each("n", "\x1b")
+  with_studio(() => {
+    write_file("notes.txt", "plain text")
+    studio = open("a.art")
+    press(studio, "thi\x1bWnotes.txt\r", "Replace it?")
+    studio.type_text(decline)
+    scenarios.wait(1s)
+    expect read_file("notes.txt") == "plain text" and title(studio).contains(" a.art * ")
+    press(studio, "Wnotes.txt\ry", "Saved notes.txt")
+    expect printed("notes.txt") == "hi\n" and read_file_bytes("a.art") is none
+  })
+}
+
+test "saving under the work's own name asks nothing" {
+  with_studio(() => {
+    studio = open("a.art")
+    press(studio, "th\x1bwti\x1bW./a.art\r", "Saved a.art")
+    expect becomes_true(5s, () => printed("a.art") == "hi\n")
+  })
+}
+
+test "when something else has written the file, both versions can be kept" {
+  with_studio(() => {
+    (first, second) = (open("w.art"), open("w.art"))
+    press(first, "tA\x1bw", "Saved")
+    press(second, "tB\x1bw", "The file has changed")
+    expect screen(second).contains("W save as")
+    press(second, "Wmine.art\r", "Saved mine.art")
+    expect printed("w.art") == "A\n" and printed("mine.art") == "B\n"
   })
 }
 
