@@ -452,6 +452,20 @@ test "when something else has written the file, both versions can be kept" {
   })
 }
 
+test "whatever becomes of its folder, work can be saved elsewhere, while drawing or quitting" {
+  (mishap, first_key) = (each(Mishap.all), each("", "w", "q", "\x03"))
+  (name, place) = each(("b.art", "b.art"), ("../home/ann/b.art", "/home/ann/b.art"))
+  with_studio(() => {
+    write_file("art/readme", "")
+    studio = open("art/w.art")
+    press(studio, "th\x1bw", "Saved")
+    meanwhile(() => mishap.befall("art"))
+    is_quitting = first_key is "q" | "\x03"
+    leave(studio, "ti\x1b{first_key}W{name}\r{if is_quitting { "" } else { "q" }}")
+    expect printed(place) == "hi\n"
+  })
+}
+
 test "the README's first banner" {
   with_studio(() => {
     studio = open("welcome.art --width 30 --height 3")
