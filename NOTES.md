@@ -1,10 +1,8 @@
 # Notes
 
 ## Open questions
-- SPEC.md doesn't ask for saving under another name, and there's no way to. So work is lost if its
-  folder stays unwritable.
-- It gives no largest canvas. Here a size that doesn't fit in memory ends the program, and at 1000
-  by 1000 a selection of the whole canvas takes over a second to move a step. A limit would avoid
+- SPEC.md gives no largest canvas. Here a size that doesn't fit in memory ends the program, and at
+  1000 by 1000 a selection of the whole canvas takes over a second to move a step. A limit would avoid
   both.
 
 ## Rules that must always hold
@@ -21,6 +19,9 @@
    that's on my screen has the character and colors that the export prints for it. A terminal
    with fewer than 256 colors, or with NO_COLOR set, shows fewer on the screen.
 8. I can see the whole rectangle that I'm selecting, also where it's empty.
+9. Saving under another name never changes the file that I was on, and never replaces another file
+   without asking.
+10. A change counts as saved only when the file named in the title holds it.
 
 ## Other rules
 - Cells that touch only at a corner aren't connected, so a fill stays inside a thin ellipse or a
@@ -54,7 +55,18 @@
 - A new file that couldn't be saved is refused before the studio opens. One that exists opens with a
   warning.
 - A save asks first if something else has written the file in the meantime.
-- After a save that didn't succeed, the work counts as unsaved until one does, even if I undo.
+- After a save to my own file that didn't succeed, the work counts as unsaved until a save does,
+  even if I undo.
+- "Save as" reads a name as FILE is read: from the folder that the studio was started in, with its
+  spaces, following links, and refusing `-`. There's no shell, so `~` is just a character.
+- Once it succeeds, the title, saving, the export and the rescue follow the new name, and undo
+  carries on. Until then I'm on the old file. A failure says why, and keeps the name to correct.
+- It asks before it replaces another file. Esc, an empty name or declining goes back to the canvas,
+  and changes nothing.
+- A name that leads to my own file, even by a symbolic or hard link or before the file exists, is an
+  ordinary save, and the title stays as it is.
+- `W` at "Save before you quit?" quits once the save succeeds, whatever it had to ask on the way.
+  If `y` there leads to "The file has changed", the studio stays open after either answer.
 - If the terminal closes or a signal comes, unsaved work goes to FILE.rescued-N, which opens like any
   other file. If that can't be written, it goes to textart.rescued-N in the folder that HOME names.
   N is the first number that's free, and the last message says where the work is. It's reported lost

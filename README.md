@@ -40,7 +40,7 @@ The bottom rows show the keys for what you're doing, and `?` lists the drawing k
 | Float | `h` and `v` flip, `c` centers, `[` and `]` change layer, Space drops a copy and Enter drops. |
 | Stamps | `s` opens the shelf. A stamp floats like any selection. |
 | Layers | `n` new, `N` name, `h` hide, `X` delete, `[` and `]` go down and up, `{` and `}` reorder. |
-| The work | `u` undo, `U` redo, `z` resize, `w` or Ctrl-S save, `e` export to FILE.ans, `q` quit. |
+| The work | `u` undo, `U` redo, `z` resize, `w` or Ctrl-S save, `W` save under another name, `e` export to FILE.ans, `q` quit. |
 
 ## What's proved and what's tested
 The proofs are about the editor's actions, the export's text and the saved bytes. Which key gives

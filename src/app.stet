@@ -5,7 +5,7 @@ import ./art_file
 import ./artwork { Artwork }
 import ./export
 import ./geometry { Point }
-import ./keys { Command, Dialog }
+import ./keys { AfterSave, Command, Dialog }
 import ./studio { Action, Studio }
 
 pub type App {
@@ -20,10 +20,11 @@ pub type App {
   pub readonly notice: Text = "",  // This is shown until the next key.
   pub has_quit: Bool = false,
 }
-  // Work counts as saved only once it has been written to its file.
+  // Work counts as saved, and its file changes, only once it has been written to that file.
   claim every method {
-    (@saved == old @saved and @failed_saves.size >= old @failed_saves.size)
-      or any art_file.save(path, written, _, _) returned _ { path == @path and written == @saved }
+    (@path == old @path and @saved == old @saved and @failed_saves.size >= old @failed_saves.size)
+      or (any art_file.save(path, written, _, _) returned _ { path == @path and written == @saved })
+      or any art_file.save_new(path, written) returned _ { path == @path and written == @saved }
   }
 
 pub fn App.new(path: Path, artwork: Artwork) -> App {
@@ -93,17 +94,55 @@ pub fn App.save(edit self, overwrites: Bool) {
   claim @failed_saves.is_empty() == (art_file.save returned _)
 
   @dialog = none
+  @write_own_file(overwrites) catch e {
+    match e {
+      art_file.ChangedElsewhere(_) => @dialog = :overwrite(:stay)
+      io.Error(reason) => @notice = "Couldn't save {reason}"
+    }
+  }
+}
+
+// Saves under a name that the user has typed, which is then the work's. Unless it `replaces`, this
+// asks before it replaces another file.
+pub fn App.save_as(edit self, name: Str, replaces: Bool, next: AfterSave) {
+  @dialog = none
+  if name.is_empty() { return }
+  @write_to(art_file.path_named(name), replaces) catch e {
+    @dialog = match e {
+      art_file.NameTaken(_) => :replace(name, next)
+      art_file.ChangedElsewhere(_) => :overwrite(next)
+      art_file.NameIsDash(_) => :save_as(name, "For a file named -, write ./-", next)
+      io.Error(reason) => :save_as(name, "Couldn't save {reason}", next)
+    }
+
+    return
+  }
+
+  if next is :quit { @has_quit = true }
+}
+
+fn App.write_to(edit self, path: Path, replaces: Bool) {
+  if art_file.is_same_file(path, @path) { return @write_own_file(overwrites: false) }
+  artwork = @studio.workspace.artwork
+  if replaces {
+    art_file.save(path, artwork, [], overwrites: true)
+  } else {
+    art_file.save_new(path, artwork)
+  }
+
+  @path = path
+  @saved = artwork
+  @failed_saves.clear()
+  @notice = "Saved {@path.display()}"
+}
+
+fn App.write_own_file(edit self, overwrites: Bool) {
   artwork = @studio.workspace.artwork
 
   // allow(repeated-copy): Copies share their rows, and a save encodes every cell anyway.
   art_file.save(@path, artwork, @failed_saves + [@saved], overwrites) catch e {
     @failed_saves.push(artwork)
-    match e {
-      art_file.ChangedElsewhere(_) => @dialog = :overwrite
-      io.Error(reason) => @notice = "Couldn't save {reason}"
-    }
-
-    return
+    fail e
   }
 
   @saved = artwork

@@ -1,13 +1,39 @@
 // The file that an artwork is kept in.
 import bytes
+import file_details
 import io
 import settings
+import system
 import ./artwork { Artwork }
 
 pub data NotAnArtwork {}
 
 // Something else has written the file since this studio last read or saved it.
 pub data ChangedElsewhere {}
+
+// Another file has the name that a work was to be saved under.
+pub data NameTaken {}
+
+// On the command line "-" isn't accepted as FILE, so a work of that name wouldn't open by it.
+pub data NameIsDash {}
+
+// Reads a name that the user has typed, as FILE is read on the command line. Like FILE, it may lead
+// anywhere.
+pub fn path_named(name: Str) -> Path {
+  if name == "-" { fail NameIsDash {} }
+  system.any_path(name)
+}
+
+// Whether two names lead to one file, which needn't exist yet. A name that can't be followed leads
+// to none, so a work whose folder is out of reach can still be saved elsewhere.
+pub fn is_same_file(first: Path, second: Path) -> Bool {
+  {
+    (a, b) = (file_details.resolve_link(first), file_details.resolve_link(second))
+    io.is_same_file(a, b) or (io.is_within(a, b) and io.is_within(b, a))
+  } catch _ {
+    false
+  }
+}
 
 fn encode(artwork: Artwork) -> List<u8> {
   claim decode(result) == artwork
@@ -54,6 +80,25 @@ pub fn save(path: Path, artwork: Artwork, expected: [Artwork], overwrites: Bool 
 
     encode(artwork)
   })
+}
+
+// Saves only if no file has this name. Like any save, it follows a link.
+pub fn save_new(path: Path, artwork: Artwork) {
+  claim if succeeds {
+    any io.save_new(written, contents, _) returned _ {
+      decode(contents) == artwork and any file_details.resolve_link(named) returned target {
+        named == path and target == written
+      }
+    }
+  }
+
+  claim never uses files except [file_details.resolve_link, io.save_new, check_can_save]
+
+  target = file_details.resolve_link(path)
+  io.save_new(target, encode(artwork)) catch io.Error { reason: :exists, .. } {
+    check_can_save(path)  // There's no point in offering to replace a folder, say.
+    fail NameTaken {}
+  }
 }
 
 data Abandoned {}

@@ -40,6 +40,13 @@ test "a file can't smuggle an escape character into a cell" {
   expect decode(contents.replace("Z", "\x1b")) is none
 }
 
+test "a link that leads to no file yet is a free name, and is taken once it leads to one" {
+  file_details.make_symlink("art", "link")
+  save_new("link", Artwork(1, 1))
+  expect save_new("link", Artwork(2, 2)) fails NameTaken {}
+  expect load("art") == Artwork(1, 1)
+}
+
 test "a saved work is known under any name, and nothing else is taken for one" {
   save("art", Artwork(1, 1), [])
   file_details.make_symlink("art", "link")

@@ -1,11 +1,12 @@
 // The boxes that open over the canvas.
 import extra/term_ui as ui
+import extra/tui { Run }
 import ./app { App }
 import ./cell { CellPart }
 import ./geometry { Point }
 import ./grid { Grid }
 import ./ink { Ink }
-import ./keys
+import ./keys { AfterSave }
 import ./pickers
 import ./styles
 
@@ -16,7 +17,9 @@ pub fn show(edit app: App) {
     :ink(cell_part, draft) => ink_picker(edit app, cell_part, draft)
     :help => help(edit app)
     :unsaved => unsaved(edit app)
-    :overwrite => overwrite(edit app)
+    :overwrite(next) => overwrite(edit app, next)
+    :save_as(typed, problem, next) => save_as(edit app, typed, problem, next)
+    :replace(name, next) => replace_other(edit app, name, next)
   }
 }
 
@@ -126,15 +129,47 @@ fn unsaved(edit app: App) {
       app.has_quit = not app.has_unsaved_work()
     }
 
+    offer_save_as(edit app, :quit)
     if ui.is_pressed(:char('n'), help: "discard and quit") { app.has_quit = true }
     close_on_escape(edit app)
   })
 }
 
-fn overwrite(edit app: App) {
+fn overwrite(edit app: App, next: AfterSave) {
   ui.dialog("overwrite", "The file has changed", gap: 1, () => {
     ui.text("Overwrite it? Something else has written it since you opened or saved it.")
-    if ui.is_pressed(:char('y'), help: "overwrite") { app.save(overwrites: true) }
+    if ui.is_pressed(:char('y'), help: "overwrite") {
+      app.save(overwrites: true)
+      app.has_quit = next is :quit and not app.has_unsaved_work()
+    }
+
+    offer_save_as(edit app, next)
+    close_on_escape(edit app)
+  })
+}
+
+// This has a line of its own, since the dialog's hints would call the key shift+w.
+fn offer_save_as(edit app: App, next: AfterSave) {
+  ui.styled_text([Run { text: "W", style: styles.accent }, Run { text: " save as another file" }])
+  if ui.is_pressed(:char('W')) { app.dialog = :save_as("", "", next) }
+}
+
+// `problem` is why the last try failed, if there was one.
+fn save_as(edit app: App, take typed: Text, problem: Str, next: AfterSave) {
+  ui.dialog("save as", "Save as", gap: 1, () => {
+    is_entered = ui.text_input("file name", edit typed)
+    if not problem.is_empty() { ui.text(problem, style: styles.warning) }
+    app.dialog = :save_as(typed, problem, next)
+    if is_entered { app.save_as(typed, replaces: false, next) }
+    close_on_escape(edit app)
+  })
+}
+
+fn replace_other(edit app: App, name: Str, next: AfterSave) {
+  ui.dialog("replace", "Another file has that name", gap: 1, () => {
+    ui.text("Replace it? What {name} holds now would be lost.")
+    if ui.is_pressed(:char('y'), help: "replace") { app.save_as(name, replaces: true, next) }
+    if ui.is_pressed(:char('n'), help: "keep it") { app.dialog = none }
     close_on_escape(edit app)
   })
 }

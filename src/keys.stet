@@ -5,6 +5,9 @@ import ./ink { Ink }
 import ./motion { Direction }
 import ./studio { Action, Mode }
 
+// What the studio does once a save has succeeded.
+pub type AfterSave = stay | quit
+
 // Each dialog holds the choice that hasn't been confirmed yet.
 pub type Dialog =
   | stamps(selected: Size)
@@ -12,7 +15,9 @@ pub type Dialog =
   | ink(CellPart, draft: Ink)
   | help
   | unsaved
-  | overwrite
+  | overwrite(AfterSave)
+  | save_as(typed: Text, problem: Text, AfterSave)
+  | replace(name: Text, AfterSave)
 
 pub type Command = act(Action) | open(Dialog) | choose(CellPart) | save | export | quit
 
@@ -42,6 +47,7 @@ const drawing: List<Binding> = [
   Binding("u", "undo", :act(:undo)),
   Binding("U", "redo", :act(:redo)),
   Binding("w", "save", :save),
+  Binding("W", "save as", :open(:save_as("", "", :stay))),
   Binding("e", "export", :export),
   Binding("q", "quit", :quit),
   Binding("O", "solid ellipse", :act(:start_shape(:solid_ellipse))),

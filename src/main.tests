@@ -466,6 +466,88 @@ test "whatever becomes of its folder, work can be saved elsewhere, while drawing
   })
 }
 
+test "Esc, an empty name or declining takes back the save and the quit" {
+  keys = each("b.art\x1b", "\r", "notes.txt\rn", "notes.txt\r\x1b", "gone/b.art\r\x1b")
+  with_studio(() => {
+    write_file("notes.txt", "plain text")
+    studio = open("a.art")
+    press(studio, "th\x1bqW{keys}ti\x1b", "hi")
+    expect title(studio).contains(" a.art * ") and read_file("notes.txt") == "plain text"
+    expect read_file_bytes("a.art") is none and read_file_bytes("b.art") is none
+
+    // Nor does a later save quit.
+    press(studio, "Wb.art\r", "Saved b.art")
+    expect studio.wait_for_exit(1s) is none
+  })
+}
+
+test "saving as to quit still quits if there's a question on the way" {
+  (keys, place) =
+    each(("notes.txt\ry", "notes.txt"), ("./a.art\ry", "a.art"), ("./a.art\rWb.art\r", "b.art"))
+  with_studio(() => {
+    studio = open("a.art")
+    for file in ["a.art", "notes.txt"] { write_file(file, "someone else's") }
+    leave(studio, "thi\x1bqW{keys}")
+    expect printed(place) == "hi\n"
+  })
+}
+
+test "a name that can't be saved under says why, and a name with spaces is kept as it is" {
+  (name, reason) = each(("club", "it's a folder"), ("-", "write ./-"), ("club/readme/a", "folder"))
+  with_studio(() => {
+    write_file("club/readme", "")
+    studio = open("a.art")
+    press(studio, "thi\x1bW{name}\r", reason)
+    press(studio, "{"\x7f".repeat(name.size)} my art \r", "Saved")
+    expect read_file_bytes(" my art ") is not none
+  })
+}
+
+test "a hard link to the work is its own file, until a save has parted them" {
+  with_studio(() => {
+    studio = open("a.art")
+    press(studio, "th\x1bw", "Saved")
+    meanwhile(() => file_details.make_hard_link("a.art", "twin"))
+    press(studio, "ti\x1b", "a.art *")
+    press(studio, "Wtwin\r", "Saved a.art")
+    press(studio, "Wtwin\r", "Replace it?")
+  })
+}
+
+test "a name that comes to lead to the work's own file during the question is an ordinary save" {
+  with_studio(() => {
+    write_file("notes.txt", "plain text")
+    studio = open("a.art")
+    press(studio, "thi\x1bWnotes.txt\r", "Replace it?")
+    meanwhile(() => io.rename("notes.txt", "a.art"))
+    meanwhile(() => file_details.make_symlink("a.art", "notes.txt"))
+    press(studio, "y", "The file has changed")
+    expect read_file("a.art") == "plain text"
+  })
+}
+
+test "of two studios that save under one new name at once, one has to ask" {
+  with_studio(() => {
+    (first, second) = (open("a.art"), open("b.art"))
+    first.type_text("tFirst\x1bWc.art\r")
+    second.type_text("tSecond\x1bWc.art\r")
+    scenarios.wait(5s)
+    (asker, kept) = if printed("c.art") == "First\n" { (second, first) } else { (first, second) }
+    expect screen(asker).contains("Replace it?") and screen(kept).contains("Saved c.art")
+  })
+}
+
+test "the rescue and the check for other writers follow the new name" {
+  with_studio(() => {
+    studio = open("a.art")
+    press(studio, "th\x1bWb.art\r", "Saved")
+    write_file("b.art", "someone else's")
+    press(studio, "ti\x1bw", "The file has changed")
+    hang_up(studio)
+    expect printed("b.art.rescued-1") == "hi\n" and read_file_bytes("a.art.rescued-1") is none
+  })
+}
+
 test "the README's first banner" {
   with_studio(() => {
     studio = open("welcome.art --width 30 --height 3")
