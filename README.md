@@ -81,6 +81,11 @@ Proved, for every input:
   change counts as saved only once such a save has succeeded, and until then the quit command asks
   first. The answers to that question, and Ctrl-C, are only tested. So is getting the bytes safely
   to the disk, with power cuts, a full disk and two studios saving at once.
+- **Save as.** It leaves the work and its undo history alone. Until a save has succeeded, the studio
+  stays open on the old file and what was unsaved still is, and afterwards the file that it's on is
+  the one that was written. It replaces another file only when it's told to, and then only one that
+  it has just found not to be the work's own. Telling whether two names lead to one file, which
+  name is used, and that only `y` gives leave to replace, are only tested.
 - **Rescue.** A rescue that succeeds has written the work to the file that it names, and a rescue
   never replaces a file. That a signal leads to one, and which folder it goes to, are only tested.
 - **Open.** Reading a file gives just the work that its bytes decode to. That the studio then starts

@@ -105,6 +105,34 @@ pub fn App.save(edit self, overwrites: Bool) {
 // Saves under a name that the user has typed, which is then the work's. Unless it `replaces`, this
 // asks before it replaces another file.
 pub fn App.save_as(edit self, name: Str, replaces: Bool, next: AfterSave) {
+  // Only an ordinary save writes to the work's own file, and it still minds other writers.
+  claim before art_file.save(target, _, _, overwrites) {
+    if overwrites {
+      last art_file.is_same_file(target, old @path) returned false
+    } else {
+      target == old @path and last art_file.is_same_file(_, old @path) returned true
+    }
+  }
+
+  // No other file is replaced without leave.
+  claim before art_file.save(_, _, _, overwrites) { replaces or not overwrites }
+  claim never uses files except [art_file.is_same_file, art_file.save, art_file.save_new]
+
+  // The work and its undo history are left alone.
+  claim identical(@studio, old @studio)
+
+  // Until a save succeeds, the studio stays open on the old file, and what was unsaved still is.
+  claim if art_file.save returned _ or art_file.save_new returned _ {
+    @saved == @studio.workspace.artwork
+      and @failed_saves.is_empty()
+      and @has_quit == (old @has_quit or next is :quit)
+  } else {
+    @path == old @path
+      and @saved == old @saved
+      and @failed_saves.size >= old @failed_saves.size
+      and @has_quit == old @has_quit
+  }
+
   @dialog = none
   if name.is_empty() { return }
   @write_to(art_file.path_named(name), replaces) catch e {
