@@ -1,10 +1,12 @@
 // These tests run the real main on a simulated machine, with a terminal and a disk.
+import bytes
 import file_details
 import extra/tui
 import server/scenarios {
   CommandResult, HostProcess, becomes_true, read_file, read_file_bytes, run_command, set_disk_fault,
   start_command, write_file,
 }
+import ./cell
 import ./geometry { Area, Point }
 import ./screens
 
@@ -169,6 +171,39 @@ test "a file that isn't an artwork is refused, and so is a wrong size" {
     expect run_command("art --width 0").exit_code == 2
     leave(open("art"), "wq")
     expect run_command("art --height 5").exit_code == 2
+  })
+}
+
+test "a size over the limit is refused, with a message that gives the limit" {
+  (option, size) = (each("--width", "--height"), each("1001", "1000000000000", "9".repeat(30)))
+  with_studio(() => {
+    result = run_command("art {option} {size}")
+    expect result.exit_code == 2
+    expect result.stderr.contains(option) and result.stderr.contains("1 to 1000")
+    expect read_file_bytes("art") is none
+  })
+}
+
+test "a canvas may be as large as the limit, and a resize stops there" {
+  with_studio(() => {
+    expect screen(open("large --width 1000 --height 1000")).contains("of 1000×1000")
+    studio = open("art --width 996 --height 3")
+    press(studio, "z{shift_right}\rw", "Saved")
+    expect screen(studio).contains("of 1000×3")
+  })
+}
+
+test "a work that's over the limit opens, prints and saves whole, and can't grow that side" {
+  with_studio(() => {
+    var wide = Artwork(1200, 3)
+    wide.layers[0].grid.set(Point(1199, 0), cell.Cell('Z', none, none))
+    write_file("art", bytes.encode(wide))
+    row = " ".repeat(1199) + "Z\n"
+    expect printed("art") == row
+    studio = open("art")
+    press(studio, "z{right}{down}\rw", "Saved")
+    expect screen(studio).contains("of 1200×4") and printed("art") == row
+    press(studio, "z{left}\r", "of 1199×4")
   })
 }
 
