@@ -75,6 +75,9 @@ fn main() -> u8 {
   // The studio never opens before a save has been tried, whether its file is new or not.
   claim before run_on_screen(_) { art_file.check_can_save called }
 
+  // No command line makes a canvas of more than 1000 by 1000.
+  claim before Artwork.new(width, height) { width <= 1000 and height <= 1000 }
+
   // What --print prints is the export of the work that was opened.
   claim before io.write_stdout(text) {
     any open_artwork(_) returned opened { text == export.colored_text(opened.flattened()) }

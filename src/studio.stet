@@ -64,6 +64,11 @@ pub type Studio {
   // The layer that a drop will clear is still there, and can be seen.
   claim if @mode is :floating(held) { held.has_no_hidden_source(@workspace) }
 
+  // No size is on offer that would grow a side beyond 1000.
+  claim if @mode is :resizing(width, height) {
+    width <= max(@workspace.artwork.width, 1000) and height <= max(@workspace.artwork.height, 1000)
+  }
+
   // An artwork that's replaced is only one undo or redo away.
   claim every pub method {
     @workspace.artwork == old @workspace.artwork
@@ -222,6 +227,12 @@ pub fn Studio.apply(edit self, action: Action) {
   // Confirming a size always resizes the work to it.
   claim if action is :confirm and old @mode is :resizing(width, height) {
     succeeds and @workspace.artwork == (old @workspace.artwork).resized(width, height)
+  }
+
+  // No side grows beyond 1000, though an undo or a redo may bring back one that was.
+  claim if action is not :undo | :redo {
+    @workspace.artwork.width <= max(old @workspace.artwork.width, 1000)
+      and @workspace.artwork.height <= max(old @workspace.artwork.height, 1000)
   }
 
   // A fill inks the region around the pen, and leaves the other layers and the stamps alone. It's
