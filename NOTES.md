@@ -1,9 +1,7 @@
 # Notes
 
 ## Open questions
-- SPEC.md gives no largest canvas. Here a size that doesn't fit in memory ends the program, and at
-  1000 by 1000 a selection of the whole canvas takes over a second to move a step. A limit would avoid
-  both.
+None.
 
 ## Rules that must always hold
 1. A fill paints the cells that are connected to the starting cell and match it in the respects that
@@ -22,6 +20,7 @@
 9. Saving under another name never changes the file that I was on, and never replaces another file
    without asking.
 10. A change counts as saved only when the file named in the title holds it.
+11. Every work that opened before still opens just as it was.
 
 ## Other rules
 - Cells that touch only at a corner aren't connected, so a fill stays inside a thin ellipse or a
@@ -74,4 +73,8 @@
 - Before a rescue, the studio catches up with the keys that it has read, and waits for a stalled
   terminal to resume or close, however long that takes. A SIGKILL, a second SIGINT or a power cut
   loses what wasn't saved.
-- Only memory limits the canvas, the layers, the stamps and undo. The undo history isn't saved.
+- A canvas may be given at most 1000 columns and 1000 rows, and a resize stops there. A larger
+  --width or --height is refused with exit code 2, even if it's the size that the file has.
+- A larger work that was saved earlier opens, prints and saves whole. A resize may keep or shrink a
+  side that's over the limit, but never grow it. Undo can still bring it back.
+- Only memory limits the layers, the stamps and undo. The undo history isn't saved.

@@ -68,6 +68,9 @@ Proved, for every input:
   nothing.
 - **Resize.** A resize keeps every layer, with its name, whether it's hidden, and each cell that
   still fits. New cells are blank.
+- **Size.** No command line starts a canvas of more than 1000 by 1000, and no action but an undo or
+  a redo grows a side beyond 1000. That sizes up to the limit are allowed, and that a larger work
+  still opens, is only tested.
 - **Hidden layers.** Nothing changes a hidden layer but a layer action, a resize, an undo or a redo.
 - **Undo.** After any run of changes, undo goes back through every version of the artwork, and redo
   goes forward through them again. An action that's refused changes nothing.

@@ -4,6 +4,10 @@ import ./cell { Cell, blank }
 import ./geometry { Area, Length, Point }
 import ./grid { Grid }
 
+// The most columns or rows that a canvas may be given. This isn't part of Artwork's type, since a
+// larger work that was saved before there was a limit still has to open.
+pub const max_side = 1000
+
 pub data Layer { name: Text, is_visible: Bool = true, grid: Grid }
 
 // The first layer is the bottom one.

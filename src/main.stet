@@ -8,20 +8,31 @@ import terminal
 import extra/term_ui as ui
 import ./app { App }
 import ./art_file
-import ./artwork { Artwork }
+import ./artwork { Artwork, max_side }
 import ./export
-import ./geometry { Length }
 import ./view
+
+type Side = Int where 1 <= it <= max_side
 
 // Paints banners and welcome screens in colored characters.
 data Options {
-  file: cli.File,   // the work to open, or to start if it doesn't exist
-  print: Bool,      // print the work as colored text, without opening the studio
-  width: Length?,   // the columns of a new canvas (default 80)
-  height: Length?,  // the rows of a new canvas (default 20)
+  file: cli.File,  // the work to open, or to start if it doesn't exist
+  print: Bool,     // print the work as colored text, without opening the studio
+  width: Side?,    // the columns of a new canvas (default 80)
+  height: Side?,   // the rows of a new canvas (default 20)
 } where not print or (width is none and height is none), "--print doesn't take a size"
 
 Options is cli.Cli { file as "FILE" }
+
+// By itself, cli doesn't give the limit for a size that's too large even for an Int.
+fn with_limit(take refusal: cli.Error) -> cli.Error {
+  is_about_size = refusal.reason is :invalid and "{refusal.name}" is "--width" | "--height"
+  if is_about_size {
+    cli.invalid("textart", "{refusal.name} must be 1 to {max_side}")
+  } else {
+    refusal
+  }
+}
 
 // A new canvas fills a terminal of 80 by 24, apart from the studio's own rows.
 const default_width = 80
@@ -83,7 +94,7 @@ fn main() -> u8 {
     any open_artwork(_) returned opened { text == export.colored_text(opened.flattened()) }
   }
 
-  options = cli.read<Options>("textart") catch e { return cli.report(e) }
+  options = cli.read<Options>("textart") catch e { return cli.report(with_limit(e)) }
   artwork = open_artwork(options) catch e {
     return match e {
       art_file.NotAnArtwork(_) =>

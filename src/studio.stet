@@ -1,5 +1,5 @@
 // The editor: its state, and what each action does. It knows nothing of keys, screens or files.
-import ./artwork { Artwork }
+import ./artwork { Artwork, max_side }
 import ./caret { Caret }
 import ./cell { CellPart, blank }
 import ./fill { Respects }
@@ -384,10 +384,14 @@ fn Studio.confirm(edit self) {
 }
 
 fn Studio.move(edit self, direction: Direction, stride: Stride) {
-  offset = motion.offset(direction, stride, @workspace.artwork.canvas())
+  canvas = @workspace.artwork.canvas()
+  offset = motion.offset(direction, stride, canvas)
   if @mode is :resizing(width, height) {
     if stride is not :to_edge {
-      @mode = :resizing(max(width + offset.x, 1), max(height + offset.y, 1))
+      @mode = :resizing(
+        allowed_side(width + offset.x, canvas.width),
+        allowed_side(height + offset.y, canvas.height),
+      )
     }
 
     return
@@ -398,6 +402,9 @@ fn Studio.move(edit self, direction: Direction, stride: Stride) {
   if @mode is :pen_down { @workspace.draw(:line, from, @ink, @brush) }
   if edit @mode is :typing(caret) { caret.position = @workspace.pen }
 }
+
+// A resize stops at the limit, or at the side's present length if that's over the limit already.
+fn allowed_side(wanted: Int, present: Length) -> Length { wanted.clamp(1, max(present, max_side)) }
 
 // Choosing another shape partway through keeps the anchor.
 fn Studio.start_shape(edit self, shape: Shape) {

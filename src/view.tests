@@ -187,6 +187,22 @@ test "resizing cuts off only what's outside the size that's kept" {
   expect player.canvas() == "abc"
 }
 
+test "a resize goes as far as the limit, or back to a side's length if that's over the limit" {
+  (start, longest) = each((996, 1000), (1000, 1000), (1200, 1200))
+  is_across = each(true, false)
+  (shrink, leap) = if is_across { (left, "\x1b[1;2C") } else { (up, "\x1b[1;2B") }
+  var player = if is_across { Player(start, 1) } else { Player(1, start) }
+  player.press("z{shrink}{leap}{leap}\r")
+  artwork = player.app.studio.workspace.artwork
+  expect (artwork.width, artwork.height) == if is_across { (longest, 1) } else { (1, longest) }
+}
+
+test "a side that's over the limit and has been shrunk comes back only by undo" {
+  var player = Player(1200, 1)
+  expect player.press("z{left}\rz{right}\r").text().contains("of 1199×1")
+  expect player.press("u").text().contains("of 1200×1")
+}
+
 test "the ink's character and colors are chosen from charts" {
   var player = Player(2, 1)
   player.press("g{down}{right}\rc{right}{right}\r")
