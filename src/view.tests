@@ -212,6 +212,26 @@ test "the ink's character and colors are chosen from charts" {
   expect grid.rows[0].value == [Cell('│', 1, 51), Cell('q', 1, 51)]
 }
 
+// The backgrounds of the two brackets that mark a swatch, if they're on the screen.
+fn marked_swatch(screen: tui.Frame) -> (Color, Color)? {
+  for row in screens.spots(screen) {
+    for x in 1..row.size {
+      if row[x - 1].glyph == '[' and row[x].glyph == ']' {
+        return (row[x - 1].cell().background, row[x].cell().background)
+      }
+    }
+  }
+
+  none
+}
+
+test "the far end of a chart is in view on a narrow terminal" {
+  var player = Player(1, 1)
+  player.session.resize((each(60, 40), 24))
+  expect marked_swatch(player.press("c{down}{left}")) == (some(51), some(51))
+  expect player.press("\x1bg{left}").text().contains("[▞]")
+}
+
 test "the help shows every key on a small terminal, and keys don't paint through it" {
   var player = Player(1, 1)
   screen = player.press("? ").text()
