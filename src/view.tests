@@ -232,6 +232,41 @@ test "the far end of a chart is in view on a narrow terminal" {
   expect player.press("\x1bg{left}").text().contains("[▞]")
 }
 
+type WideEnough = Int where 40 <= it <= 90
+type TallEnough = Int where 8 <= it <= 24
+
+test "from 40 columns up, a chart's choice is marked in view, and is what it is on any screen" (
+  columns: WideEnough,
+  rows: TallEnough,
+  seed: u64,
+) {
+  var player = Player(1, 1), roomy = Player(1, 1), rng = random.new(seed)
+  player.session.resize((columns, rows))
+  arrows = [left, right, up, down]
+  for chart in ["g", "c", "C"] {
+    for step in 0..12 {
+      typed = if step == 0 {
+        Text(chart)
+      } else {
+        Text(arrows[rng.below(4)].repeat(1 + rng.below(9)))
+      }
+
+      screen = player.press(typed)
+      roomy.press(typed)
+      expect player.app.dialog == roomy.app.dialog
+      some(:ink(cell_part, draft)) = player.app.dialog else panic("the chart has closed")
+      match cell_part {
+        :character => expect screen.text().contains("[{draft.glyph}]")
+        :foreground => expect marked_swatch(screen) == (draft.foreground, draft.foreground)
+        :background => expect marked_swatch(screen) == (draft.background, draft.background)
+      }
+    }
+
+    player.press("\r")
+    roomy.press("\r")
+  }
+}
+
 test "the help shows every key on a small terminal, and keys don't paint through it" {
   var player = Player(1, 1)
   screen = player.press("? ").text()
