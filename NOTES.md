@@ -43,6 +43,8 @@ None.
 - A selection with nothing in it can't be lifted or kept, and a stamp isn't kept twice.
 - Flipping a stamp flips the floating copy, and not the one on the shelf.
 - There's no undo while a selection floats, and a save then keeps it where it was lifted from.
+- From 40 columns up, a chart's marked choice is always in view. A chart that's too wide or too tall
+  for the terminal scrolls to follow it.
 - A box that's drawn with a line-drawing character gets that family's sides and corners.
 - Wide characters, flags, marks that take no column and control characters, tabs included, are
   refused. A file that already has a flag still opens, though the flag prints in one color.

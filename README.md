@@ -106,6 +106,7 @@ Only tested:
   keys, and for the canvas with random screen sizes.
 - Selecting a cell changes how it looks, for every pair of xterm's colors, on dark and light
   terminals.
+- A chart's marked choice is in view, on random screen sizes from 40 columns up.
 - Saying at the start that a file couldn't be saved.
 - Shapes, brushes, typing, choosing a size, the layer actions and the rest of the screen.
 

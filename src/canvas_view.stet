@@ -49,7 +49,7 @@ fn highlighted(cell: Cell) -> tui.Run {
 }
 
 // Scrolls along one axis by as little as will show the pen and waste no room.
-fn following(scroll: Int, pen: Int, shown: Size, total: Size) -> Int {
+pub fn following(scroll: Int, pen: Int, shown: Size, total: Size) -> Int {
   claim if 0 <= pen < total and shown > 0 { 0 <= result <= pen < result + shown }
 
   max(min(scroll, pen), pen - shown + 1).clamp(0, max(total - shown, 0))

@@ -1,6 +1,7 @@
 // The charts from which a color or a character is chosen.
 import extra/term_ui as ui
 import extra/tui { Style }
+import ./canvas_view
 import ./cell { Color, Glyph, is_typable }
 import ./geometry { Point }
 import ./keys
@@ -50,20 +51,32 @@ fn steer<T>(rows: [List<T>], edit marker: Point) {
   })
 }
 
+// The choice at the top left, when there's room for only so many across and down. The marker stays
+// near the middle, so that what's on either side of it can be seen.
+fn first_shown<T>(rows: [List<T>], marker: Point, across: Size, down: Size) -> Point {
+  widest = rows.map(row => row.size).max() else panic("a chart has rows")
+  Point(
+    canvas_view.following(marker.x - across / 2, marker.x, across, widest),
+    canvas_view.following(marker.y - down / 2, marker.y, down, rows.size),
+  )
+}
+
 // Shows the chart with `color` marked, and lets the arrow keys change it.
 pub fn color_chart(edit color: Color) {
   var marker = position_in(color_rows, color)
   steer(color_rows, edit marker)
   color = color_rows[marker.y][marker.x]
-  ui.canvas(height: :fixed(color_rows.size), (edit frame) => {
+  ui.canvas(height: :at_most(color_rows.size), (edit frame) => {
+    first = first_shown(color_rows, marker, frame.columns / 2, frame.rows)
     for y, row in color_rows {
       for x, swatch in row {
+        (left, top) = (2 * (x - first.x), y - first.y)
         style = Style { background: styles.screen_color(swatch) }
-        frame.put(2 * x, y, if swatch is none { "--" } else { "  " }, style)
+        frame.put(left, top, if swatch is none { "--" } else { "  " }, style)
         if swatch == color {
           // One bracket is black and one white, so the marker shows on any color.
-          frame.put(2 * x, y, "[", Style { ..style, color: :numbered(16) })
-          frame.put(2 * x + 1, y, "]", Style { ..style, color: :numbered(231) })
+          frame.put(left, top, "[", Style { ..style, color: :numbered(16) })
+          frame.put(left + 1, top, "]", Style { ..style, color: :numbered(231) })
         }
       }
     }
@@ -88,11 +101,13 @@ pub fn glyph_chart(edit glyph: Glyph) {
     true
   })
 
-  ui.canvas(height: :fixed(2 * glyph_rows.size - 1), (edit frame) => {
+  ui.canvas(height: :at_most(2 * glyph_rows.size - 1), (edit frame) => {
+    first = first_shown(glyph_rows, marker, frame.columns / 3, frame.rows.ceil_div(2))
     for y, row in glyph_rows {
       for x, choice in row {
-        if choice == glyph { frame.put(3 * x, 2 * y, "[ ]", styles.accent) }
-        frame.put(3 * x + 1, 2 * y, "{choice}", styles.plain)
+        (left, top) = (3 * (x - first.x), 2 * (y - first.y))
+        if choice == glyph { frame.put(left, top, "[ ]", styles.accent) }
+        frame.put(left + 1, top, "{choice}", styles.plain)
       }
     }
   })

@@ -233,7 +233,7 @@ test "the far end of a chart is in view on a narrow terminal" {
 }
 
 type WideEnough = Int where 40 <= it <= 90
-type TallEnough = Int where 8 <= it <= 24
+type TallEnough = Int where 3 <= it <= 24  // A dialog's border takes two rows.
 
 test "from 40 columns up, a chart's choice is marked in view, and is what it is on any screen" (
   columns: WideEnough,
