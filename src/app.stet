@@ -24,6 +24,7 @@ pub type App {
   claim every method {
     (@path == old @path and @saved == old @saved and @failed_saves.size >= old @failed_saves.size)
       or (any art_file.save(path, written, _, _) returned _ { path == @path and written == @saved })
+      or (any art_file.save_over(path, written) returned _ { path == @path and written == @saved })
       or any art_file.save_new(path, written) returned _ { path == @path and written == @saved }
   }
 
@@ -114,15 +115,27 @@ pub fn App.save_as(edit self, name: Str, replaces: Bool, next: AfterSave) {
     }
   }
 
+  claim before art_file.save_over(target, _) {
+    last art_file.is_same_file(target, old @path) returned false
+  }
+
   // No other file is replaced without leave.
   claim before art_file.save(_, _, _, overwrites) { replaces or not overwrites }
-  claim never uses files except [art_file.is_same_file, art_file.save, art_file.save_new]
+  claim before art_file.save_over(_, _) { replaces }
+  claim never uses files except [
+    art_file.is_same_file,
+    art_file.save,
+    art_file.save_new,
+    art_file.save_over,
+  ]
 
   // The work and its undo history are left alone.
   claim identical(@studio, old @studio)
 
   // Until a save succeeds, the studio stays open on the old file, and what was unsaved still is.
-  claim if art_file.save returned _ or art_file.save_new returned _ {
+  claim if art_file.save returned _
+      or art_file.save_new returned _
+      or art_file.save_over returned _ {
     @saved == @studio.workspace.artwork
       and @failed_saves.is_empty()
       and @has_quit == (old @has_quit or next is :quit)
@@ -152,11 +165,7 @@ pub fn App.save_as(edit self, name: Str, replaces: Bool, next: AfterSave) {
 fn App.write_to(edit self, path: Path, replaces: Bool) {
   if art_file.is_same_file(path, @path) { return @write_own_file(overwrites: false) }
   artwork = @studio.workspace.artwork
-  if replaces {
-    art_file.save(path, artwork, [], overwrites: true)
-  } else {
-    art_file.save_new(path, artwork)
-  }
+  if replaces { art_file.save_over(path, artwork) } else { art_file.save_new(path, artwork) }
 
   @path = path
   @saved = artwork

@@ -101,6 +101,26 @@ pub fn save_new(path: Path, artwork: Artwork) {
   }
 }
 
+// A save reads the file first, as it takes its turn with other studios' saves. A file that's larger
+// than this, such as a film, might not fit in memory.
+const most_bytes_worth_reading = 1 << 28
+
+// Replaces a file in one step, whatever it holds.
+pub fn save_over(path: Path, artwork: Artwork) {
+  claim if succeeds {
+    (any save(written, saved, _, _) returned _ { written == path and saved == artwork })
+      or any io.save(written, contents, _) returned _ {
+        written == path and decode(contents) == artwork
+      }
+  }
+
+  if io.stat(path)?.size is some(size) and size > most_bytes_worth_reading {
+    io.save(path, encode(artwork))
+  } else {
+    save(path, artwork, [], overwrites: true)
+  }
+}
+
 data Abandoned {}
 
 // Fails if a save couldn't even begin. It leaves the file as it is, or missing.

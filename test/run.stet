@@ -13,6 +13,7 @@ const steps: List<(Text, Text)> = [
   ("hs\r", `\\\\\\\\`),
   ("w", "Saved"),
   ("e", "Exported"),
+  ("Wcopy\r", "Saved copy"),
 ]
 
 // The program, and a terminal emulator that plays its output.
@@ -61,6 +62,16 @@ fn paints_and_exports() {
 
   exported = ("\\".repeat(1000) + "\n").repeat(1000)
   if io.read_text("banner.ans") != exported { panic("the export is wrong") }
+  if io.read("copy") != io.read("banner") { panic("the copy is wrong") }
+}
+
+fn replaces_a_file_larger_than_memory() {
+  io.open_to_write("film").resize(1 << 36)  // It's one hole, so it takes no room on the disk.
+  var studio = Running()
+  studio.press(" Wfilm\r", "Replace it?")
+  studio.press("y", "Saved film")
+  studio.press("q", "")
+  if not studio.wait_for_end() is :exited(0) { panic("it didn't end cleanly") }
 }
 
 fn rescues_while_busy() {
@@ -89,6 +100,7 @@ fn pastes_a_whole_canvas() {
 
 fn main() {
   pastes_a_whole_canvas()
+  replaces_a_file_larger_than_memory()
   rescues_while_busy()
   paints_and_exports()
 }
