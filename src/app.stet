@@ -132,6 +132,11 @@ pub fn App.save_as(edit self, name: Str, replaces: Bool, next: AfterSave) {
   // The work and its undo history are left alone.
   claim identical(@studio, old @studio)
 
+  // The work's file is then the one that was written.
+  claim every art_file.save_new(written, _) returned _ { written == @path }
+  claim every art_file.save_over(written, _) returned _ { written == @path }
+  claim every art_file.save(written, _, _, _) returned _ { written == @path }
+
   // Until a save succeeds, the studio stays open on the old file, and what was unsaved still is.
   claim if art_file.save returned _
       or art_file.save_new returned _
