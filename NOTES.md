@@ -1,7 +1,8 @@
 # Notes
 
 ## Open questions
-None.
+- Should rule 10 cover a file that something else changes or removes after I've saved it? Here the
+  studio only finds out at its next save, so if I change nothing more, it quits without asking.
 
 ## Rules that must always hold
 1. A fill paints the cells that are connected to the starting cell and match it in the respects that

@@ -7,6 +7,9 @@ characters, with layers, floating selections, mirrored stamps and a compact expo
     tmp/textart welcome.art --width 30 --height 3    # opens the work, or starts it
     tmp/textart welcome.art --print                  # prints it as colored text
 
+A new canvas may have up to 1000 columns and 1000 rows. If the terminal closes, unsaved work goes to
+FILE.rescued-N, or to textart.rescued-N in your home folder if it can't be written there.
+
 ## A first banner
 Start it as above, and press:
 
