@@ -1,8 +1,11 @@
 # Notes
 
 ## Open questions
-- Should rule 10 cover a file that something else changes or removes after I've saved it? Here the
-  studio only finds out at its next save, so if I change nothing more, it quits without asking.
+- May a source be refused for its bytes alone? The ticket gives no such limit, but no source may hang
+  the studio, and 100 GB of codes to skip would. Here a saved work of over 256 MB is refused, and so
+  is text that hasn't ended by then. A full canvas of text in any colors takes about 50 MB.
+- Should the export ask before it replaces a file that I brought in? After `textart motd --from
+  motd.ans`, `e` writes motd.ans, as it always has. I took rule 13 to be about bringing in alone.
 
 ## Rules that must always hold
 1. A fill paints the cells that are connected to the starting cell and match it in the respects that
@@ -20,8 +23,15 @@
 8. I can see the whole rectangle that I'm selecting, also where it's empty.
 9. Saving under another name never changes the file that I was on, and never replaces another file
    without asking.
-10. A change counts as saved only when the file named in the title holds it.
+10. A change counts as saved only once it has been written to the file named in the title. The
+    studio needn't watch that file afterwards.
 11. Every work that opened before still opens just as it was.
+12. Bringing in an export gives back every character and color that it shows, in its place, flags
+    and the size limit aside.
+13. Bringing in never changes the source, and changes nothing in an open work until I drop or keep
+    the picture.
+14. No control code in a source reaches my terminal or my export.
+15. No source may hang or crash the studio.
 
 ## Other rules
 - Cells that touch only at a corner aren't connected, so a fill stays inside a thin ellipse or a
@@ -47,8 +57,8 @@
 - From 40 columns up, a chart's marked choice is always in view. A chart that's too wide or too tall
   for the terminal scrolls to follow it.
 - A box that's drawn with a line-drawing character gets that family's sides and corners.
-- Wide characters, flags, marks that take no column and control characters, tabs included, are
-  refused. A file that already has a flag still opens, though the flag prints in one color.
+- Wide characters, flags, marks that take no column and control characters, tabs included, can't be
+  typed or pasted. A file that already has a flag still opens, though the flag prints in one color.
 - The export is UTF-8 with the 256 indexed colors. Its rows wrap on a narrower terminal.
 - A color code is redundant if it could be deleted without changing a cell's colors. The export
   needn't be the shortest text that shows the picture.
@@ -81,3 +91,36 @@
 - A larger work that was saved earlier opens, prints and saves whole. A resize may keep or shrink a
   side that's over the limit, but never grow it. Undo can still bring it back.
 - Only memory limits the layers, the stamps and undo. The undo history isn't saved.
+
+### Bringing in
+- `I` reads a name as "save as" does. Esc or an empty name changes nothing. A failure says why, and
+  keeps the name to correct. On a hidden layer the picture is refused, as a stamp is.
+- The picture floats with its top left at the pen, and is then like a stamp. The pen stays where it
+  was until I do something with the picture, so Esc and another `I` start from the same place.
+- `--from` starts a work that's unsaved even if I change nothing. --width and --height keep the
+  picture's top left, and don't let in one that's over the limit. It exits with 2 with --print or if
+  NEW exists, and a link that leads to no file yet is a free name. If the terminal can't be used at
+  all, nothing is rescued.
+- A saved work is read as its export would be, so a flag in it becomes `??`, and a warning's line is
+  its row. Any other file is text, even a damaged work, and ends at its first Ctrl-Z.
+- The picture starts at row 1 and column 1, even if they're blank, and ends at the last row and
+  column that hold something. A space holds something only if it has a background.
+- LF or CR LF starts a row. A tab moves to column 9, 17 and so on, and `ESC[nC` moves n columns
+  right, or 1 if n is absent or 0. Both leave blank cells, whatever the background.
+- Text that isn't UTF-8 is code page 437, whose bytes below 32 are control characters too. Writing
+  in column 80 moves on at once, so a line end just after it leaves a blank row. A move may pass
+  column 80, and that row then doesn't wrap.
+- A wide character becomes `??`, and each letter of a flag `?`. Marks that take no column, such as a
+  byte-order mark, are skipped. So is every other control character or escape sequence, whole.
+- A sequence that meets a character which can't be part of it ends there, and that character is read
+  as usual. A title or another string runs to its terminator, the next escape or the text's end.
+- Colors carry on from row to row. Codes 0, 30–37, 39, 40–47, 49, 90–97, 100–107, `38;5;n` and
+  `48;5;n` are read as a terminal reads them, and an empty number is 0.
+- `38;2;r;g;b` and `48;2;r;g;b` become the nearest of xterm's colors 16 to 255, by the sum of squared
+  differences. The lowest number wins a tie. A color that matches exactly isn't rounded.
+- Bold (1, until 22 or 0) shows a foreground from 30–37 as 8–15, whichever came first. Reverse (7,
+  until 27 or 0) then swaps the colors, taking a missing foreground as 7 and background as 0.
+- Other styles are skipped, including an underline's color (58) with its numbers, and any code with
+  a colon. A malformed color is skipped with the rest of its sequence, but the codes before it count.
+- If anything was skipped, replaced or rounded, the bottom row names the first such line of the file,
+  until the next key.
