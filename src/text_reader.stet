@@ -1,0 +1,148 @@
+// Lays out the text that another program wrote for a terminal, as a picture.
+import unicode
+import ./artwork { max_side }
+import ./cell { Cell, Glyph, blank, is_glyph, is_typable }
+import ./grid { Grid }
+
+// `inexact_line` is the first line where something was skipped, replaced or rounded.
+pub data Imported { picture: Grid, inexact_line: Int? = none }
+
+// Why a text gives no picture.
+pub table Unfit   | message: Str {
+  nothing_visible | "it holds nothing visible"
+  too_wide        | "its picture is over 1000 columns wide"
+  too_tall        | "its picture is over 1000 rows tall"
+}
+
+pub fn read(text: Str) -> Imported {
+  var reader = Reader {}
+  for character in text.chars { reader.receive(character) }
+  reader.finish()
+}
+
+// What the next character is part of. The kinds of sequence are those of ECMA-48.
+type Reading =
+  | text
+  | line_end                    // after a CR
+  | escape                      // after an ESC
+  | sequence(Sequence)          // after ESC [
+  | skipped(first_final: Char)  // a sequence that ends with a character from this one to ~
+  | string(ends_at_bell: Bool)  // such as a window's title
+
+// What has been read of a sequence that may turn out to be a move. `number` is none unless it's
+// just one number.
+type Sequence { number: Int? = 0 }
+
+// Every number from this one up has the same effect, since it's no code and moves off any canvas.
+const huge_number = max_side + 1
+
+const tab_width = 8
+
+// The rows reach only as far as their last cell that holds something, so blanks take no memory.
+type Reader {
+  rows: List<List<Cell>> = [],
+  column: Size = 0,
+  row: Size = 0,
+  reading: Reading = :text,
+  line: Int = 1,
+  inexact_line: Int? = none,
+}
+
+fn Reader.receive(edit self, character: Char) {
+  match replace(edit @reading, :text) {
+    :text => @read_text(character)
+    :line_end => if character == '\n' { @read_text(character) } else { @break_off(character) }
+    :escape => @read_escape(character)
+    :sequence(sequence) => @read_sequence(sequence, character)
+    :skipped(first_final) => @skip_sequence(first_final, character)
+    :string(ends_at_bell) => match character {
+      '\x1b' => @reading = :escape  // The usual terminator, ESC \, is then skipped in its turn.
+      '\x18' | '\u{9c}' => {}       // These are "cancel", and the terminator as one character.
+      '\x07' if ends_at_bell => {}
+      else => @reading = :string(ends_at_bell)
+    }
+  }
+}
+
+fn Reader.read_text(edit self, character: Char) {
+  match character {
+    '\x1b' => @reading = :escape
+    '\r' => @reading = :line_end
+    '\n' => {
+      @start_row()
+      @line += 1
+    }
+    '\t' => @column += tab_width - @column % tab_width
+    ' '..='~' => @put(character)
+    else => if is_typable(character) { @put(character) } else { @put_stand_in(character) }
+  }
+}
+
+// A character that no cell can hold becomes a ? for each column that it takes.
+fn Reader.put_stand_in(edit self, character: Char) {
+  @note_inexact()
+  if character.is_unsafe_to_print() { return }
+  for _ in 0..unicode.char_width(character) { @put('?') }
+}
+
+fn Reader.read_escape(edit self, character: Char) {
+  match character {
+    '[' => @reading = :sequence(Sequence {})
+    ']' | 'P' | 'X' | '^' | '_' => {
+      @note_inexact()
+      @reading = :string(ends_at_bell: character == ']')
+    }
+    else => @skip_sequence('0', character)
+  }
+}
+
+fn Reader.read_sequence(edit self, take sequence: Sequence, character: Char) {
+  match character {
+    '0'..='9' => {
+      digit = Int(character) - '0'
+      sequence.number = sequence.number.map(so_far => min(10 * so_far + digit, huge_number))
+      @reading = :sequence(sequence)
+    }
+    'C' if sequence.number is some(columns) => @column += max(columns, 1)
+    else => @skip_sequence('@', character)
+  }
+}
+
+fn Reader.skip_sequence(edit self, first_final: Char, character: Char) {
+  if character is not ' '..='~' { return @break_off(character) }
+  @note_inexact()
+  if character < first_final { @reading = :skipped(first_final) }
+}
+
+// Skips what had begun, since this character can't be part of it.
+fn Reader.break_off(edit self, character: Char) {
+  @note_inexact()
+  @read_text(character)
+}
+
+fn Reader.note_inexact(edit self) { @inexact_line = @inexact_line else @line }
+
+fn Reader.start_row(edit self) {
+  @row += 1
+  @column = 0
+}
+
+fn Reader.put(edit self, glyph: Glyph) {
+  cell = Cell(glyph, none, none)
+  if cell != blank {
+    if @column >= max_side { fail Unfit.too_wide }
+    if @row >= max_side { fail Unfit.too_tall }
+    @rows.grow_to(@row + 1, [])
+    @rows[@row].grow_to(@column + 1, blank)
+    @rows[@row][@column] = cell
+  }
+
+  @column += 1
+}
+
+fn Reader.finish(edit self) -> Imported {
+  if @reading is not :text { @note_inexact() }
+  width = @rows.map(row => row.size).max() else fail Unfit.nothing_visible
+  picture = Grid.filled_by(width, @rows.size, point => @rows[point.y].get(point.x) else blank)
+  Imported { picture, inexact_line: @inexact_line }
+}
