@@ -1,5 +1,6 @@
 // Which of a terminal's colors can be told apart.
 import ./cell { Color }
+import ./palette { channels }
 
 const black: u8 = 16
 const white: u8 = 231
@@ -18,27 +19,6 @@ fn may_look_alike(foreground: Color, background: Color) -> Bool {
     (some(known), none) | (none, some(known)) =>
       known.all(level => level <= 95) or known.all(level => level >= 160)
     (none, none) => false
-  }
-}
-
-// A color's red, green and blue, from 0 to 255. Terminals differ on the first 16, and these are
-// xterm's.
-fn channels(index: u8) -> [Int; 3] {
-  n = Int(index)
-  match n {
-    4 => [0, 0, 238]
-    7 => [229; 3]
-    8 => [127; 3]
-    12 => [92, 92, 255]
-    0..=15 => {
-      level = if n < 8 { 205 } else { 255 }
-      [n % 2 * level, n / 2 % 2 * level, n / 4 % 2 * level]
-    }
-    16..=231 => {
-      (levels, in_cube) = ([0, 95, 135, 175, 215, 255], n - 16)
-      [levels[in_cube / 36], levels[in_cube / 6 % 6], levels[in_cube % 6]]
-    }
-    else => [8 + 10 * (n - 232); 3]
   }
 }
 

@@ -62,7 +62,7 @@ pub table Theme | text: Rgb       | ground: Rgb {
 }
 
 // The 256 indexed colors, as xterm shows them.
-const xterm_colors: List<Rgb> = list_xterm_colors()
+pub const xterm_colors: List<Rgb> = list_xterm_colors()
 
 fn list_xterm_colors() -> List<Rgb> {
   var all: List<Rgb> = [[0, 0, 0], [205, 0, 0], [0, 205, 0], [205, 205, 0]]
