@@ -1,7 +1,8 @@
 // Lays out the text that another program wrote for a terminal, as a picture.
 import unicode
 import ./artwork { max_side }
-import ./cell { Cell, Glyph, blank, is_glyph, is_typable }
+import ./cell { Cell, Glyph, blank, is_typable }
+import ./color_codes { Codes, Rendition }
 import ./grid { Grid }
 
 // `inexact_line` is the first line where something was skipped, replaced or rounded.
@@ -29,9 +30,15 @@ type Reading =
   | skipped(first_final: Char)  // a sequence that ends with a character from this one to ~
   | string(ends_at_bell: Bool)  // such as a window's title
 
-// What has been read of a sequence that may turn out to be a move. `number` is none unless it's
-// just one number.
-type Sequence { number: Int? = 0 }
+// Only a sequence's last character tells whether it's a move, colors or something to skip, so its
+// numbers are read as codes just in case. `number` is the latest, and is none if it has a colon.
+type Sequence { codes: Codes, number: Int? = 0, has_several: Bool = false }
+
+fn Sequence.end_number(edit self) {
+  @codes.read(if @number is some(number) { u8.of(number) } else { none })
+  @number = 0
+  @has_several = true
+}
 
 // Every number from this one up has the same effect, since it's no code and moves off any canvas.
 const huge_number = max_side + 1
@@ -43,6 +50,7 @@ type Reader {
   rows: List<List<Cell>> = [],
   column: Size = 0,
   row: Size = 0,
+  rendition: Rendition = Rendition {},
   reading: Reading = :text,
   line: Int = 1,
   inexact_line: Int? = none,
@@ -87,7 +95,7 @@ fn Reader.put_stand_in(edit self, character: Char) {
 
 fn Reader.read_escape(edit self, character: Char) {
   match character {
-    '[' => @reading = :sequence(Sequence {})
+    '[' => @reading = :sequence(Sequence { codes: Codes { rendition: @rendition } })
     ']' | 'P' | 'X' | '^' | '_' => {
       @note_inexact()
       @reading = :string(ends_at_bell: character == ']')
@@ -103,7 +111,17 @@ fn Reader.read_sequence(edit self, take sequence: Sequence, character: Char) {
       sequence.number = sequence.number.map(so_far => min(10 * so_far + digit, huge_number))
       @reading = :sequence(sequence)
     }
-    'C' if sequence.number is some(columns) => @column += max(columns, 1)
+    ':' => @reading = :sequence(Sequence { ..sequence, number: none })
+    ';' => {
+      sequence.end_number()
+      @reading = :sequence(sequence)
+    }
+    'm' => {
+      sequence.end_number()
+      @rendition = sequence.codes.rendition
+      if not sequence.codes.is_exact() { @note_inexact() }
+    }
+    'C' if sequence.number is some(n) and not sequence.has_several => @column += max(n, 1)
     else => @skip_sequence('@', character)
   }
 }
@@ -128,7 +146,7 @@ fn Reader.start_row(edit self) {
 }
 
 fn Reader.put(edit self, glyph: Glyph) {
-  cell = Cell(glyph, none, none)
+  cell = @rendition.cell(glyph)
   if cell != blank {
     if @column >= max_side { fail Unfit.too_wide }
     if @row >= max_side { fail Unfit.too_tall }
