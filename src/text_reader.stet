@@ -2,6 +2,7 @@
 import unicode
 import ./artwork { max_side }
 import ./cell { Cell, Glyph, blank, is_typable }
+import ./code_page_437
 import ./color_codes { Codes, Rendition }
 import ./grid { Grid }
 
@@ -15,9 +16,22 @@ pub table Unfit   | message: Str {
   too_tall        | "its picture is over 1000 rows tall"
 }
 
-pub fn read(text: Str) -> Imported {
+// Ctrl-Z ends a text. In BBS art, what follows it is a record of the title and the artist.
+pub const end_of_text: u8 = '\x1a'
+
+// Text that isn't UTF-8 is old BBS art, which was written for a screen that wraps at this width.
+const bbs_columns = 80
+
+pub fn read(contents: [u8]) -> Imported {
+  bytes = contents.cut(end_of_text).0
   var reader = Reader {}
-  for character in text.chars { reader.receive(character) }
+  if bytes.utf8() is some(text) {
+    for character in text.chars { reader.receive(character) }
+  } else {
+    reader.wraps = true
+    for byte in bytes { reader.receive(code_page_437.character(byte)) }
+  }
+
   reader.finish()
 }
 
@@ -50,9 +64,10 @@ type Reader {
   rows: List<List<Cell>> = [],
   column: Size = 0,
   row: Size = 0,
+  wraps: Bool = false,
   rendition: Rendition = Rendition {},
   reading: Reading = :text,
-  line: Int = 1,
+  line: Int = 1,  // This counts the text's lines, and not the rows that they wrap onto.
   inexact_line: Int? = none,
 }
 
@@ -156,6 +171,7 @@ fn Reader.put(edit self, glyph: Glyph) {
   }
 
   @column += 1
+  if @wraps and @column == bbs_columns { @start_row() }
 }
 
 fn Reader.finish(edit self) -> Imported {

@@ -216,3 +216,32 @@ test "no text panics, or gets a control code into an export" (choices: List<(u8,
 
   expect_round_trip(grid)
 }
+
+// A run of full blocks, in code page 437.
+fn blocks(count: Int) -> List<u8> { List.filled(count, u8(0xdb)) }
+
+test "old BBS art is code page 437, wraps at 80 columns and ends at Ctrl-Z" {
+  art = concat([blocks(80), [0xc9, 0xcd, 0xbb], "\r\n\x1aSAUCE00"])
+  expect read(art) == exact("{"█".repeat(80)}|╔═╗{".".repeat(77)}")
+}
+
+test "UTF-8 doesn't wrap, whatever comes after its Ctrl-Z" {
+  expect read("█".repeat(81)) == exact("█".repeat(81))
+  expect read(concat(["█".repeat(81), "\x1a", blocks(1)])) == exact("█".repeat(81))
+  expect read("a\x1b]0;\x1a\x07b") == inexact("a", line: 1)
+}
+
+test "writing in column 80 moves on at once, and a warning still counts the file's lines" {
+  (full, empty) = ("█".repeat(80), ".".repeat(79))
+  expect read(concat([blocks(80), "\r\n\x01a"])) == inexact("{full}|.{empty}|a{empty}", line: 2)
+  expect read(concat(["\x1b[79C ", blocks(1)])) == exact(".|█")
+  expect read(concat(["\x1b[80C", blocks(2)])) == exact("{empty}.██")
+  expect read(blocks(80 * 1000)).picture.height == 1000
+  expect read(blocks(80 * 1000 + 1)) fails :too_tall
+}
+
+test "every byte in the upper half of code page 437 is a character, and none is a control code" {
+  imported = read(List.filled_by(128, i => u8(128 + i)))
+  shown = imported.picture.rows.flat_map(row => row.value).filter(cell => cell != blank)
+  expect imported.inexact_line is none and Set.of(shown.map(cell => cell.glyph)).size == 128
+}
