@@ -41,7 +41,17 @@ fn encode(artwork: Artwork) -> List<u8> {
   bytes.encode(artwork)
 }
 
-fn decode(contents: [u8]) -> Artwork? { bytes.try_decode<Artwork>(contents) }
+pub fn decode(contents: [u8]) -> Artwork? { bytes.try_decode<Artwork>(contents) }
+
+// Every saved work starts with the names of its fields.
+pub fn starts_like_artwork(contents: [u8]) -> Bool {
+  field_names(contents) == field_names(encode(Artwork(1, 1)))
+}
+
+fn field_names(contents: [u8]) -> [u8]? {
+  var reader = try bytes.In.of(contents, 0)
+  reader.names()
+}
 
 pub fn load(path: Path) -> Artwork {
   // What's opened is what the file's bytes decode to, and bytes that decode are never refused.

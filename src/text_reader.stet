@@ -10,7 +10,7 @@ import ./grid { Grid }
 pub data Imported { picture: Grid, inexact_line: Int? = none }
 
 // Why a text gives no picture.
-pub table Unfit   | message: Str {
+pub table Unfit   | message: LogLine {
   nothing_visible | "it holds nothing visible"
   too_wide        | "its picture is over 1000 columns wide"
   too_tall        | "its picture is over 1000 rows tall"
