@@ -4,20 +4,22 @@ import extra/tui
 import ./art_file
 import ./artwork { Artwork }
 import ./export
-import ./geometry { Point }
+import ./geometry { Length, Point }
 import ./keys { AfterSave, Command, Dialog }
 import ./studio { Action, Studio }
+import ./text_reader { Imported }
 
 pub type App {
   pub studio: Studio,
   pub readonly path: Path,
-  saved: Artwork,  // This is the work as it was last opened or saved.
+  saved: Artwork?,  // This is the work as it was last opened or saved, if it has been.
 
   // A save can fail after it has replaced the file, which may then hold any of these instead.
   failed_saves: List<Artwork> = [],
   pub scroll: Point = Point(0, 0),
   pub dialog: Dialog? = none,
   pub readonly notice: Text = "",  // This is shown until the next key.
+  pub was_shown: Bool = false,
   pub has_quit: Bool = false,
 }
   // Work counts as saved, and its file changes, only once it has been written to that file.
@@ -30,6 +32,21 @@ pub type App {
 
 pub fn App.new(path: Path, artwork: Artwork) -> App {
   App { studio: Studio(artwork), path, saved: artwork }
+}
+
+// Starts a work whose one layer is a picture that was brought in, cut or padded to this size.
+pub fn App.starting_from(path: Path, imported: Imported, width: Length, height: Length) -> App {
+  claim result.has_unsaved_work()
+
+  var artwork = Artwork(width, height)
+  artwork.layers[0].grid = imported.picture.crop(artwork.canvas())
+  App { studio: Studio(artwork), path, saved: none, notice: warning_for(imported) }
+}
+
+// It takes both of the notice's rows, and the line's number is in view on a narrow terminal too.
+fn warning_for(imported: Imported) -> Text {
+  line = imported.inexact_line else return ""
+  "Not everything came in exactly.\nFrom line {line} on, something was skipped, replaced by ? or rounded."
 }
 
 pub fn App.has_unsaved_work(self) -> Bool {
@@ -181,8 +198,9 @@ fn App.write_to(edit self, path: Path, replaces: Bool) {
 fn App.write_own_file(edit self, overwrites: Bool) {
   artwork = @studio.workspace.artwork
 
-  // allow(repeated-copy): Copies share their rows, and a save encodes every cell anyway.
-  art_file.save(@path, artwork, @failed_saves + [@saved], overwrites) catch e {
+  var expected = copy @failed_saves
+  if @saved is some(saved) { expected.push(saved) }
+  art_file.save(@path, artwork, expected, overwrites) catch e {
     @failed_saves.push(artwork)
     fail e
   }

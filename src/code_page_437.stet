@@ -8,7 +8,9 @@ const upper_half: List<Char> = [
   "αßΓπΣσµτΦΘΩδ∞φε∩≡±≥≤⌠⌡÷≈°∙·√ⁿ²■\u{a0}",
 ].join("").char_list()
 
-pub fn character(byte: u8) -> Char { if byte < 128 { Char(byte) } else { upper_half[byte - 128] } }
+pub fn character(byte: u8) -> Char {
+  if byte < 128 { Char(byte) } else { upper_half[byte - 128] }
+}
 
 test "the upper half runs from Ç to a space that doesn't break" {
   expect upper_half.size == 128

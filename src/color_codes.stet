@@ -12,7 +12,12 @@ pub data Rendition {
 } where not is_basic or foreground is some(0..=7)
 
 pub fn Rendition.cell(self, glyph: Glyph) -> Cell {
-  foreground = if @is_bold and @is_basic { @foreground.map(index => index + 8) } else { @foreground }
+  foreground = if @is_bold and @is_basic {
+    @foreground.map(index => index + 8)
+  } else {
+    @foreground
+  }
+
   if @is_reversed {
     Cell(glyph, @background else 0, foreground else 7)
   } else {

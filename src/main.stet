@@ -10,19 +10,23 @@ import ./app { App }
 import ./art_file
 import ./artwork { Artwork, max_side }
 import ./export
+import ./source_file
 import ./view
 
 type Side = Int where 1 <= it <= max_side
 
 // Paints banners and welcome screens in colored characters.
 data Options {
-  file: cli.File,  // the work to open, or to start if it doesn't exist
-  print: Bool,     // print the work as colored text, without opening the studio
-  width: Side?,    // the columns of a new canvas (default 80)
-  height: Side?,   // the rows of a new canvas (default 20)
-} where not print or (width is none and height is none), "--print doesn't take a size"
+  file: cli.File,   // the work to open, or to start if it doesn't exist
+  print: Bool,      // print the work as colored text, without opening the studio
+  from: cli.File?,  // start a new work from colored text or another work
+  width: Side?,     // the columns of a new canvas (default 80, or those of SOURCE)
+  height: Side?,    // the rows of a new canvas (default 20, or those of SOURCE)
+}
+  where not print or (width is none and height is none), "--print doesn't take a size",
+    not print or from is none, "--print doesn't take --from"
 
-Options is cli.Cli { file as "FILE" }
+Options is cli.Cli { file as "FILE", from as "--from SOURCE" }
 
 // By itself, cli doesn't give the limit for a size that's too large even for an Int.
 fn with_limit(take refusal: cli.Error) -> cli.Error {
@@ -42,6 +46,7 @@ const default_height = 20
 // the exit code.
 fn run_on_screen(edit app: App) -> u8 {
   (ending, received) = terminal.full_screen(grace: forever, screen => with ScreenIo = screen.io() {
+    app.was_shown = true
     options = ui.Options { uses_mouse: false, uses_alt: false }
     ui.run(edit app, options, (edit draft, edit provider) => with ui.View = edit provider {
       view.show(edit draft)
@@ -79,6 +84,40 @@ fn open_artwork(options: Options) -> Artwork {
   artwork
 }
 
+data AlreadyExists {}
+
+fn start_from(source: Path, options: Options) -> App {
+  // The only file that's touched is the new work's, and that's left missing.
+  claim before art_file.check_can_save(path) { path == options.file.path() }
+  claim never uses files except [files.read, art_file.check_can_save]
+
+  if io.stat(options.file.path()) is not none { fail AlreadyExists {} }
+  imported = source_file.read(source)
+  art_file.check_can_save(options.file.path())
+  App.starting_from(
+    options.file.path(),
+    imported,
+    options.width else imported.picture.width,
+    options.height else imported.picture.height,
+  )
+}
+
+// Runs the studio, and rescues any work that it leaves unsaved. Returns the exit code.
+fn run_studio(take app: App) -> u8 {
+  exit_code = run_on_screen(edit app) catch e {
+    io.report(1, "textart: can't use the terminal: {e}")
+  }
+
+  if app.has_quit or not app.was_shown or not app.has_unsaved_work() { return exit_code }
+
+  // The terminal closed or a signal came, so there was no chance to ask.
+  rescued = art_file.rescue(app.path, app.studio.workspace.artwork) catch e {
+    return io.report(1, "textart: your unsaved work was lost: {e}")
+  }
+
+  io.report(exit_code, "textart: your unsaved work is in {rescued.display()}")
+}
+
 fn main() -> u8 {
   // No signal starts a countdown, which could end the program before it has rescued the work.
   claim before terminal.full_screen(grace, _) { grace == forever }
@@ -95,10 +134,27 @@ fn main() -> u8 {
   }
 
   options = cli.read<Options>("textart") catch e { return cli.report(with_limit(e)) }
+  if options.from is some(source) {
+    app = start_from(source.path(), options) catch e {
+      return match e {
+        AlreadyExists(_) => io.report(
+          2,
+          "textart: --from is for a new file, and {options.file} exists. To add to a work, open it and press I",
+        )
+        source_file.Refused(reason) => io.report(1, "textart: can't bring in {source}: {reason}")
+        io.Error(reason) => io.report(1, "textart: {reason}")
+      }
+    }
+
+    return run_studio(app)
+  }
+
   artwork = open_artwork(options) catch e {
     return match e {
-      art_file.NotAnArtwork(_) =>
-        io.report(1, "textart: {options.file} isn't a textart file, or it's damaged")
+      art_file.NotAnArtwork(_) => io.report(
+        1,
+        "textart: {options.file} isn't a textart file, or it's damaged. To bring in colored text, use textart NEW --from {options.file}",
+      )
       AlreadySized(_) => io.report(
         2,
         "textart: --width and --height are for a new file. To resize this one, open it and press z",
@@ -117,16 +173,5 @@ fn main() -> u8 {
 
   var app = App(options.file.path(), artwork)
   app.warn_if_unsavable()
-  exit_code = run_on_screen(edit app) catch e {
-    io.report(1, "textart: can't use the terminal: {e}")
-  }
-
-  if app.has_quit or not app.has_unsaved_work() { return exit_code }
-
-  // The terminal closed or a signal came, so there was no chance to ask.
-  rescued = art_file.rescue(app.path, app.studio.workspace.artwork) catch e {
-    return io.report(1, "textart: your unsaved work was lost: {e}")
-  }
-
-  io.report(exit_code, "textart: your unsaved work is in {rescued.display()}")
+  run_studio(app)
 }

@@ -165,7 +165,8 @@ test "a file that isn't an artwork is refused, and so is a wrong size" {
     write_file("notes", "not art")
     expect run_command("notes") == CommandResult {
       exit_code: 1,
-      stderr: "textart: notes isn't a textart file, or it's damaged\n",
+      stderr: "textart: notes isn't a textart file, or it's damaged. "
+        + "To bring in colored text, use textart NEW --from notes\n",
     }
 
     expect run_command("art --width 0").exit_code == 2
@@ -583,22 +584,151 @@ test "the rescue and the check for other writers follow the new name" {
   })
 }
 
+fn make_first_banner() {
+  studio = open("welcome.art --width 30 --height 3")
+  studio.type_text("g{down}{down}\rc{left}{left}\r")
+  studio.type_text("r{end}{page_down}\r")
+  studio.type_text("{home}{up}{right}{right}t<(/\x1b")
+  studio.type_text("{left}v{left}{left}s")
+  studio.type_text("s\rh{end}{left}{left}\r")
+  studio.type_text("{home}{shift_right}tWelcome, club!\x1b")
+  leave(studio, "weq")
+}
+
 test "the README's first banner" {
   with_studio(() => {
-    studio = open("welcome.art --width 30 --height 3")
-    studio.type_text("g{down}{down}\rc{left}{left}\r")
-    studio.type_text("r{end}{page_down}\r")
-    studio.type_text("{home}{up}{right}{right}t<(/\x1b")
-    studio.type_text("{left}v{left}{left}s")
-    studio.type_text("s\rh{end}{left}{left}\r")
-    studio.type_text("{home}{shift_right}tWelcome, club!\x1b")
-    leave(studio, "weq")
+    make_first_banner()
     expect read_file("welcome.art.ans") == """
       \x1b[96m╔════════════════════════════╗
       ║ <(/   Welcome, club!   \\)> ║
       ╚════════════════════════════╝\x1b[0m
 
       """
+  })
+}
+
+// The tests below are about bringing in colored text.
+
+const motd = "\x1b[31mHi\x1b[0m \x1b[44m  \x1b[0m\n\n  \x1b[38;5;208m*\n\n"
+
+fn bottom_row(studio: HostProcess) -> Text { screen(studio).lines()[23] }
+
+test "--from starts an unsaved work of the picture's size" {
+  with_studio(() => {
+    write_file("motd", motd)
+    studio = open("new.art --from motd")
+    expect ["Layer 1 (1/1)", "new.art *", "of 5×3"].all(text => title(studio).contains(text))
+    expect not screen(studio).contains("skipped")
+    press(studio, "q", "Save before you quit?")
+    expect read_file_bytes("new.art") is none
+    leave(studio, "y")
+    expect printed("new.art") == "\x1b[31mHi \x1b[44m  \x1b[49m\n\n  \x1b[38;5;208m*\x1b[0m\n"
+  })
+}
+
+test "a size that's given with --from keeps the top left, and is unsaved even if that's blank" {
+  (text, size, shown, kept) = each(
+    (motd, "--width 2 --height 4", "of 2×4", "\x1b[31mHi\x1b[0m\n"),
+    ("a\nb", "--width 3", "of 3×2", "a\nb\n"),
+    ("\nab", "--height 1", "of 2×1", ""),
+  )
+  with_studio(() => {
+    write_file("source", text)
+    studio = open("new.art --from source {size}")
+    expect title(studio).contains(shown)
+    press(studio, "q", "Save before you quit?")
+    leave(studio, "y")
+    expect run_command("new.art --print") == CommandResult { stdout: kept }
+  })
+}
+
+test "the bottom row names the first inexact line, and no control code gets through" {
+  with_studio(() => {
+    write_file("mixed", "a\tb\x1b[3Cc\r\n\x1b]0;title\x07\x1b[Kx漢e\u{301}z\x1b[3")
+    studio = open("new.art --from mixed")
+    expect title(studio).contains("of 13×2") and bottom_row(studio).contains("line 2 ")
+    leave(studio, "eqn")
+    expect not studio.terminal_output().contains("title")
+    expect read_file("new.art.ans") == "a       b   c\nx??ez\n"
+  })
+}
+
+test "a work and its export both come in as that export, and neither changes" {
+  source = each("welcome.art.ans", "welcome.art")
+  with_studio(() => {
+    make_first_banner()
+    leave(open("welcome.art"), "ntSecret\x1bhwq")
+    before = (read_file_bytes("welcome.art"), read_file_bytes("welcome.art.ans"))
+    leave(open("copy.art --from {source}"), "weq")
+    expect read_file_bytes("copy.art.ans") == before.1
+    expect (read_file_bytes("welcome.art"), read_file_bytes("welcome.art.ans")) == before
+  })
+}
+
+// Each source that's refused, and the reason. test/run.stet tries a named pipe.
+const refusals: List<(Text, Text)> = [
+  ("missing", "no such file"),
+  ("folder", "it's a folder"),
+  ("spaces", "nothing visible"),
+  ("long", "over 1000 columns"),
+  ("far", "over 1000 columns"),
+  ("tall", "over 1000 rows"),
+]
+
+fn write_refused_sources() {
+  write_file("folder/readme", "")
+  write_file("spaces", "  \n \r\n")
+  write_file("long", "x".repeat(1001))
+  write_file("far", "a\x1b[99999999999999999999Cb")
+  write_file("tall", "x\n".repeat(1001))
+}
+
+test "--from says why it refuses a source, and creates no file" {
+  with_studio(() => {
+    write_refused_sources()
+    for (source, reason) in refusals {
+      result = run_command("new.art --from {source}{each("", " --width 2 --height 2")}")
+      expect result.exit_code == 1 and result.stderr.contains(reason)
+      expect result.stderr.contains(source) and read_file_bytes("new.art") is none
+    }
+  })
+}
+
+test "--from is only for a new file that could be saved, and not for --print" {
+  with_studio(() => {
+    write_file("motd", motd)
+    write_file("folder/readme", "")
+    leave(open("welcome.art"), " wq")
+    before = read_file_bytes("welcome.art")
+    for taken in ["welcome.art", "motd", "folder"] {
+      expect run_command("{taken} --from motd").exit_code == 2
+    }
+
+    expect read_file_bytes("welcome.art") == before and read_file("motd") == motd
+    expect run_command("other.art --from motd --print").exit_code == 2
+    result = run_command("nowhere/art --from motd")
+    expect result.exit_code == 1 and result.stderr.contains("no such file")
+  })
+}
+
+test "a work from --from is rescued like any other, but not if the studio never opened" {
+  with_studio(() => {
+    write_file("source", "hi")
+    expect run_command("art --from source").stderr.contains("can't use the terminal")
+    expect read_file_bytes("art.rescued-1") is none
+    hang_up(open("art --from source"))
+    expect printed("art.rescued-1") == "hi\n" and read_file_bytes("art") is none
+  })
+}
+
+test "of two studios that start one new file from a source, the second to save has to ask" {
+  with_studio(() => {
+    write_file("a", "First")
+    write_file("b", "Second")
+    (first, second) = (open("art --from a"), open("art --from b"))
+    press(first, "w", "Saved")
+    press(second, "w", "The file has changed")
+    expect printed("art") == "First\n"
   })
 }
 
