@@ -6,6 +6,7 @@ import ./artwork { Artwork }
 import ./export
 import ./geometry { Length, Point }
 import ./keys { AfterSave, Command, Dialog }
+import ./source_file
 import ./studio { Action, Studio }
 import ./text_reader { Imported }
 
@@ -106,6 +107,31 @@ fn App.act(edit self, action: Action) {
   if action is :keep_stamp { @notice = "It's on the shelf of stamps." }
 }
 
+// Floats the picture in a file that the user has named.
+pub fn App.bring_in(edit self, name: Str) {
+  // No file changes, and nor does the work or its undo history.
+  claim never uses files except [files.read]
+  claim @studio.workspace.artwork == old @studio.workspace.artwork
+  claim @studio.undoable() == (old @studio).undoable()
+    and @studio.redoable() == (old @studio).redoable()
+
+  @dialog = none
+  if name.is_empty() { return }
+  imported = source_file.read(art_file.path_named(name)) catch e {
+    @dialog = match e {
+      art_file.NameIsDash(_) => :bring_in(name, dash_advice)
+      source_file.Refused(reason) => :bring_in(name, "Couldn't bring it in:\n{reason}")
+    }
+
+    return
+  }
+
+  @notice = warning_for(imported)
+  @act(:bring_in(imported.picture)) catch refusal { @notice = refusal.message }
+}
+
+const dash_advice = "For a file named -, write ./-"
+
 // Unless it `overwrites`, this asks before it replaces what something else has written.
 pub fn App.save(edit self, overwrites: Bool) {
   // After a save that didn't succeed, no version of the work counts as saved.
@@ -174,7 +200,7 @@ pub fn App.save_as(edit self, name: Str, replaces: Bool, next: AfterSave) {
     @dialog = match e {
       art_file.NameTaken(_) => :replace(name, next)
       art_file.ChangedElsewhere(_) => :overwrite(next)
-      art_file.NameIsDash(_) => :save_as(name, "For a file named -, write ./-", next)
+      art_file.NameIsDash(_) => :save_as(name, dash_advice, next)
       io.Error(reason) => :save_as(name, "Couldn't save {reason}", next)
     }
 

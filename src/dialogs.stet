@@ -20,6 +20,7 @@ pub fn show(edit app: App) {
     :overwrite(next) => overwrite(edit app, next)
     :save_as(typed, problem, next) => save_as(edit app, typed, problem, next)
     :replace(name, next) => replace_other(edit app, name, next)
+    :bring_in(typed, problem) => bring_in(edit app, typed, problem)
   }
 }
 
@@ -154,11 +155,16 @@ fn offer_save_as(edit app: App, next: AfterSave) {
   if ui.is_pressed(:char('W')) { app.dialog = :save_as("", "", next) }
 }
 
-// `problem` is why the last try failed, if there was one.
+// Returns whether Enter was pressed. `problem` is why the last try failed, if there was one.
+fn file_name_input(edit typed: Text, problem: Str) -> Bool {
+  is_entered = ui.text_input("file name", edit typed)
+  if not problem.is_empty() { ui.text(problem, style: styles.warning) }
+  is_entered
+}
+
 fn save_as(edit app: App, take typed: Text, problem: Str, next: AfterSave) {
   ui.dialog("save as", "Save as", gap: 1, () => {
-    is_entered = ui.text_input("file name", edit typed)
-    if not problem.is_empty() { ui.text(problem, style: styles.warning) }
+    is_entered = file_name_input(edit typed, problem)
     app.dialog = :save_as(typed, problem, next)
     if is_entered { app.save_as(typed, replaces: false, next) }
     close_on_escape(edit app)
@@ -170,6 +176,15 @@ fn replace_other(edit app: App, name: Str, next: AfterSave) {
     ui.text("Replace it? What {name} holds now would be lost.")
     if ui.is_pressed(:char('y'), help: "replace") { app.save_as(name, replaces: true, next) }
     if ui.is_pressed(:char('n'), help: "keep it") { app.dialog = none }
+    close_on_escape(edit app)
+  })
+}
+
+fn bring_in(edit app: App, take typed: Text, problem: Str) {
+  ui.dialog("bring in", "Bring in colored text or another work", gap: 1, () => {
+    is_entered = file_name_input(edit typed, problem)
+    app.dialog = :bring_in(typed, problem)
+    if is_entered { app.bring_in(typed) }
     close_on_escape(edit app)
   })
 }

@@ -18,6 +18,7 @@ pub type Dialog =
   | overwrite(AfterSave)
   | save_as(typed: Text, problem: Text, AfterSave)
   | replace(name: Text, AfterSave)
+  | bring_in(typed: Text, problem: Text)
 
 pub type Command = act(Action) | open(Dialog) | choose(CellPart) | save | export | quit
 
@@ -49,6 +50,7 @@ const drawing: List<Binding> = [
   Binding("w", "save", :save),
   Binding("W", "save as", :open(:save_as("", "", :stay))),
   Binding("e", "export", :export),
+  Binding("I", "bring in a file", :open(:bring_in("", ""))),
   Binding("q", "quit", :quit),
   Binding("O", "solid ellipse", :act(:start_shape(:solid_ellipse))),
   Binding("R", "solid box", :act(:start_shape(:solid_box))),

@@ -694,6 +694,22 @@ test "--from says why it refuses a source, and creates no file" {
   })
 }
 
+test "I gives the same reasons, and keeps the name to correct" {
+  with_studio(() => {
+    write_refused_sources()
+    studio = open("art")
+    for (source, reason) in refusals + [("-", "write ./-")] {
+      write_file("{source} mended", "Hello")
+      press(studio, "I{source}\r", reason)
+      press(studio, " mended\r", "Floating")
+      expect screen(studio).lines()[1].starts_with("Hello")
+      press(studio, "\x1b", "Pen up")
+    }
+
+    leave(studio, "q")
+  })
+}
+
 test "--from is only for a new file that could be saved, and not for --print" {
   with_studio(() => {
     write_file("motd", motd)

@@ -5,6 +5,7 @@ import ./cell { CellPart, blank }
 import ./fill { Respects }
 import ./floating { Floating, Source }
 import ./geometry { Area, Length, Point }
+import ./grid { Grid }
 import ./history { History }
 import ./ink { Effect, Ink, is_painted }
 import ./mirror { Flip }
@@ -34,6 +35,7 @@ pub type Action =
   | keep_stamp
   | use_stamp(Size)
   | remove_stamp(Size)
+  | bring_in(Grid)
   | layer(LayerAction)
   | start_resizing
   | confirm
@@ -188,6 +190,13 @@ pub fn Studio.apply(edit self, action: Action) {
       and @workspace.artwork == old @workspace.artwork
       and (fails
         or (@mode is :floating(held) and @workspace.artwork.stamps.get(index) == held.picture))
+  }
+
+  // A picture that's brought in floats with its top left at the pen, and changes nothing yet.
+  claim if action is :bring_in(picture) and old @mode is not :floating(_) {
+    succeeds == (old @workspace).is_on_visible_layer()
+      and @workspace == old @workspace
+      and (fails or @mode == :floating(Floating { picture, corner: @workspace.pen }))
   }
 
   // Only a lifted selection has a place to clear, and not a copy or a stamp.
@@ -360,6 +369,10 @@ fn Studio.perform(edit self, action: Action) {
       @hold(Floating.stamp(@workspace, index))
     }
     :remove_stamp(index) => @workspace.remove_stamp(index)
+    :bring_in(picture) => {
+      @workspace.check_visible()
+      @mode = :floating(Floating { picture, corner: @workspace.pen })
+    }
     :layer(change) => {
       @workspace.change_layers(change)
       @mode = :pen_up
