@@ -9,6 +9,7 @@ pub type Refused = unreadable(io.Error) | too_large | unfit(Unfit)
 Refused is Shown {
   fn text(self) -> LogLine {
     match self {
+      :unreadable(e) if e.reason is :not_file => "it's a pipe or the like, not an ordinary file"
       :unreadable(e) => "{e.reason}"
       :too_large => "it's over 256 MB"
       :unfit(unfit) => unfit.message

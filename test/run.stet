@@ -1,6 +1,7 @@
 // Types into the built program, PROGRAM, on a terminal of its own, and checks what it draws.
 // The canvas has a million cells, far more than any banner.
 import exec
+import file_details
 import io
 import settings
 import tasks
@@ -19,7 +20,8 @@ const steps: List<(Text, Text)> = [
 // The program, and a terminal emulator that plays its output.
 type Running { child: exec.Child, screen: tui.Pane }
 
-fn Running.new() -> Running {
+// With a source, the work starts from that. Either way its canvas is as large as can be.
+fn Running.new(source: Str? = none) -> Running {
   program = settings.text("PROGRAM") else panic("PROGRAM isn't set")
   options = exec.Start {
     input: :terminal,
@@ -29,8 +31,13 @@ fn Running.new() -> Running {
     input_permit: exec.any_input(),
   }
 
-  :started(child) =
-    exec.start("{program} banner --width 1000 --height 1000", options) else panic("it didn't start")
+  command: exec.Command = if source is some(name) {
+    "{program} imported --from {exec.any_argument(name)}"
+  } else {
+    "{program} banner --width 1000 --height 1000"
+  }
+
+  :started(child) = exec.start(command, options) else panic("it didn't start")
   var studio = Running { child, screen: tui.Pane.new(80, 24, 0) }
   studio.press("", "of 1000×1000")
   studio
@@ -98,7 +105,51 @@ fn pastes_a_whole_canvas() {
   _ = studio.wait_for_end()
 }
 
+fn brings_in_a_whole_canvas() {
+  var text = ""
+  for y in 0..1000 {
+    for x in 0..1000 { text.add("\x1b[38;5;{16 + (x + y) % 240}mx") }
+    text.add(if y < 999 { "\n" } else { "\x1b[0m\n" })
+  }
+
+  io.save("colors", text)
+  var studio = Running("colors")
+  studio.press("e", "Exported")
+  if io.read_text("imported.ans") != text { panic("the text didn't come in as it was") }
+  studio.press("w", "Saved")
+  studio.press("nIimported\r", "Floating")
+  studio.press("\r[he", "Exported")
+  if io.read_text("imported.ans") != text { panic("the work didn't come in as it was") }
+  studio.press("qn", "")
+  if not studio.wait_for_end() is :exited(0) { panic("it didn't end cleanly") }
+}
+
+fn refuses_sources_that_would_hang() {
+  file_details.make_pipe("pipe", 0o600)
+  io.open_to_write("hole").resize(1 << 36)
+  program = settings.text("PROGRAM") else panic("PROGRAM isn't set")
+  var studio = Running()
+  for (source, reason) in [("pipe", "ordinary"), ("/dev/zero", "ordinary"), ("hole", "256 MB")] {
+    result = exec.run("{program} refused --from {exec.any_argument(source)}", timeout: 60s)
+    has_said_why = result.error.contains(reason)
+    if result.status is not :exited(1) or not has_said_why or io.exists("refused") {
+      panic("{source} wasn't refused")
+    }
+
+    studio.press("I{source}\r", reason)
+    studio.press("\x1bu", "nothing to undo")
+  }
+
+  // Text ends at Ctrl-Z, however much follows.
+  io.open_to_write("hole").write_at(0, "Hello\x1a")
+  studio.press("Ihole\r", "Hello")
+  studio.press("\x1bq", "")
+  if not studio.wait_for_end() is :exited(0) { panic("it didn't end cleanly") }
+}
+
 fn main() {
+  brings_in_a_whole_canvas()
+  refuses_sources_that_would_hang()
   pastes_a_whole_canvas()
   replaces_a_file_larger_than_memory()
   rescues_while_busy()
