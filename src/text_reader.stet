@@ -23,6 +23,12 @@ pub const end_of_text: u8 = '\x1a'
 const bbs_columns = 80
 
 pub fn read(contents: [u8]) -> Imported {
+  claim terminates
+  claim never panics except [Reader.count_line]  // That would take 2^63 lines.
+  claim if succeeds {
+    result.picture.width <= 1000 and result.picture.height <= 1000
+  }
+
   bytes = contents.cut(end_of_text).0
   var reader = Reader {}
   if bytes.utf8() is some(text) {
@@ -46,7 +52,7 @@ type Reading =
 
 // Only a sequence's last character tells whether it's a move, colors or something to skip, so its
 // numbers are read as codes just in case. `number` is the latest, and is none if it has a colon.
-type Sequence { codes: Codes, number: Int? = 0, has_several: Bool = false }
+type Sequence { codes: Codes, number: Count? = 0, has_several: Bool = false }
 
 fn Sequence.end_number(edit self) {
   @codes.read(if @number is some(number) { u8.of(number) } else { none })
@@ -54,22 +60,27 @@ fn Sequence.end_number(edit self) {
   @has_several = true
 }
 
-// Every number from this one up has the same effect, since it's no code and moves off any canvas.
-const huge_number = max_side + 1
+// A row, a column or a sequence's number. Counting stops at the limit, since every number from
+// there up has the same effect: it's off any canvas, and it's no code.
+type Count = Int where 0 <= it <= max_side
+
+fn capped(count: Size) -> Count { min(count, max_side) }
 
 const tab_width = 8
 
 // The rows reach only as far as their last cell that holds something, so blanks take no memory.
 type Reader {
   rows: List<List<Cell>> = [],
-  column: Size = 0,
-  row: Size = 0,
+  column: Count = 0,
+  row: Count = 0,
   wraps: Bool = false,
   rendition: Rendition = Rendition {},
   reading: Reading = :text,
   line: Int = 1,  // This counts the text's lines, and not the rows that they wrap onto.
   inexact_line: Int? = none,
 }
+  claim @rows.size <= 1000 and every row in @rows { row.size <= 1000 }
+  claim if @rows.last() is some(row) { not row.is_empty() }
 
 fn Reader.receive(edit self, character: Char) {
   match replace(edit @reading, :text) {
@@ -93,9 +104,9 @@ fn Reader.read_text(edit self, character: Char) {
     '\r' => @reading = :line_end
     '\n' => {
       @start_row()
-      @line += 1
+      @count_line()
     }
-    '\t' => @column += tab_width - @column % tab_width
+    '\t' => @move_right(tab_width - @column % tab_width)
     ' '..='~' => @put(character)
     else => if is_typable(character) { @put(character) } else { @put_stand_in(character) }
   }
@@ -123,7 +134,7 @@ fn Reader.read_sequence(edit self, take sequence: Sequence, character: Char) {
   match character {
     '0'..='9' => {
       digit = Int(character) - '0'
-      sequence.number = sequence.number.map(so_far => min(10 * so_far + digit, huge_number))
+      sequence.number = sequence.number.map(so_far => capped(10 * so_far + digit))
       @reading = :sequence(sequence)
     }
     ':' => @reading = :sequence(Sequence { ..sequence, number: none })
@@ -136,7 +147,7 @@ fn Reader.read_sequence(edit self, take sequence: Sequence, character: Char) {
       @rendition = sequence.codes.rendition
       if not sequence.codes.is_exact() { @note_inexact() }
     }
-    'C' if sequence.number is some(n) and not sequence.has_several => @column += max(n, 1)
+    'C' if sequence.number is some(n) and not sequence.has_several => @move_right(max(n, 1))
     else => @skip_sequence('@', character)
   }
 }
@@ -155,8 +166,12 @@ fn Reader.break_off(edit self, character: Char) {
 
 fn Reader.note_inexact(edit self) { @inexact_line = @inexact_line else @line }
 
+fn Reader.count_line(edit self) { @line += 1 }
+
+fn Reader.move_right(edit self, columns: Count) { @column = capped(@column + columns) }
+
 fn Reader.start_row(edit self) {
-  @row += 1
+  @row = capped(@row + 1)
   @column = 0
 }
 
@@ -170,7 +185,7 @@ fn Reader.put(edit self, glyph: Glyph) {
     @rows[@row][@column] = cell
   }
 
-  @column += 1
+  @move_right(1)
   if @wraps and @column == bbs_columns { @start_row() }
 }
 
