@@ -1,7 +1,7 @@
 // Lemmas about how the terminal's model reads what the export writes.
 part of export
 
-proof fn reads_in_turn(start: Terminal, first: [Int], second: [Int]) {
+pub proof fn reads_in_turn(start: Terminal, first: [Int], second: [Int]) {
   claim start.after(first + second) == start.after(first).after(second)
 
   if second.size > 0 { reads_in_turn(start, first, second[..second.size - 1]) }

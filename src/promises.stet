@@ -1,10 +1,14 @@
 // The rules that take several actions to state. Each function does what a user would do, and is
-// proved to return true for every studio. The program never calls them.
+// proved always to return true. The program never calls them.
 import ./artwork { Artwork }
+import ./cell { blank, is_typable }
+import ./export
 import ./geometry { Point }
-import ./grid
+import ./grid { Grid }
 import ./mirror { Flip }
 import ./studio { Action, Studio }
+import ./terminal_model { Mark, printing }
+import ./text_reader
 
 // Whatever floats is back as it was, and where it was, after two flips in the same direction.
 pub fn two_flips_restore_what_floats(take studio: Studio, flip: Flip) -> Bool {
@@ -43,6 +47,27 @@ pub fn confirming_gives_the_preview(take studio: Studio) -> Bool {
   shown = studio.preview()
   studio.apply(:confirm) catch _ {}
   studio.workspace.artwork == shown.artwork
+}
+
+// Flags and the size limit aside, bringing in an export gives back each of its cells, with no
+// warning. It's refused only if they're all blank.
+pub fn an_export_comes_back(picture: Grid, point: Point) -> Bool {
+  require picture.width <= 1000 and picture.height <= 1000
+  require every row in picture.rows {
+    every cell in row.value { is_typable(cell.glyph) }
+  }
+
+  claim result
+
+  text = export.colored_text(picture)
+  spec shown = printing(text)
+  prove every y, line in shown.lines { text_reader.fits_a_row(line) } by {
+    prove every x, mark in line { mark == Mark.of(picture.rows[y].value[x]) }
+  }
+
+  prove shown.mark_at(point) == Mark.of(picture.at(point))
+  imported = text_reader.read(text) catch _ { return picture.at(point) == blank }
+  imported.picture.at(point) == picture.at(point) and imported.inexact_line is none
 }
 
 // After any run of actions, undo goes back through every version of the artwork, and redo then goes

@@ -2,6 +2,7 @@
 // with the export, and isn't built into the program. Its lines never wrap, and every character is
 // one column wide.
 import ./cell { Cell, Color }
+import ./geometry { Point }
 
 // What one column of a line shows.
 pub spec data Mark { code_point: Int = 32, foreground: Color = none, background: Color = none }
@@ -36,6 +37,12 @@ pub spec fn printing(text: [u8]) -> Terminal { Terminal {}.after(utf8_chars(text
 // Whether it has understood everything, is at the start of a line, and has met neither fault.
 pub spec fn Terminal.is_clean(self) -> Bool {
   @reading is :text and @line.is_empty() and not @has_bled and not @has_spare_code
+}
+
+// What it shows at a point, counting from where the text began.
+pub spec fn Terminal.mark_at(self, point: Point) -> Mark {
+  line = if point.y == @lines.size { @line } else { @lines.get(point.y) else [] }
+  line.get(point.x) else Mark {}
 }
 
 pub spec fn Terminal.has_usual_colors(self) -> Bool {

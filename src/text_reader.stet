@@ -1,10 +1,15 @@
 // Lays out the text that another program wrote for a terminal, as a picture.
+part text_reader_proofs
+
 import unicode
 import ./artwork { max_side }
 import ./cell { Cell, Glyph, blank, is_typable }
 import ./code_page_437
 import ./color_codes { Codes, Rendition }
+import ./export
+import ./geometry { Point }
 import ./grid { Grid }
+import ./terminal_model { Mark, Terminal, printing }
 
 // `inexact_line` is the first line where something was skipped, replaced or rounded.
 pub data Imported { picture: Grid, inexact_line: Int? = none }
@@ -22,6 +27,24 @@ pub const end_of_text: u8 = '\x1a'
 // Text that isn't UTF-8 is old BBS art, which was written for a screen that wraps at this width.
 const bbs_columns = 80
 
+// Whether a terminal has understood everything, and shows only what could be typed on a canvas.
+pub spec fn fits_a_canvas(terminal: Terminal) -> Bool {
+  terminal.reading is not :confused
+    and terminal.lines.size + min(terminal.line.size, 1) <= 1000
+    and fits_a_row(terminal.line)
+    and every line in terminal.lines { fits_a_row(line) }
+}
+
+pub spec fn fits_a_row(line: [Mark]) -> Bool {
+  line.size <= 1000 and every mark in line { can_be_typed(mark.code_point) }
+}
+
+pub spec fn can_be_typed(code_point: Int) -> Bool {
+  0 <= code_point <= 0x10ffff
+    and Char.of(u32(code_point)) is some(character)
+    and is_typable(character)
+}
+
 pub fn read(contents: [u8]) -> Imported {
   claim terminates
   claim never panics except [Reader.count_line]  // That would take 2^63 lines.
@@ -29,10 +52,37 @@ pub fn read(contents: [u8]) -> Imported {
     result.picture.width <= 1000 and result.picture.height <= 1000
   }
 
+  // A text that a terminal understands, and whose characters fit a canvas, comes in as it's shown.
+  spec shown = printing(contents)
+  spec is_plain = is_utf8(contents) and fits_a_canvas(shown)
+  claim if is_plain and shown.reading is :text {
+    if succeeds {
+      result.inexact_line is none
+        and every point: Point { Mark.of(result.picture.at(point)) == shown.mark_at(point) }
+    } else {
+      every point: Point { shown.mark_at(point) == Mark {} }
+    }
+  }
+
+  prove if is_plain { not contents.has(end_of_text) } by {
+    has_no_end_of_text(Terminal {}, contents)
+  }
+
   bytes = contents.cut(end_of_text).0
   var reader = Reader {}
   if bytes.utf8() is some(text) {
-    for character in text.chars { reader.receive(character) }
+    spec var terminal = Terminal {}
+    for character in text.chars {
+      invariant if is_plain {
+        reader.follows(terminal) and terminal.after(utf8_chars(_rest)) == shown
+      }
+
+      spec code_point = Int(character)
+      proof fitted_all_along(terminal.receive(code_point), utf8_chars(_rest))
+      proof export.reads_in_turn(terminal, [code_point], utf8_chars(_rest))
+      reader.receive(character)
+      spec terminal = terminal.receive(code_point)
+    }
   } else {
     reader.wraps = true
     for byte in bytes { reader.receive(code_page_437.character(byte)) }
@@ -83,6 +133,11 @@ type Reader {
   claim if @rows.last() is some(row) { not row.is_empty() }
 
 fn Reader.receive(edit self, character: Char) {
+  claim every before: Terminal {
+    after = before.receive(Int(character))
+    if (old self).follows(before) and fits_a_canvas(after) { succeeds and @follows(after) }
+  }
+
   match replace(edit @reading, :text) {
     :text => @read_text(character)
     :line_end => if character == '\n' { @read_text(character) } else { @break_off(character) }
@@ -176,6 +231,18 @@ fn Reader.start_row(edit self) {
 }
 
 fn Reader.put(edit self, glyph: Glyph) {
+  claim if succeeds {
+    every point: Point {
+      is_here = point.x == old @column and point.y == old @row
+      @cell_at(point)
+        == if is_here and @rendition.cell(glyph) != blank {
+          @rendition.cell(glyph)
+        } else {
+          (old self).cell_at(point)
+        }
+    }
+  }
+
   cell = @rendition.cell(glyph)
   if cell != blank {
     if @column >= max_side { fail Unfit.too_wide }
@@ -189,9 +256,18 @@ fn Reader.put(edit self, glyph: Glyph) {
   if @wraps and @column == bbs_columns { @start_row() }
 }
 
+fn Reader.cell_at(self, point: Point) -> Cell {
+  row = @rows.get(point.y) else return blank
+  row.get(point.x) else blank
+}
+
 fn Reader.finish(edit self) -> Imported {
+  claim every point: Point {
+    @cell_at(point) == if succeeds { result.picture.at(point) } else { blank }
+  }
+
   if @reading is not :text { @note_inexact() }
   width = @rows.map(row => row.size).max() else fail Unfit.nothing_visible
-  picture = Grid.filled_by(width, @rows.size, point => @rows[point.y].get(point.x) else blank)
+  picture = Grid.filled_by(width, @rows.size, point => @cell_at(point))
   Imported { picture, inexact_line: @inexact_line }
 }
