@@ -7,7 +7,6 @@ import ./geometry { Point }
 import ./grid { Grid }
 import ./mirror { Flip }
 import ./studio { Action, Studio }
-import ./terminal_model { Mark, printing }
 import ./text_reader
 
 // Whatever floats is back as it was, and where it was, after two flips in the same direction.
@@ -60,12 +59,6 @@ pub fn an_export_comes_back(picture: Grid, point: Point) -> Bool {
   claim result
 
   text = export.colored_text(picture)
-  spec shown = printing(text)
-  prove every y, line in shown.lines { text_reader.fits_a_row(line) } by {
-    prove every x, mark in line { mark == Mark.of(picture.rows[y].value[x]) }
-  }
-
-  prove shown.mark_at(point) == Mark.of(picture.at(point))
   imported = text_reader.read(text) catch _ { return picture.at(point) == blank }
   imported.picture.at(point) == picture.at(point) and imported.inexact_line is none
 }

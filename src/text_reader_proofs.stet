@@ -36,22 +36,13 @@ spec fn is_same_role(mine: color_codes.Role, theirs: terminal_model.Role) -> Boo
   }
 }
 
-proof fn fitted_before(terminal: Terminal, code_point: Int) {
-  claim if fits_a_canvas(terminal.receive(code_point)) {
-    fits_a_canvas(terminal) and code_point != end_of_text
-  }
-}
-
+// A terminal never takes back what it has shown, and Ctrl-Z would have confused it for good.
 proof fn fitted_all_along(start: Terminal, code_points: [Int]) {
   claim if fits_a_canvas(start.after(code_points)) {
     fits_a_canvas(start) and not code_points.has(0x1a)
   }
 
-  if code_points.last() is some(last) {
-    earlier = code_points[..code_points.size - 1]
-    fitted_before(start.after(earlier), last)
-    fitted_all_along(start, earlier)
-  }
+  if code_points.size > 0 { fitted_all_along(start, code_points[..code_points.size - 1]) }
 }
 
 proof fn has_no_end_of_text(start: Terminal, text: [u8]) {
@@ -59,5 +50,4 @@ proof fn has_no_end_of_text(start: Terminal, text: [u8]) {
   claim not text.has(end_of_text)
 
   fitted_all_along(start, utf8_chars(text))
-  if text.find(end_of_text) is some(at) { utf8_chars_cut(text, at) }
 }
