@@ -6,6 +6,7 @@ characters, with layers, floating selections, mirrored stamps and a compact expo
     stet build -o tmp/textart
     tmp/textart welcome.art --width 30 --height 3    # opens the work, or starts it
     tmp/textart welcome.art --print                  # prints it as colored text
+    tmp/textart new.art --from motd                  # starts a work from colored text
 
 A new canvas may have up to 1000 columns and 1000 rows. If the terminal closes, unsaved work goes to
 FILE.rescued-N, or to textart.rescued-N in your home folder if it can't be written there.
@@ -42,13 +43,32 @@ The bottom rows show the keys for what you're doing, and `?` lists the drawing k
 | Select | `v` starts. Then Enter lifts, `c` lifts a copy, `s` keeps a stamp and `x` erases. |
 | Float | `h` and `v` flip, `c` centers, `[` and `]` change layer, Space drops a copy and Enter drops. |
 | Stamps | `s` opens the shelf. A stamp floats like any selection. |
+| Bring in | `I` asks for a file of colored text, or another work. Its picture floats like a stamp. |
 | Layers | `n` new, `N` name, `h` hide, `X` delete, `[` and `]` go down and up, `{` and `}` reorder. |
 | The work | `u` undo, `U` redo, `z` resize, `w` or Ctrl-S save, `W` save under another name, `e` export to FILE.ans, `q` quit. |
 
+## Bringing in colored text
+`I` floats a file's picture with its top left at the pen. `--from` starts a new, unsaved work of the
+picture's size, unless you give `--width` or `--height`. A saved work gives the picture that it would
+export. Any other file is text up to its first Ctrl-Z: UTF-8, or else BBS art in code page 437, which
+wraps at 80 columns.
+
+Line ends, tabs, moves to the right (`ESC[nC`), colors, bold and reverse are read. True colors become
+the nearest indexed ones, and wide characters and flags become `??`. Other codes are skipped, so
+**art that moves the cursor in other ways won't come in right.** If anything was skipped, replaced or
+rounded, the bottom row names the first such line. NOTES.md has the details.
+
+A source is refused, with the reason, if it:
+- can't be read, or isn't an ordinary file
+- holds nothing visible
+- gives a picture of over 1000 columns or rows
+- is over 256 MB, not counting what follows a text's Ctrl-Z. One that's nearly that large can take
+  some ten seconds to read.
+
 ## What's proved and what's tested
-The proofs are about the editor's actions, the export's text and the saved bytes. Which key gives
-which action, and everything on the screen, is only tested. They cover calls that return, and don't
-rule out a panic or running out of memory.
+The proofs are about the editor's actions, the export's text, the saved bytes and reading text. Which
+key gives which action, and everything on the screen, is only tested. They cover calls that return,
+and don't rule out running out of memory, or a panic unless they say so.
 
 Proved, for every input:
 - **Fill.** The fill action puts the ink on all the cells of its layer that are connected to the
@@ -96,6 +116,13 @@ Proved, for every input:
   never replaces a file. That a signal leads to one, and which folder it goes to, are only tested.
 - **Open.** Reading a file gives just the work that its bytes decode to. That the studio then starts
   with that work is only tested.
+- **Bringing in.** Reading an export's text gives back every character and color in its place, with
+  no warning, if the canvas is within the limit and has no flags. Reading any text ends, without a
+  panic, in a refusal or a picture of at most 1000 by 1000. The nearest color is the nearest in the
+  studio's table of xterm's colors, and the lowest in a tie. Reading a source writes to no file. `I`
+  changes neither the work nor its undo history, and a picture that's handed to the editor floats
+  at the pen unless the layer is hidden. A work from `--from` starts unsaved. Getting the text from
+  the file, and the picture from there to the editor or the new layer, is only tested.
 
 The rules that take several actions to state are in src/promises.stet. `stet prove --list-claims`
 lists the claims.
@@ -110,6 +137,10 @@ Only tested:
 - Selecting a cell changes how it looks, for every pair of xterm's colors, on dark and light
   terminals.
 - A chart's marked choice is in view, on random screen sizes from 40 columns up.
+- How text other than an export's comes in, code page 437, the warning, and which sources are
+  refused. Indexed colors, tabs and moves are compared with a terminal emulator on random text.
+- No control code in a source reaches the terminal or the export. That's tried on random text, and
+  for the terminal with a window's title.
 - Saying at the start that a file couldn't be saved.
 - Shapes, brushes, typing, choosing a size, the layer actions and the rest of the screen.
 

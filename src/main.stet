@@ -87,7 +87,7 @@ fn open_artwork(options: Options) -> Artwork {
 data AlreadyExists {}
 
 fn start_from(source: Path, options: Options) -> App {
-  // The only file that's touched is the new work's, and that's left missing.
+  // It only reads, apart from trying whether the new work could be saved.
   claim before art_file.check_can_save(path) { path == options.file.path() }
   claim never uses files except [files.read, art_file.check_can_save]
 
