@@ -1,11 +1,10 @@
 # Notes
 
 ## Open questions
-- May a source be refused for its bytes alone? The ticket gives no such limit, but no source may hang
-  the studio, and 100 GB of codes to skip would. Here a saved work of over 256 MB is refused, and so
-  is text that hasn't ended by then. A full canvas of text in any colors takes about 50 MB.
-- Should the export ask before it replaces a file that I brought in? After `textart motd --from
-  motd.ans`, `e` writes motd.ans, as it always has. I took rule 13 to be about bringing in alone.
+- With --auto-export, may `W` replace an export that's already there under the new name? The ticket
+  says "as if I had pressed `e`", which would, but rule 9 says that `W` never replaces another file
+  without asking. I kept rule 9, since `W` `motd` could otherwise destroy an original motd.ans. The
+  work is saved, and the bottom rows say that `e` replaces that file. So does the next save.
 
 ## Rules that must always hold
 1. A fill paints the cells that are connected to the starting cell and match it in the respects that
@@ -32,6 +31,9 @@
     the picture.
 14. No control code in a source reaches my terminal or my export.
 15. No source may hang or crash the studio.
+16. An export that's written with a save has the same bytes that --print gives for the file just
+    saved.
+17. Without --auto-export, no save writes an export.
 
 ## Other rules
 - Cells that touch only at a corner aren't connected, so a fill stays inside a thin ellipse or a
@@ -77,8 +79,9 @@
   and changes nothing.
 - A name that leads to my own file, even by a symbolic or hard link or before the file exists, is an
   ordinary save, and the title stays as it is.
-- `W` at "Save before you quit?" quits once the save succeeds, whatever it had to ask on the way.
-  If `y` there leads to "The file has changed", the studio stays open after either answer.
+- `W` at "Save before you quit?" quits once the save succeeds, whatever it had to ask on the way,
+  unless an export that should follow isn't written. If `y` there leads to "The file has changed",
+  the studio stays open after either answer.
 - If the terminal closes or a signal comes, unsaved work goes to FILE.rescued-N, which opens like any
   other file. If that can't be written, it goes to textart.rescued-N in the folder that HOME names.
   N is the first number that's free, and the last message says where the work is. It's reported lost
@@ -92,6 +95,16 @@
   side that's over the limit, but never grow it. Undo can still bring it back.
 - Only memory limits the layers, the stamps and undo. The undo history isn't saved.
 
+### Exporting with each save
+- With --auto-export, each save that succeeds is followed by the export, even if nothing had changed.
+  A save that fails or is declined exports nothing. Nor does a rescue, or a quit with nothing to save.
+- After `W` to another file, the export is written only if its name is free (rule 9).
+- The bottom rows name both files, or say that the work was saved and why it wasn't exported. If that
+  needs more than two rows, it takes them from the canvas until the next key.
+- If the export isn't written, the save still counts, but a quit is held up. If my next key is `q`,
+  it quits, even if I was typing or a selection floats.
+- The option lasts for that run, and exits with 2 with --print.
+
 ### Bringing in
 - `I` reads a name as "save as" does. Esc or an empty name changes nothing. A failure says why, and
   keeps the name to correct. On a hidden layer the picture is refused, as a stamp is.
@@ -101,6 +114,9 @@
   picture's top left, and don't let in one that's over the limit. It exits with 2 with --print or if
   NEW exists, and a link that leads to no file yet is a free name. If the terminal can't be used at
   all, nothing is rescued.
+- `--from` also exits with 2, and suggests another name for NEW, if SOURCE is the file that NEW's
+  export would go to, even by a symbolic or hard link. A SOURCE that's missing is still reported as
+  missing. `I` and `e` have no such check.
 - A saved work is read as its export would be, so a flag in it becomes `??`, and a warning's line is
   its row. Any other file is text, even a damaged work, and ends at its first Ctrl-Z.
 - The picture starts at row 1 and column 1, even if they're blank, and ends at the last row and
