@@ -237,7 +237,7 @@ fn App.write_own_file(edit self, overwrites: Bool) {
 }
 
 fn App.export(edit self) {
-  path: Path = "{@path}.ans"
+  path = art_file.export_path(@path)
   if art_file.holds_artwork(path) {
     @notice = "Couldn't export, since that would replace the work saved in {path.display()}"
     return

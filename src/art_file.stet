@@ -24,6 +24,9 @@ pub fn path_named(name: Str) -> Path {
   system.any_path(name)
 }
 
+// Where the work in this file is exported to.
+pub fn export_path(path: Path) -> Path { "{path}.ans" }
+
 // Whether two names lead to one file, which needn't exist yet. A name that can't be followed leads
 // to none, so a work whose folder is out of reach can still be saved elsewhere.
 pub fn is_same_file(first: Path, second: Path) -> Bool {

@@ -85,6 +85,12 @@ fn open_artwork(options: Options) -> Artwork {
 }
 
 data AlreadyExists {}
+data ExportsOverSource {}
+
+// A name that can't be followed can be neither brought in nor exported to.
+fn would_export_over(source: Path, work: Path) -> Bool {
+  io.is_same_file(source, art_file.export_path(work)) catch _ { false }
+}
 
 fn start_from(source: Path, options: Options) -> App {
   // It only reads, apart from trying whether the new work could be saved.
@@ -92,6 +98,7 @@ fn start_from(source: Path, options: Options) -> App {
   claim never uses files except [files.read, art_file.check_can_save]
 
   if io.stat(options.file.path()) is not none { fail AlreadyExists {} }
+  if would_export_over(source, options.file.path()) { fail ExportsOverSource {} }
   imported = source_file.read(source)
   art_file.check_can_save(options.file.path())
   App.starting_from(
@@ -140,6 +147,10 @@ fn main() -> u8 {
         AlreadyExists(_) => io.report(
           2,
           "textart: --from is for a new file, and {options.file} exists. To add to a work, open it and press I",
+        )
+        ExportsOverSource(_) => io.report(
+          2,
+          "textart: exporting {options.file} would replace {source}. Give the new work another name, such as {options.file}-new",
         )
         source_file.Refused(reason) => io.report(1, "textart: can't bring in {source}: {reason}")
         io.Error(reason) => io.report(1, "textart: {reason}")

@@ -727,6 +727,48 @@ test "--from is only for a new file that could be saved, and not for --print" {
   })
 }
 
+// The names in the folder that the studio is started in.
+fn names_here() -> List<Text> {
+  scenarios.main_host().run_function(() => io.list_names(".") catch e { panic("{e}") })
+}
+
+test "--from refuses a source that the export would go to, by any name" {
+  (new, source) = each(
+    ("motd", "motd.ans"),
+    ("motd", "old"),
+    ("motd", "twin"),
+    ("./motd", "club/../motd.ans"),
+    ("here/motd", "motd.ans"),
+    ("linked", "motd.ans"),
+  )
+  with_studio(() => {
+    write_file("motd.ans", "Hi\n")
+    write_file("club/readme", "")
+    meanwhile(() => {
+      file_details.make_symlink("motd.ans", "old")
+      file_details.make_symlink("motd.ans", "linked.ans")
+      file_details.make_symlink(".", "here")
+      file_details.make_hard_link("motd.ans", "twin")
+    })
+
+    before = names_here()
+    result = run_command("{new} --from {source}")
+    expect result.exit_code == 2 and result.stderr.contains("another name, such as {new}-new")
+    expect names_here() == before and read_file("motd.ans") == "Hi\n"
+    expect screen(open("new --from {source}")).contains("Hi")
+  })
+}
+
+test "--from doesn't mind another file where the export goes, and says if the source is missing" {
+  with_studio(() => {
+    result = run_command("motd --from motd.ans")
+    expect result.exit_code == 1 and result.stderr.contains("no such file")
+    for file in ["motd.ans", "copy"] { write_file(file, "Hi\n") }
+    meanwhile(() => file_details.make_symlink("loop.ans", "loop.ans"))
+    for new in ["motd", "loop"] { expect screen(open("{new} --from copy")).contains("Hi") }
+  })
+}
+
 test "a work from --from is rescued like any other, but not if the studio never opened" {
   with_studio(() => {
     write_file("source", "hi")
