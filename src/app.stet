@@ -96,7 +96,7 @@ pub fn App.run(edit self, command: Command) {
     :act(action) => @act(action) catch refusal { @notice = refusal.message }
     :open(dialog) => @dialog = dialog
     :choose(cell_part) => @dialog = :ink(cell_part, @studio.ink)
-    :save => @save(overwrites: false)
+    :save => @save(overwrites: false, :stay)
     :export => @export() catch e { @notice = "Couldn't export {e}" }
     :quit => if @has_unsaved_work() { @dialog = :unsaved } else { @has_quit = true }
   }
@@ -133,7 +133,7 @@ pub fn App.bring_in(edit self, name: Str) {
 const dash_advice = "For a file named -, write ./-"
 
 // Unless it `overwrites`, this asks before it replaces what something else has written.
-pub fn App.save(edit self, overwrites: Bool) {
+pub fn App.save(edit self, overwrites: Bool, next: AfterSave) {
   // After a save that didn't succeed, no version of the work counts as saved.
   claim @failed_saves.is_empty() == (art_file.save returned _)
 
@@ -143,7 +143,11 @@ pub fn App.save(edit self, overwrites: Bool) {
       art_file.ChangedElsewhere(_) => @dialog = :overwrite(:stay)
       io.Error(reason) => @notice = "Couldn't save {reason}"
     }
+
+    return
   }
+
+  @finish_save(next)
 }
 
 // Saves under a name that the user has typed, which is then the work's. Unless it `replaces`, this
@@ -207,6 +211,12 @@ pub fn App.save_as(edit self, name: Str, replaces: Bool, next: AfterSave) {
     return
   }
 
+  @finish_save(next)
+}
+
+// Every save that succeeds ends here.
+fn App.finish_save(edit self, next: AfterSave) {
+  @notice = "Saved {@path.display()}"
   if next is :quit { @has_quit = true }
 }
 
@@ -218,7 +228,6 @@ fn App.write_to(edit self, path: Path, replaces: Bool) {
   @path = path
   @saved = artwork
   @failed_saves.clear()
-  @notice = "Saved {@path.display()}"
 }
 
 fn App.write_own_file(edit self, overwrites: Bool) {
@@ -233,7 +242,6 @@ fn App.write_own_file(edit self, overwrites: Bool) {
 
   @saved = artwork
   @failed_saves.clear()
-  @notice = "Saved {@path.display()}"
 }
 
 fn App.export(edit self) {

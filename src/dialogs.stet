@@ -125,11 +125,7 @@ fn help(edit app: App) {
 fn unsaved(edit app: App) {
   ui.dialog("unsaved", "Unsaved work", width: :fixed(56), gap: 1, () => {
     ui.text("Save before you quit?")
-    if ui.is_pressed(:char('y'), help: "save and quit") {
-      app.save(overwrites: false)
-      app.has_quit = not app.has_unsaved_work()
-    }
-
+    if ui.is_pressed(:char('y'), help: "save and quit") { app.save(overwrites: false, :quit) }
     offer_save_as(edit app, :quit)
     if ui.is_pressed(:char('n'), help: "discard and quit") { app.has_quit = true }
     close_on_escape(edit app)
@@ -139,11 +135,7 @@ fn unsaved(edit app: App) {
 fn overwrite(edit app: App, next: AfterSave) {
   ui.dialog("overwrite", "The file has changed", gap: 1, () => {
     ui.text("Overwrite it? Something else has written it since you opened or saved it.")
-    if ui.is_pressed(:char('y'), help: "overwrite") {
-      app.save(overwrites: true)
-      app.has_quit = next is :quit and not app.has_unsaved_work()
-    }
-
+    if ui.is_pressed(:char('y'), help: "overwrite") { app.save(overwrites: true, next) }
     offer_save_as(edit app, next)
     close_on_escape(edit app)
   })
