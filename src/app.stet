@@ -17,9 +17,11 @@ pub type App {
 
   // A save can fail after it has replaced the file, which may then hold any of these instead.
   failed_saves: List<Artwork> = [],
+  pub readonly auto_exports: Bool,  // This says whether each save is followed by the export.
   pub scroll: Point = Point(0, 0),
   pub dialog: Dialog? = none,
-  pub readonly notice: Text = "",  // This is shown until the next key.
+  pub readonly notice: Text = "",         // This is shown until the next key.
+  pub readonly export_notice: Text = "",  // So is this, about the export that followed a save.
   pub was_shown: Bool = false,
   pub has_quit: Bool = false,
 }
@@ -31,17 +33,23 @@ pub type App {
       or any art_file.save_new(path, written) returned _ { path == @path and written == @saved }
   }
 
-pub fn App.new(path: Path, artwork: Artwork) -> App {
-  App { studio: Studio(artwork), path, saved: artwork }
+pub fn App.new(path: Path, artwork: Artwork, auto_exports: Bool = false) -> App {
+  App { studio: Studio(artwork), path, saved: artwork, auto_exports }
 }
 
 // Starts a work whose one layer is a picture that was brought in, cut or padded to this size.
-pub fn App.starting_from(path: Path, imported: Imported, width: Length, height: Length) -> App {
+pub fn App.starting_from(
+  path: Path,
+  imported: Imported,
+  width: Length,
+  height: Length,
+  auto_exports: Bool,
+) -> App {
   claim result.has_unsaved_work()
 
   var artwork = Artwork(width, height)
   artwork.layers[0].grid = imported.picture.crop(artwork.canvas())
-  App { studio: Studio(artwork), path, saved: none, notice: warning_for(imported) }
+  App { studio: Studio(artwork), path, saved: none, auto_exports, notice: warning_for(imported) }
 }
 
 // It takes both of the notice's rows, and the line's number is in view on a narrow terminal too.
@@ -73,8 +81,9 @@ pub fn App.handle(edit self, event: tui.Event) -> Bool {
 }
 
 pub fn App.run(edit self, command: Command) {
-  // The export command writes whenever no work is in its way, and writes the export of what's seen.
-  claim (command is :export) == (art_file.holds_artwork called)
+  // An export writes whenever no work is in its way, and writes the export of what's seen.
+  claim (command is :export or (old @auto_exports and art_file.save returned _))
+    == (art_file.holds_artwork called)
   claim (art_file.holds_artwork returned false) == (io.save called)
   claim before io.save(_, text, _) {
     text == export.colored_text(old @studio.workspace.artwork.flattened())
@@ -82,7 +91,8 @@ pub fn App.run(edit self, command: Command) {
 
   // Nothing but a save writes to a file that was found to hold a work.
   claim before io.save(target, _, _) { last art_file.holds_artwork(target) returned false }
-  claim never uses files except [art_file.save, art_file.holds_artwork, io.save]
+  claim never uses files except [art_file.save, art_file.holds_artwork, io.save, art_file.write_new]
+  claim art_file.write_new never called
 
   // No command quits while there's unsaved work. Quitting asks instead.
   claim if @has_quit and not old @has_quit {
@@ -92,12 +102,13 @@ pub fn App.run(edit self, command: Command) {
   claim if command is :quit { @has_quit or @dialog is some(:unsaved) }
 
   @notice = ""
+  @export_notice = ""
   match command {
     :act(action) => @act(action) catch refusal { @notice = refusal.message }
     :open(dialog) => @dialog = dialog
     :choose(cell_part) => @dialog = :ink(cell_part, @studio.ink)
     :save => @save(overwrites: false, :stay)
-    :export => @export() catch e { @notice = "Couldn't export {e}" }
+    :export => @notice = @export(replaces: true).message
     :quit => if @has_unsaved_work() { @dialog = :unsaved } else { @has_quit = true }
   }
 }
@@ -147,7 +158,7 @@ pub fn App.save(edit self, overwrites: Bool, next: AfterSave) {
     return
   }
 
-  @finish_save(next)
+  @finish_save(has_new_name: false, next)
 }
 
 // Saves under a name that the user has typed, which is then the work's. Unless it `replaces`, this
@@ -169,11 +180,18 @@ pub fn App.save_as(edit self, name: Str, replaces: Bool, next: AfterSave) {
   // No other file is replaced without leave.
   claim before art_file.save(_, _, _, overwrites) { replaces or not overwrites }
   claim before art_file.save_over(_, _) { replaces }
+
+  // Nor is an export, unless this is an ordinary save.
+  claim before write_export(_, _, replaces_export) {
+    replaces_export == (last art_file.is_same_file(_, old @path) returned true)
+  }
+
   claim never uses files except [
     art_file.is_same_file,
     art_file.save,
     art_file.save_new,
     art_file.save_over,
+    write_export,
   ]
 
   // The work and its undo history are left alone.
@@ -190,7 +208,7 @@ pub fn App.save_as(edit self, name: Str, replaces: Bool, next: AfterSave) {
       or art_file.save_over returned _ {
     @saved == @studio.workspace.artwork
       and @failed_saves.is_empty()
-      and @has_quit == (old @has_quit or next is :quit)
+      and @has_quit == (old @has_quit or (next is :quit and not write_export failed _))
   } else {
     @path == old @path
       and @saved == old @saved
@@ -200,7 +218,7 @@ pub fn App.save_as(edit self, name: Str, replaces: Bool, next: AfterSave) {
 
   @dialog = none
   if name.is_empty() { return }
-  @write_to(art_file.path_named(name), replaces) catch e {
+  has_new_name = @write_to(art_file.path_named(name), replaces) catch e {
     @dialog = match e {
       art_file.NameTaken(_) => :replace(name, next)
       art_file.ChangedElsewhere(_) => :overwrite(next)
@@ -211,23 +229,36 @@ pub fn App.save_as(edit self, name: Str, replaces: Bool, next: AfterSave) {
     return
   }
 
-  @finish_save(next)
+  @finish_save(has_new_name, next)
 }
 
 // Every save that succeeds ends here.
-fn App.finish_save(edit self, next: AfterSave) {
+fn App.finish_save(edit self, has_new_name: Bool, next: AfterSave) {
   @notice = "Saved {@path.display()}"
+  if @auto_exports {
+    // Saving under another name replaces no file that it hasn't asked about.
+    report = @export(replaces: not has_new_name)
+    @export_notice = report.message
+    if not report.is_written { return }
+  }
+
   if next is :quit { @has_quit = true }
 }
 
-fn App.write_to(edit self, path: Path, replaces: Bool) {
-  if art_file.is_same_file(path, @path) { return @write_own_file(overwrites: false) }
+// Returns whether that's another file than the work had.
+fn App.write_to(edit self, path: Path, replaces: Bool) -> Bool {
+  if art_file.is_same_file(path, @path) {
+    @write_own_file(overwrites: false)
+    return false
+  }
+
   artwork = @studio.workspace.artwork
   if replaces { art_file.save_over(path, artwork) } else { art_file.save_new(path, artwork) }
 
   @path = path
   @saved = artwork
   @failed_saves.clear()
+  true
 }
 
 fn App.write_own_file(edit self, overwrites: Bool) {
@@ -244,13 +275,37 @@ fn App.write_own_file(edit self, overwrites: Bool) {
   @failed_saves.clear()
 }
 
-fn App.export(edit self) {
+data ExportReport { message: Text, is_written: Bool = false }
+
+// Unless it `replaces`, this only writes to a name that's free.
+fn App.export(self, replaces: Bool) -> ExportReport {
   path = art_file.export_path(@path)
-  if art_file.holds_artwork(path) {
-    @notice = "Couldn't export, since that would replace the work saved in {path.display()}"
-    return
+  write_export(path, @studio.workspace.artwork, replaces) catch e {
+    message = match e {
+      HoldsArtwork(_) =>
+        "Couldn't export, since that would replace the work saved in {path.display()}"
+      art_file.NameTaken(_) =>
+        "Not exported, since {path.display()} exists. To replace it, press e."
+      io.Error(reason) => "Couldn't export {reason}"
+    }
+
+    return ExportReport { message }
   }
 
-  io.save(path, export.colored_text(@studio.workspace.artwork.flattened()))
-  @notice = "Exported {path.display()}"
+  ExportReport { message: "Exported {path.display()}", is_written: true }
+}
+
+data HoldsArtwork {}
+
+fn write_export(path: Path, artwork: Artwork, replaces: Bool) {
+  // It replaces no file without leave, and never a saved work.
+  claim before io.save(target, _, _) {
+    replaces and target == path and last art_file.holds_artwork(target) returned false
+  }
+
+  claim never uses files except [art_file.holds_artwork, io.save, art_file.write_new]
+
+  if art_file.holds_artwork(path) { fail HoldsArtwork {} }
+  text = export.colored_text(artwork.flattened())
+  if replaces { io.save(path, text) } else { art_file.write_new(path, text) }
 }

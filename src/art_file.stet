@@ -107,8 +107,15 @@ pub fn save_new(path: Path, artwork: Artwork) {
 
   claim never uses files except [file_details.resolve_link, io.save_new, check_can_save]
 
+  write_new(path, encode(artwork))
+}
+
+// Does the same with any contents, such as an export.
+pub fn write_new(path: Path, contents: [u8]) {
+  claim never uses files except [file_details.resolve_link, io.save_new, check_can_save]
+
   target = file_details.resolve_link(path)
-  io.save_new(target, encode(artwork)) catch io.Error { reason: :exists, .. } {
+  io.save_new(target, contents) catch io.Error { reason: :exists, .. } {
     check_can_save(path)  // There's no point in offering to replace a folder, say.
     fail NameTaken {}
   }

@@ -17,14 +17,16 @@ type Side = Int where 1 <= it <= max_side
 
 // Paints banners and welcome screens in colored characters.
 data Options {
-  file: cli.File,   // the work to open, or to start if it doesn't exist
-  print: Bool,      // print the work as colored text, without opening the studio
-  from: cli.File?,  // start a new work from colored text or another work
-  width: Side?,     // the columns of a new canvas (default 80, or those of SOURCE)
-  height: Side?,    // the rows of a new canvas (default 20, or those of SOURCE)
+  file: cli.File,     // the work to open, or to start if it doesn't exist
+  print: Bool,        // print the work as colored text, without opening the studio
+  from: cli.File?,    // start a new work from colored text or another work
+  width: Side?,       // the columns of a new canvas (default 80, or those of SOURCE)
+  height: Side?,      // the rows of a new canvas (default 20, or those of SOURCE)
+  auto_export: Bool,  // export to FILE.ans after each save in this run
 }
   where not print or (width is none and height is none), "--print doesn't take a size",
-    not print or from is none, "--print doesn't take --from"
+    not print or from is none, "--print doesn't take --from",
+    not (print and auto_export), "--print doesn't take --auto-export"
 
 Options is cli.Cli { file as "FILE", from as "--from SOURCE" }
 
@@ -106,6 +108,7 @@ fn start_from(source: Path, options: Options) -> App {
     imported,
     options.width else imported.picture.width,
     options.height else imported.picture.height,
+    options.auto_export,
   )
 }
 
@@ -182,7 +185,7 @@ fn main() -> u8 {
     return 0
   }
 
-  var app = App(options.file.path(), artwork)
+  var app = App(options.file.path(), artwork, options.auto_export)
   app.warn_if_unsavable()
   run_studio(app)
 }

@@ -20,6 +20,7 @@ const left = "\x1b[D"
 const home = "\x1b[H"
 const end = "\x1b[F"
 const delete = "\x1b[3~"
+const ctrl_s = "\x13"
 const page_down = "\x1b[6~"
 const shift_right = "\x1b[1;2C"
 
@@ -727,7 +728,7 @@ test "--from is only for a new file that could be saved, and not for --print" {
   })
 }
 
-// The names in the folder that the studio is started in.
+// The names in the folder that the studio is started in. The simulated machine has one there too.
 fn names_here() -> List<Text> {
   scenarios.main_host().run_function(() => io.list_names(".") catch e { panic("{e}") })
 }
@@ -752,7 +753,7 @@ test "--from refuses a source that the export would go to, by any name" {
     })
 
     before = names_here()
-    result = run_command("{new} --from {source}")
+    result = run_command("{new} --from {source}{each("", " --auto-export")}")
     expect result.exit_code == 2 and result.stderr.contains("another name, such as {new}-new")
     expect names_here() == before and read_file("motd.ans") == "Hi\n"
     expect screen(open("new --from {source}")).contains("Hi")
@@ -787,6 +788,152 @@ test "of two studios that start one new file from a source, the second to save h
     press(first, "w", "Saved")
     press(second, "w", "The file has changed")
     expect printed("art") == "First\n"
+  })
+}
+
+// The tests below are about exporting with each save.
+
+fn type_hi_with_auto_export() -> HostProcess {
+  studio = open("a.art --width 5 --height 1 --auto-export")
+  press(studio, "tHi\x1b", "a.art *")
+  studio
+}
+
+fn bottom_rows(studio: HostProcess) -> List<Text> {
+  screen(studio).lines()[22..].map(row => Text(row.trim()))
+}
+
+test "--auto-export exports after w and Ctrl-S, and names both files" {
+  with_studio(() => {
+    studio = type_hi_with_auto_export()
+    expect read_file("a.art.ans") is none
+    press(studio, "w", "Exported")
+    expect read_file("a.art.ans") == "Hi\n"
+    expect bottom_rows(studio) == ["Saved a.art", "Exported a.art.ans"]
+    press(studio, "t!", "stop typing")
+    press(studio, ctrl_s, "Exported")
+    expect read_file("a.art.ans") == "Hi!\n" and title(studio).contains("Typing")
+  })
+}
+
+test "a floating selection is exported where it's saved, and still floats" {
+  with_studio(() => {
+    studio = type_hi_with_auto_export()
+    press(studio, "{home}v{right}\r{right}{ctrl_s}", "Exported")
+    expect read_file("a.art.ans") == "Hi\n" and title(studio).contains("Floating")
+    press(studio, "\r", "Pen up")
+    press(studio, "w", "Exported")
+    expect read_file("a.art.ans") == " Hi\n"
+  })
+}
+
+test "a save on the way out exports, and the option isn't stored in the work" {
+  with_studio(() => {
+    leave(type_hi_with_auto_export(), "qy")
+    expect read_file("a.art.ans") == "Hi\n"
+    leave(open("a.art"), "xwq")
+    expect printed("a.art") == " i\n" and read_file("a.art.ans") == "Hi\n"
+  })
+}
+
+test "a save under another name exports under just that name" {
+  with_studio(() => {
+    before = names_here()
+    leave(type_hi_with_auto_export(), each("Wb.art\rq", "qWb.art\r"))
+    expect names_here() == ["b.art", "b.art.ans"] + before and read_file("b.art.ans") == "Hi\n"
+  })
+}
+
+test "a save under another name doesn't export over a file that it hasn't asked about" {
+  (quit, is_taken) = (each("", "q"), each(false, true))
+  with_studio(() => {
+    write_file("motd.ans", "Hi\n")
+    if is_taken { write_file("motd", "plain text") }
+    studio = open("new --from motd.ans --auto-export")
+    press(studio, "x{quit}Wmotd\r{if is_taken { "y" } else { "" }}", "Saved motd")
+    expect bottom_row(studio).contains("motd.ans exists. To replace it, press e.")
+    expect printed("motd") == " i\n" and read_file("motd.ans") == "Hi\n"
+    leave(studio, "eq")
+    expect read_file("motd.ans") == " i\n"
+  })
+}
+
+test "a save under the work's own name replaces its export, and a new name's follows a link" {
+  with_studio(() => {
+    write_file("a.art.ans", "earlier")
+    meanwhile(() => file_details.make_symlink("motd", "b.art.ans"))
+    leave(type_hi_with_auto_export(), "W./a.art\rWb.art\rq")
+    expect read_file("a.art.ans") == "Hi\n" and read_file("motd") == "Hi\n"
+  })
+}
+
+test "if the export fails on the way out, the save counts, and the studio stays open to say so" {
+  (keys, name) =
+    each(("qy", "a.art"), ("qWa.art\r", "a.art"), ("qWb.art\r", "b.art"), ("qWnotes\ry", "notes"))
+  with_studio(() => {
+    studio = type_hi_with_auto_export()
+    write_file("notes", "plain text")
+    write_file("{name}.ans/readme", "")
+    press(studio, keys, "Saved")
+    expect studio.wait_for_exit(1s) is none and not title(studio).contains("*")
+    expect bottom_rows(studio) == ["Saved {name}", "Couldn't export \"{name}.ans\": it's a folder"]
+    expect printed(name) == "Hi\n"
+    leave(studio, "q")
+  })
+}
+
+test "a save's export doesn't replace a saved work, not even the one that was just left" {
+  with_studio(() => {
+    studio = open("a.ans --auto-export")
+    press(studio, "tHi\x1bwt!\x1bWa\r", "the work saved in a.ans")
+    leave(studio, "wq")
+    expect printed("a.ans") == "Hi\n" and printed("a") == "Hi!\n"
+  })
+}
+
+test "a save that's declined exports nothing, until it's confirmed" {
+  with_studio(() => {
+    studio = type_hi_with_auto_export()
+    press(studio, "w", "Exported")
+    write_file("a.art", bytes.encode(Artwork(2, 2)))
+    press(studio, "t!\x1bw", "Overwrite it?")
+    studio.type_text("\x1b")
+    scenarios.wait(1s)
+    expect read_file("a.art.ans") == "Hi\n"
+    press(studio, "wy", "Exported")
+    expect read_file("a.art.ans") == "Hi!\n"
+  })
+}
+
+test "a rescue exports nothing, and nor does a quit without a save" {
+  with_studio(() => {
+    before = names_here()
+    hang_up(type_hi_with_auto_export())
+    leave(type_hi_with_auto_export(), "qn")
+    leave(open("a.art.rescued-1 --auto-export"), "q")
+    expect names_here() == ["a.art.rescued-1"] + before
+  })
+}
+
+test "of two studios that save one file at once, just the one that succeeds exports" {
+  with_studio(() => {
+    (first, second) = (open("art --auto-export"), open("art --auto-export"))
+    first.type_text("tFirst\x1bw")
+    second.type_text("tSecond\x1bw")
+    scenarios.wait(5s)
+    kept = printed("art")
+    expect read_file("art.ans") == kept
+    press(if kept == "First\n" { second } else { first }, "y", "Exported")
+    expect printed("art") != kept and read_file("art.ans") == printed("art")
+  })
+}
+
+test "--auto-export is in the help, and isn't for --print" {
+  with_studio(() => {
+    expect run_command("--help").stdout.contains("--auto-export")
+    leave(open("a.art"), "wq")
+    result = run_command("a.art --print --auto-export")
+    expect result.exit_code == 2 and result.stderr.contains("doesn't take --auto-export")
   })
 }
 

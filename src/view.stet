@@ -18,14 +18,7 @@ pub fn show(edit app: App) {
   title_bar(app, preview)
   canvas_view.show(preview, app.studio.selection(), edit app.scroll)
   ui.styled_text(pen_settings(app.studio), wraps: false)
-  ui.column(height: :fixed(2), () => {
-    if app.notice.is_empty() {
-      hints(app.studio.mode)
-    } else {
-      ui.text(app.notice, style: styles.warning)
-    }
-  })
-
+  bottom_rows(app)
   dialogs.show(edit app)
   ui.on_event(event => app.handle(event))
 
@@ -91,6 +84,21 @@ fn respects_name(respects: Respects) -> Text {
 }
 
 fn caption(text: Str) -> Run { Run { text, style: styles.muted } }
+
+fn bottom_rows(app: App) {
+  // This takes all the rows that it needs, so that a long name can't hide a failed export.
+  if not app.export_notice.is_empty() {
+    return ui.text("{app.notice}\n{app.export_notice}", style: styles.warning)
+  }
+
+  ui.column(height: :fixed(2), () => {
+    if app.notice.is_empty() {
+      hints(app.studio.mode)
+    } else {
+      ui.text(app.notice, style: styles.warning)
+    }
+  })
+}
 
 // Shows as many of the mode's keys as fit.
 fn hints(mode: Mode) {
