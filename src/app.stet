@@ -20,8 +20,9 @@ pub type App {
   pub readonly auto_exports: Bool,  // This says whether each save is followed by the export.
   pub scroll: Point = Point(0, 0),
   pub dialog: Dialog? = none,
-  pub readonly notice: Text = "",         // This is shown until the next key.
+  pub readonly notice: Text = "",  // This is shown until the next key.
   pub readonly export_notice: Text = "",  // So is this, about the export that followed a save.
+  is_quit_held: Bool = false,  // A quit is waiting for the user to read why there's no export.
   pub was_shown: Bool = false,
   pub has_quit: Bool = false,
 }
@@ -70,6 +71,8 @@ pub fn App.warn_if_unsavable(edit self) {
 // Returns false if the event means nothing here.
 pub fn App.handle(edit self, event: tui.Event) -> Bool {
   match event {
+    // Ctrl-C can start a quit in a mode where q means something else.
+    :key(:char('q'), :plain) if @is_quit_held => @run(:quit)
     :key(key, mods) =>
       @run(keys.command_for(@studio.mode, tui.Keystroke { key, mods }) else return false)
     :paste(text) if @studio.mode is :typing(_) => @run(:act(:write(text)))
@@ -103,6 +106,7 @@ pub fn App.run(edit self, command: Command) {
 
   @notice = ""
   @export_notice = ""
+  @is_quit_held = false
   match command {
     :act(action) => @act(action) catch refusal { @notice = refusal.message }
     :open(dialog) => @dialog = dialog
@@ -239,7 +243,10 @@ fn App.finish_save(edit self, has_new_name: Bool, next: AfterSave) {
     // Saving under another name replaces no file that it hasn't asked about.
     report = @export(replaces: not has_new_name)
     @export_notice = report.message
-    if not report.is_written { return }
+    if not report.is_written {
+      @is_quit_held = next is :quit
+      return
+    }
   }
 
   if next is :quit { @has_quit = true }

@@ -882,6 +882,23 @@ test "if the export fails on the way out, the save counts, and the studio stays 
   })
 }
 
+test "q finishes a quit that the export held up, whatever Ctrl-C had interrupted" {
+  with_studio(() => {
+    write_file("a.art.ans/readme", "")
+    studio = type_hi_with_auto_export()
+    press(studio, "{each("t", "l", "v", "z", "{home}v\r")}\x03y", "it's a folder")
+    leave(studio, "q")
+    expect printed("a.art") == "Hi\n"
+  })
+}
+
+test "after a failed export, q is a letter if I've gone back to typing or wasn't quitting" {
+  with_studio(() => {
+    write_file("a.art.ans/readme", "")
+    press(type_hi_with_auto_export(), each("t\x03y!q", "t!{ctrl_s}q"), "Hi!q")
+  })
+}
+
 test "a save's export doesn't replace a saved work, not even the one that was just left" {
   with_studio(() => {
     studio = open("a.ans --auto-export")
