@@ -100,7 +100,8 @@
   A save that fails or is declined exports nothing. Nor does a rescue, or a quit with nothing to save.
 - After `W` to another file, the export is written only if its name is free (rule 9).
 - The bottom rows name both files, or say that the work was saved and why it wasn't exported. If that
-  needs more than two rows, it takes them from the canvas until the next key.
+  needs more than two rows, it takes them from the canvas until the next key. Only what wouldn't fit
+  on the whole screen is cut off.
 - If the export isn't written, the save still counts, but a quit is held up. If my next key is `q`,
   it quits, even if I was typing or a selection floats.
 - The option lasts for that run, and exits with 2 with --print.

@@ -65,6 +65,19 @@ test "a refusal is shown until the next key" {
   expect player.canvas() == "█."
 }
 
+test "a long name or a narrow screen doesn't hide why a save wasn't exported" {
+  name = each("art", "w".repeat(200))
+  io.make_folders("./{name}.ans")
+  var player = Player {
+    app: App(art_file.path_named(name), Artwork(2, 1), auto_exports: true),
+    session: ui.Session.new((each(20, 40, 80), 30)),  // The longest message takes 24 rows.
+  }
+
+  shown = player.press(" qy").text().words().list().join("")
+  expect shown.ends_with("Saved{name}Couldn'texport\"{name}.ans\":it'safolder")
+  expect player.press("x").text().lines()[28].contains("all keys")
+}
+
 test "a box holds a fill in, until the fill stops comparing characters" {
   var player = Player(5, 3)
   player.press("r{right}{right}{down}{down}\r{right}")

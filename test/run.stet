@@ -21,7 +21,7 @@ const steps: List<(Text, Text)> = [
 type Running { child: exec.Child, screen: tui.Pane }
 
 // With a source, the work starts from that. Either way its canvas is as large as can be.
-fn Running.new(source: Str? = none) -> Running {
+fn Running.new(source: Str? = none, auto_exports: Bool = false) -> Running {
   program = settings.text("PROGRAM") else panic("PROGRAM isn't set")
   options = exec.Start {
     input: :terminal,
@@ -33,6 +33,8 @@ fn Running.new(source: Str? = none) -> Running {
 
   command: exec.Command = if source is some(name) {
     "{program} imported --from {exec.any_argument(name)}"
+  } else if auto_exports {
+    "{program} auto --width 1000 --height 1000 --auto-export"
   } else {
     "{program} banner --width 1000 --height 1000"
   }
@@ -105,13 +107,19 @@ fn pastes_a_whole_canvas() {
   _ = studio.wait_for_end()
 }
 
-fn brings_in_a_whole_canvas() {
+// The export of a whole canvas that has a new color in each cell.
+fn colorful_text() -> Text {
   var text = ""
   for y in 0..1000 {
     for x in 0..1000 { text.add("\x1b[38;5;{16 + (x + y) % 240}mx") }
     text.add(if y < 999 { "\n" } else { "\x1b[0m\n" })
   }
 
+  text
+}
+
+fn brings_in_a_whole_canvas() {
+  text = colorful_text()
   io.save("colors", text)
   var studio = Running("colors")
   studio.press("e", "Exported")
@@ -122,6 +130,24 @@ fn brings_in_a_whole_canvas() {
   if io.read_text("imported.ans") != text { panic("the work didn't come in as it was") }
   studio.press("qn", "")
   if not studio.wait_for_end() is :exited(0) { panic("it didn't end cleanly") }
+}
+
+fn exports_a_whole_canvas_with_each_save() {
+  text = colorful_text()
+  io.save("colors", text)
+  file_details.make_pipe("piped.ans", 0o600)
+  var studio = Running(auto_exports: true)
+  studio.press("Icolors\r\rw", "Exported auto.ans")
+  studio.press("Wrenamed\r", "Exported renamed.ans")
+  studio.press("xqWpiped\r", "Couldn't export")
+  studio.press("q", "")
+  if not studio.wait_for_end() is :exited(0) { panic("it didn't end cleanly") }
+
+  program = settings.text("PROGRAM") else panic("PROGRAM isn't set")
+  if exec.output("{program} auto --print") != text { panic("the saved work is wrong") }
+  if io.read_text("auto.ans") != text or io.read_text("renamed.ans") != text {
+    panic("a save's export is wrong")
+  }
 }
 
 fn refuses_sources_that_would_hang() {
@@ -149,6 +175,7 @@ fn refuses_sources_that_would_hang() {
 
 fn main() {
   brings_in_a_whole_canvas()
+  exports_a_whole_canvas_with_each_save()
   refuses_sources_that_would_hang()
   pastes_a_whole_canvas()
   replaces_a_file_larger_than_memory()
