@@ -34,6 +34,9 @@ pub type App {
       or any art_file.save_new(path, written) returned _ { path == @path and written == @saved }
   }
 
+  // The option lasts for the whole run.
+  claim every method { @auto_exports == old @auto_exports }
+
 pub fn App.new(path: Path, artwork: Artwork, auto_exports: Bool = false) -> App {
   App { studio: Studio(artwork), path, saved: artwork, auto_exports }
 }
@@ -147,10 +150,36 @@ pub fn App.bring_in(edit self, name: Str) {
 
 const dash_advice = "For a file named -, write ./-"
 
+spec fn has_saved() -> Bool {
+  art_file.save returned _ or art_file.save_new returned _ or art_file.save_over returned _
+}
+
+// Whether a save has written this work to the file whose export is `target`.
+spec fn is_export_of_save(target: Path, artwork: Artwork) -> Bool {
+  (any art_file.save(path, saved, _, _) returned _ {
+    target == art_file.export_path(path) and saved == artwork
+  })
+    or (any art_file.save_over(path, saved) returned _ {
+      target == art_file.export_path(path) and saved == artwork
+    })
+    or any art_file.save_new(path, saved) returned _ {
+      target == art_file.export_path(path) and saved == artwork
+    }
+}
+
 // Unless it `overwrites`, this asks before it replaces what something else has written.
 pub fn App.save(edit self, overwrites: Bool, next: AfterSave) {
   // After a save that didn't succeed, no version of the work counts as saved.
   claim @failed_saves.is_empty() == (art_file.save returned _)
+
+  // With the option, just a save that succeeds is followed by the export, of what it saved.
+  claim (write_export called) == (@auto_exports and has_saved())
+  claim before write_export(target, artwork, _) { is_export_of_save(target, artwork) }
+  claim never uses files except [art_file.save, write_export]
+
+  // It quits only once the save has succeeded, and any export too.
+  claim @has_quit
+    == (old @has_quit or (next is :quit and has_saved() and not write_export failed _))
 
   @dialog = none
   @write_own_file(overwrites) catch e {
@@ -206,10 +235,12 @@ pub fn App.save_as(edit self, name: Str, replaces: Bool, next: AfterSave) {
   claim every art_file.save_over(written, _) returned _ { written == @path }
   claim every art_file.save(written, _, _, _) returned _ { written == @path }
 
+  // With the option, just a save that succeeds is followed by the export, of what it saved.
+  claim (write_export called) == (@auto_exports and has_saved())
+  claim before write_export(target, artwork, _) { is_export_of_save(target, artwork) }
+
   // Until a save succeeds, the studio stays open on the old file, and what was unsaved still is.
-  claim if art_file.save returned _
-      or art_file.save_new returned _
-      or art_file.save_over returned _ {
+  claim if has_saved() {
     @saved == @studio.workspace.artwork
       and @failed_saves.is_empty()
       and @has_quit == (old @has_quit or (next is :quit and not write_export failed _))
@@ -305,6 +336,13 @@ fn App.export(self, replaces: Bool) -> ExportReport {
 data HoldsArtwork {}
 
 fn write_export(path: Path, artwork: Artwork, replaces: Bool) {
+  // If it succeeds, it has written the text that --print gives.
+  spec printed = export.colored_text(artwork.flattened())
+  claim if succeeds {
+    (any io.save(target, text, _) returned _ { target == path and text == printed })
+      or any art_file.write_new(target, text) returned _ { target == path and text == printed }
+  }
+
   // It replaces no file without leave, and never a saved work.
   claim before io.save(target, _, _) {
     replaces and target == path and last art_file.holds_artwork(target) returned false

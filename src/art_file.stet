@@ -112,6 +112,14 @@ pub fn save_new(path: Path, artwork: Artwork) {
 
 // Does the same with any contents, such as an export.
 pub fn write_new(path: Path, contents: [u8]) {
+  claim if succeeds {
+    any io.save_new(written, data, _) returned _ {
+      data == contents and any file_details.resolve_link(named) returned target {
+        named == path and target == written
+      }
+    }
+  }
+
   claim never uses files except [file_details.resolve_link, io.save_new, check_can_save]
 
   target = file_details.resolve_link(path)

@@ -138,6 +138,11 @@ fn main() -> u8 {
   // No command line makes a canvas of more than 1000 by 1000.
   claim before Artwork.new(width, height) { width <= 1000 and height <= 1000 }
 
+  // Saves export only if the command line says so.
+  claim before run_studio(app) {
+    any cli.read<Options>(_) returned given { app.auto_exports == given.auto_export }
+  }
+
   // What --print prints is the export of the work that was opened.
   claim before io.write_stdout(text) {
     any open_artwork(_) returned opened { text == export.colored_text(opened.flattened()) }
