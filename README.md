@@ -7,6 +7,7 @@ characters, with layers, floating selections, mirrored stamps and a compact expo
     tmp/textart welcome.art --width 30 --height 3    # opens the work, or starts it
     tmp/textart welcome.art --print                  # prints it as colored text
     tmp/textart new.art --from motd                  # starts a work from colored text
+    tmp/textart welcome.art --auto-export            # exports with each save
 
 A new canvas may have up to 1000 columns and 1000 rows. If the terminal closes, unsaved work goes to
 FILE.rescued-N, or to textart.rescued-N in your home folder if it can't be written there.
@@ -47,6 +48,17 @@ The bottom rows show the keys for what you're doing, and `?` lists the drawing k
 | Layers | `n` new, `N` name, `h` hide, `X` delete, `[` and `]` go down and up, `{` and `}` reorder. |
 | The work | `u` undo, `U` redo, `z` resize, `w` or Ctrl-S save, `W` save under another name, `e` export to FILE.ans, `q` quit. |
 
+## Exporting with each save
+With `--auto-export`, each save that succeeds is followed by the export to FILE.ans, and the bottom
+rows name both files. That goes for `w`, Ctrl-S, `W` and saving on the way out, but not for a rescue.
+The option lasts for that run, and goes with any other but `--print`.
+
+If the export isn't written, the save still counts, and the bottom rows say why. If you were
+quitting, the studio stays open, and the next `q` quits.
+
+`W` never replaces another file without asking, so if the new name's export already exists, it's
+left alone and the bottom rows say so. `e` or the next save replaces it.
+
 ## Bringing in colored text
 `I` floats a file's picture with its top left at the pen. `--from` starts a new, unsaved work of the
 picture's size, unless you give `--width` or `--height`. A saved work gives the picture that it would
@@ -64,6 +76,8 @@ A source is refused, with the reason, if it:
 - gives a picture of over 1000 columns or rows
 - is over 256 MB, not counting what follows a text's Ctrl-Z. One that's nearly that large can take
   some ten seconds to read.
+- is given to `--from`, and is the file that the new work's export would go to, as in
+  `textart motd --from motd.ans`. Choose another name for the work.
 
 ## What's proved and what's tested
 The proofs are about the editor's actions, the export's text, the saved bytes and reading text. Which
@@ -112,6 +126,12 @@ Proved, for every input:
   the one that was written. It replaces another file only when it's told to, and then only one that
   it has just found not to be the work's own. Telling whether two names lead to one file, which
   name is used, and that only `y` gives leave to replace, are only tested.
+- **Exporting with a save.** With `--auto-export`, an export is tried after each save that succeeds,
+  and after no other. Without it, no save tries one. An export that succeeds has written the text
+  that `--print` gives for the work just saved, to that file's export. After a save to another file
+  it replaces nothing. A save on the way out quits just if it and any export succeeded. That the
+  export's name is FILE.ans, and that `q` then quits in any mode, are only tested. So are a failing
+  disk and two studios saving at once.
 - **Rescue.** A rescue that succeeds has written the work to the file that it names, and a rescue
   never replaces a file. That a signal leads to one, and which folder it goes to, are only tested.
 - **Open.** Reading a file gives just the work that its bytes decode to. That the studio then starts
