@@ -89,7 +89,7 @@ proof fn reads_sequences(start: Terminal, colors: Colors) {
 
   opening: [u8] = [0x1b, '[']
   prove start.after(opening) == start.now_reading(:number(:code, 0))
-  reads_number(start, opening, :code, 0, 'm')
+  reads_number(start, opening, :code, 0, 'm')  // This is the code that resets both colors.
   reads_code(start, opening, :foreground, colors.foreground, 'm')
   reads_code(start, opening, :background, colors.background, 'm')
   reads_code(start, opening, :foreground, colors.foreground, ';')
