@@ -80,9 +80,15 @@ A source is refused, with the reason, if it:
   `textart motd --from motd.ans`. Choose another name for the work.
 
 ## What's proved and what's tested
-The proofs are about the editor's actions, the export's text, the saved bytes and reading text. Which
-key gives which action, and everything on the screen, is only tested. They cover calls that return,
-and don't rule out running out of memory, or a panic unless they say so.
+The proofs are about the editor's actions, the export's text, the saved bytes and reading text. They
+don't rule out running out of memory, nor a hang or a panic unless they say so. In all the rules
+below, these parts are only tested:
+- what each key does, including Ctrl-C and your answer to a question, and everything on the screen
+- getting bytes safely to the disk, with power cuts, a failing disk and two studios saving at once
+- that a save goes to the name that you gave, and an export to FILE.ans
+- telling whether two names lead to one file, and whether a file holds a saved work
+- that a trial save leaves the file as it is. The studio makes one to see whether it could write
+  there, at the start and when `W` or its export finds a name taken.
 
 Proved, for every input:
 - **Fill.** The fill action puts the ink on all the cells of its layer that are connected to the
@@ -115,34 +121,33 @@ Proved, for every input:
   every character and color, and without trailing blanks. Each color code changes a color, and that
   change shows before another code replaces it. No line ends with a background, and the terminal is
   left in its usual colors. This is proved of a model of a terminal (src/terminal_model.stet), which
-  starts in its usual colors and never wraps a line. The command writes only to a file that it has
-  just checked for a saved work. That check, and that the text reaches FILE.ans, are only tested.
+  starts in its usual colors, gives each character one column and never wraps a line. The command
+  writes only to a file in which it has just found no saved work.
 - **Save.** The bytes that a save writes decode to the same work, with its layers and stamps. A
   change counts as saved only once such a save has succeeded, and until then the quit command asks
-  first. The answers to that question, and Ctrl-C, are only tested. So is getting the bytes safely
-  to the disk, with power cuts, a full disk and two studios saving at once.
-- **Save as.** It leaves the work and its undo history alone. Until a save has succeeded, the studio
-  stays open on the old file and what was unsaved still is, and afterwards the file that it's on is
-  the one that was written. It replaces another file only when it's told to, and then only one that
-  it has just found not to be the work's own. Telling whether two names lead to one file, which
-  name is used, and that only `y` gives leave to replace, are only tested.
+  first.
+- **Save as.** It leaves the work and its undo history alone. Until it succeeds, the studio stays
+  open on the old file, and unsaved work stays unsaved. Afterwards the studio is on the file that was
+  written. It saves over another file only when it's told to, and only after checking that this
+  isn't the work's own file.
 - **Exporting with a save.** With `--auto-export`, an export is tried after each save that succeeds,
   and after no other. Without it, no save tries one. An export that succeeds has written the text
-  that `--print` gives for the work just saved, to that file's export. After a save to another file
-  it replaces nothing. A save on the way out quits just if it and any export succeeded. That the
-  export's name is FILE.ans, and that `q` then quits in any mode, are only tested. So are a failing
-  disk and two studios saving at once.
+  that `--print` gives for the work just saved. When `W` gives the work a new name, that one export
+  is written only if its name is free. Later saves do replace the file. A save on the way out quits
+  only if it and any export succeeded. That the next `q` quits after a failed export is only tested.
 - **Rescue.** A rescue that succeeds has written the work to the file that it names, and a rescue
   never replaces a file. That a signal leads to one, and which folder it goes to, are only tested.
 - **Open.** Reading a file gives just the work that its bytes decode to. That the studio then starts
   with that work is only tested.
-- **Bringing in.** Reading an export's text gives back every character and color in its place, with
-  no warning, if the canvas is within the limit and has no flags. Reading any text ends, without a
-  panic, in a refusal or a picture of at most 1000 by 1000. The nearest color is the nearest in the
-  studio's table of xterm's colors, and the lowest in a tie. Reading a source writes to no file. `I`
-  changes neither the work nor its undo history, and a picture that's handed to the editor floats
-  at the pen unless the layer is hidden. A work from `--from` starts unsaved. Getting the text from
-  the file, and the picture from there to the editor or the new layer, is only tested.
+- **Reading text.** Reading an export's text gives back every character and color in its place, with
+  no warning, if the canvas is at most 1000 by 1000 and has no flag emoji. Reading any text ends,
+  without a panic, in a refusal or a picture within that size. Rounding a true color gives the
+  nearest of colors 16 to 255, and the lowest in a tie. The table of those colors, and how nearness
+  is measured, are only tested.
+- **Bringing in.** Reading a source writes to no file. `I` changes neither the work nor its undo
+  history. A picture that reaches the editor floats at the pen, unless the layer is hidden. A work
+  from `--from` starts unsaved. Getting the text from the file, and the picture from there to the
+  editor or the new layer, is only tested.
 
 The rules that take several actions to state are in src/promises.stet. `stet prove --list-claims`
 lists the claims.
