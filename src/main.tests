@@ -858,6 +858,53 @@ test "a save under another name doesn't export over a file that it hasn't asked 
   })
 }
 
+fn spare_old_export() -> HostProcess {
+  write_file("motd.ans", "Old\n")
+  studio = open("new --from motd.ans --auto-export")
+  press(studio, "Wmotd\r", "Not exported")
+  studio
+}
+
+test "later saves spare the file that W spared, until e replaces it" {
+  with_studio(() => {
+    studio = spare_old_export()
+    for keys in ["x{ctrl_s}", "w", "Wmotd\r"] {
+      press(studio, home, "all keys")
+      press(studio, keys, "Saved motd")
+      expect printed("motd") == " ld\n" and read_file("motd.ans") == "Old\n"
+      expect bottom_row(studio) == "Not exported, since motd.ans exists. To replace it, press e."
+    }
+
+    press(studio, "e", "Exported")
+    expect read_file("motd.ans") == " ld\n"
+    press(studio, "{right}xw", "Saved motd")
+    expect read_file("motd.ans") == "  d\n"
+  })
+}
+
+test "a spared file holds up a quit, and only a new run's save replaces it" {
+  with_studio(() => {
+    studio = spare_old_export()
+    studio.type_text("xqy")
+    expect studio.wait_for_exit(1s) is none and not title(studio).contains("*")
+    leave(studio, "q")
+    expect read_file("motd.ans") == "Old\n"
+    leave(open("motd --auto-export"), "wq")
+    expect read_file("motd.ans") == " ld\n"
+  })
+}
+
+test "once a spared file has gone, saves export as usual" {
+  with_studio(() => {
+    studio = spare_old_export()
+    meanwhile(() => io.rename("motd.ans", "keep.ans"))
+    press(studio, "w", "Exported")
+    expect read_file("motd.ans") == "Old\n"
+    leave(studio, "xwq")
+    expect read_file("motd.ans") == " ld\n" and read_file("keep.ans") == "Old\n"
+  })
+}
+
 test "a save under the work's own name replaces its export, and a new name's follows a link" {
   with_studio(() => {
     write_file("a.art.ans", "earlier")
