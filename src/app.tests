@@ -44,3 +44,65 @@ test "on a failing disk, just the saves that succeed export, and only with the o
     }
   }
 }
+
+// What the user may do, or what may happen to an export's file behind the studio's back.
+type Step = change | save | save_as | export | remove_file | write_file
+
+const names: List<Text> = ["art", "motd", "news"]
+
+fn export_of(name: Str) -> Text? {
+  io.read_text("./{name}.ans") catch io.Error { reason: :missing, .. } { none }
+}
+
+test "no save replaces a file that I was told was spared, and other saves export" (seed: u64) {
+  for name in names { io.save("./{name}.ans", "original") }
+  var app = App("art", Artwork(1, 1), auto_exports: true), rng = random.new(seed)
+  var spared = Set<Text>()
+  var has_exported = true  // The name that a run starts with counts as having been exported.
+  for turn in 0..40 {
+    (step, named) = (Step.all[rng.below(Step.all.size)], names[rng.below(names.size)])
+    (old_name, before) = (app.path.display(), Map.of(names, name => (name, export_of(name))))
+    is_faulty = step is :save | :save_as | :export and rng.below(4) == 0
+    next: AfterSave = if rng.below(2) == 0 { :stay } else { :quit }
+    app.run(:act(:cancel))  // Any key clears the notices.
+    app.has_quit = false
+    if is_faulty { Disk.failing_changes = [rng.below(20)] }
+    match step {
+      :change => app.run(:act(if turn % 2 == 0 { :paint } else { :erase }))
+      :save => app.save(overwrites: true, next)
+      :save_as => app.save_as(named, replaces: true, next)
+      :export => app.run(:export)
+      :remove_file => io.remove("./{named}.ans")
+      :write_file => io.save("./{named}.ans", "written in turn {turn}")
+    }
+
+    Disk.failing_changes = []
+    if step is :remove_file { _ = spared.swap_remove(named) }
+    if step is :remove_file | :write_file { continue }
+    name = app.path.display()
+    for each_name in spared {
+      if step is not :export or each_name != name {
+        expect export_of(each_name) == before[each_name]
+      }
+    }
+
+    if name != old_name { has_exported = false }
+    is_exported = "Exported {name}.ans"
+      == if step is :export { app.notice } else { app.export_notice }
+    is_spared =
+      app.export_notice == "Not exported, since {name}.ans exists. To replace it, press e."
+    if app.notice == "Saved {name}" {
+      must_spare = not has_exported and before[name] is not none
+      if must_spare { expect export_of(name) == before[name] }
+      if not is_faulty { expect is_spared == must_spare and is_exported != must_spare }
+      expect not app.has_unsaved_work() and app.has_quit == (next is :quit and is_exported)
+    }
+
+    if is_spared { spared.add(name) }
+    if is_exported {
+      expect export_of(name) == export.colored_text(app.studio.workspace.artwork.flattened())
+      has_exported = true
+      _ = spared.swap_remove(name)
+    }
+  }
+}
