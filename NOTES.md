@@ -1,10 +1,7 @@
 # Notes
 
 ## Open questions
-- With --auto-export, may `W` replace an export that's already there under the new name? The ticket
-  says "as if I had pressed `e`", which would, but rule 9 says that `W` never replaces another file
-  without asking. I kept rule 9, since `W` `motd` could otherwise destroy an original motd.ans. The
-  work is saved, and the bottom rows say that `e` replaces that file. So does the next save.
+None.
 
 ## Rules that must always hold
 1. A fill paints the cells that are connected to the starting cell and match it in the respects that
@@ -34,6 +31,8 @@
 16. An export that's written with a save has the same bytes that --print gives for the file just
     saved.
 17. Without --auto-export, no save writes an export.
+18. Once I'm told that a file was spared, no save under that name in that run replaces it until I
+    press `e`.
 
 ## Other rules
 - Cells that touch only at a corner aren't connected, so a fill stays inside a thin ellipse or a
@@ -98,7 +97,8 @@
 ### Exporting with each save
 - With --auto-export, each save that succeeds is followed by the export, even if nothing had changed.
   A save that fails or is declined exports nothing. Nor does a rescue, or a quit with nothing to save.
-- After `W` to another file, the export is written only if its name is free (rule 9).
+- After `W` to another file, a save writes the export only if its name is free, until an export has
+  succeeded under that name (rules 9 and 18). That holds too if `W`'s export failed for another reason.
 - The bottom rows name both files, or say that the work was saved and why it wasn't exported. If that
   needs more than two rows, it takes them from the canvas until the next key. Only what wouldn't fit
   on the whole screen is cut off.

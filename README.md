@@ -57,7 +57,9 @@ If the export isn't written, the save still counts, and the bottom rows say why.
 quitting, the studio stays open, and the next `q` quits.
 
 `W` never replaces another file without asking, so if the new name's export already exists, it's
-left alone and the bottom rows say so. `e` or the next save replaces it.
+left alone and the bottom rows say so. Later saves under that name spare it too, until you replace it
+with `e` or it has gone. That only lasts for the run: **a new run on that work with `--auto-export`
+replaces the file at its first save.**
 
 ## Bringing in colored text
 `I` floats a file's picture with its top left at the pen. `--from` starts a new, unsaved work of the
@@ -132,9 +134,10 @@ Proved, for every input:
   isn't the work's own file.
 - **Exporting with a save.** With `--auto-export`, an export is tried after each save that succeeds,
   and after no other. Without it, no save tries one. An export that succeeds has written the text
-  that `--print` gives for the work just saved. When `W` gives the work a new name, that one export
-  is written only if its name is free. Later saves do replace the file. A save on the way out quits
-  only if it and any export succeeded. That the next `q` quits after a failed export is only tested.
+  that `--print` gives for the work just saved. From when `W` gives the work a new name until an
+  export succeeds, a save writes the export only if its name is free. At other times it replaces the
+  file. A save on the way out quits only if it and any export succeeded. That the next `q` quits
+  after a failed export is only tested.
 - **Rescue.** A rescue that succeeds has written the work to the file that it names, and a rescue
   never replaces a file. That a signal leads to one, and which folder it goes to, are only tested.
 - **Open.** Reading a file gives just the work that its bytes decode to. That the studio then starts

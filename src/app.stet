@@ -18,6 +18,9 @@ pub type App {
   // A save can fail after it has replaced the file, which may then hold any of these instead.
   failed_saves: List<Artwork> = [],
   pub readonly auto_exports: Bool,  // This says whether each save is followed by the export.
+
+  // The work has a new name that it hasn't been exported under, so a file there isn't its export.
+  spares_export: Bool = false,
   pub scroll: Point = Point(0, 0),
   pub dialog: Dialog? = none,
   pub readonly notice: Text = "",  // This is shown until the next key.
@@ -36,6 +39,12 @@ pub type App {
 
   // The option lasts for the whole run.
   claim every method { @auto_exports == old @auto_exports }
+
+  // Sparing starts with each new name, and lasts until an export has been written under it.
+  claim every method {
+    @spares_export
+      == ((old @spares_export or has_saved_elsewhere()) and not write_export returned _)
+  }
 
 pub fn App.new(path: Path, artwork: Artwork, auto_exports: Bool = false) -> App {
   App { studio: Studio(artwork), path, saved: artwork, auto_exports }
@@ -90,15 +99,18 @@ pub fn App.run(edit self, command: Command) {
   // An export writes whenever no work is in its way, and writes the export of what's seen.
   claim (command is :export or (old @auto_exports and art_file.save returned _))
     == (art_file.holds_artwork called)
-  claim (art_file.holds_artwork returned false) == (io.save called)
-  claim before io.save(_, text, _) {
-    text == export.colored_text(old @studio.workspace.artwork.flattened())
-  }
+  claim (art_file.holds_artwork returned false) == (io.save called or art_file.write_new called)
+  spec printed = export.colored_text(old @studio.workspace.artwork.flattened())
+  claim before io.save(_, text, _) { text == printed }
+  claim before art_file.write_new(_, text) { text == printed }
+
+  // Only the export command replaces a file that's being spared, and only such a file is spared.
+  claim before io.save(_, _, _) { command is :export or not old @spares_export }
+  claim before art_file.write_new(_, _) { command is :save and old @spares_export }
 
   // Nothing but a save writes to a file that was found to hold a work.
   claim before io.save(target, _, _) { last art_file.holds_artwork(target) returned false }
   claim never uses files except [art_file.save, art_file.holds_artwork, io.save, art_file.write_new]
-  claim art_file.write_new never called
 
   // No command quits while there's unsaved work. Quitting asks instead.
   claim if @has_quit and not old @has_quit {
@@ -154,6 +166,10 @@ spec fn has_saved() -> Bool {
   art_file.save returned _ or art_file.save_new returned _ or art_file.save_over returned _
 }
 
+spec fn has_saved_elsewhere() -> Bool {
+  art_file.save_new returned _ or art_file.save_over returned _
+}
+
 // Whether a save has written this work to the file whose export is `target`.
 spec fn is_export_of_save(target: Path, artwork: Artwork) -> Bool {
   (any art_file.save(path, saved, _, _) returned _ {
@@ -175,6 +191,7 @@ pub fn App.save(edit self, overwrites: Bool, next: AfterSave) {
   // With the option, just a save that succeeds is followed by the export, of what it saved.
   claim (write_export called) == (@auto_exports and has_saved())
   claim before write_export(target, artwork, _) { is_export_of_save(target, artwork) }
+  claim before write_export(_, _, replaces) { replaces != old @spares_export }
   claim never uses files except [art_file.save, write_export]
 
   // It quits only once the save has succeeded, and any export too.
@@ -191,7 +208,7 @@ pub fn App.save(edit self, overwrites: Bool, next: AfterSave) {
     return
   }
 
-  @finish_save(has_new_name: false, next)
+  @finish_save(next)
 }
 
 // Saves under a name that the user has typed, which is then the work's. Unless it `replaces`, this
@@ -214,9 +231,10 @@ pub fn App.save_as(edit self, name: Str, replaces: Bool, next: AfterSave) {
   claim before art_file.save(_, _, _, overwrites) { replaces or not overwrites }
   claim before art_file.save_over(_, _) { replaces }
 
-  // Nor is an export, unless this is an ordinary save.
+  // Nor is an export, unless this is an ordinary save and the export isn't being spared.
   claim before write_export(_, _, replaces_export) {
-    replaces_export == (last art_file.is_same_file(_, old @path) returned true)
+    replaces_export
+      == (not old @spares_export and last art_file.is_same_file(_, old @path) returned true)
   }
 
   claim never uses files except [
@@ -253,7 +271,7 @@ pub fn App.save_as(edit self, name: Str, replaces: Bool, next: AfterSave) {
 
   @dialog = none
   if name.is_empty() { return }
-  has_new_name = @write_to(art_file.path_named(name), replaces) catch e {
+  @write_to(art_file.path_named(name), replaces) catch e {
     @dialog = match e {
       art_file.NameTaken(_) => :replace(name, next)
       art_file.ChangedElsewhere(_) => :overwrite(next)
@@ -264,15 +282,14 @@ pub fn App.save_as(edit self, name: Str, replaces: Bool, next: AfterSave) {
     return
   }
 
-  @finish_save(has_new_name, next)
+  @finish_save(next)
 }
 
 // Every save that succeeds ends here.
-fn App.finish_save(edit self, has_new_name: Bool, next: AfterSave) {
+fn App.finish_save(edit self, next: AfterSave) {
   @notice = "Saved {@path.display()}"
   if @auto_exports {
-    // Saving under another name replaces no file that it hasn't asked about.
-    report = @export(replaces: not has_new_name)
+    report = @export(replaces: not @spares_export)
     @export_notice = report.message
     if not report.is_written {
       @is_quit_held = next is :quit
@@ -283,20 +300,15 @@ fn App.finish_save(edit self, has_new_name: Bool, next: AfterSave) {
   if next is :quit { @has_quit = true }
 }
 
-// Returns whether that's another file than the work had.
-fn App.write_to(edit self, path: Path, replaces: Bool) -> Bool {
-  if art_file.is_same_file(path, @path) {
-    @write_own_file(overwrites: false)
-    return false
-  }
-
+fn App.write_to(edit self, path: Path, replaces: Bool) {
+  if art_file.is_same_file(path, @path) { return @write_own_file(overwrites: false) }
   artwork = @studio.workspace.artwork
   if replaces { art_file.save_over(path, artwork) } else { art_file.save_new(path, artwork) }
 
   @path = path
   @saved = artwork
   @failed_saves.clear()
-  true
+  @spares_export = true
 }
 
 fn App.write_own_file(edit self, overwrites: Bool) {
@@ -316,7 +328,7 @@ fn App.write_own_file(edit self, overwrites: Bool) {
 data ExportReport { message: Text, is_written: Bool = false }
 
 // Unless it `replaces`, this only writes to a name that's free.
-fn App.export(self, replaces: Bool) -> ExportReport {
+fn App.export(edit self, replaces: Bool) -> ExportReport {
   path = art_file.export_path(@path)
   write_export(path, @studio.workspace.artwork, replaces) catch e {
     message = match e {
@@ -330,6 +342,7 @@ fn App.export(self, replaces: Bool) -> ExportReport {
     return ExportReport { message }
   }
 
+  @spares_export = false
   ExportReport { message: "Exported {path.display()}", is_written: true }
 }
 
