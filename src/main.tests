@@ -1001,6 +1001,37 @@ test "--auto-export is in the help, and isn't for --print" {
   })
 }
 
+// The tests below are about Alt, which a terminal sends as Esc together with the key.
+
+const alt_backspace = "\x1b\x7f"
+
+// Sends the bytes in one piece, and waits until they've been handled.
+fn send_together(studio: HostProcess, sent: Str) {
+  studio.type_text(sent)
+  scenarios.wait(2s)
+}
+
+test "Alt and a key doesn't stop me typing, or turn my words into commands" {
+  with_studio(() => {
+    studio = open("a --width 20 --height 1")
+    press(studio, "tWelcome\x1bwe", "Exported")
+    send_together(studio, "t{alt_backspace}\x1bbhello")
+    expect title(studio).contains("Typing")
+      and screen(studio).lines()[1].starts_with("Welcomehello")
+    expect read_file("a.ans") == "Welcome\n"
+    press(studio, "\x1be", "Exported")
+    expect read_file("a.ans") == "Welcomehello\n"
+  })
+}
+
+test "Alt and a key doesn't close the box that asks for a name" {
+  with_studio(() => {
+    before = names_here()
+    send_together(open("a --width 5 --height 1"), "Wb{alt_backspace}.art\r")
+    expect names_here() == ["b.art"] + before
+  })
+}
+
 // The tests below are about the backgrounds that the terminal shows.
 
 const small_canvas = Area { corner: Point(0, 1), width: 12, height: 3 }
