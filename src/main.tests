@@ -1,6 +1,7 @@
 // These tests run the real main on a simulated machine, with a terminal and a disk.
 import bytes
 import file_details
+import random
 import extra/tui
 import server/scenarios {
   CommandResult, HostProcess, becomes_true, read_file, read_file_bytes, run_command, set_disk_fault,
@@ -44,9 +45,23 @@ fn frame(studio: HostProcess) -> tui.Frame {
 
 fn screen(studio: HostProcess) -> Text { frame(studio).text() }
 
+// Pauses after each Esc, as a person would, since Esc together with a key is Alt.
+fn type_keys(studio: HostProcess, keys: Str) {
+  var start = 0
+  for at, byte in keys.bytes {
+    if byte == '\x1b' and keys.get(at + 1) != '[' {
+      studio.type_text(keys[start..at + 1])
+      scenarios.wait(100ms)
+      start = at + 1
+    }
+  }
+
+  studio.type_text(keys[start..])
+}
+
 // Types the keys, and waits for the screen to show the text.
 fn press(studio: HostProcess, keys: Str, expected: Str) {
-  studio.type_text(keys)
+  type_keys(studio, keys)
   expect becomes_true(5s, () => screen(studio).contains(expected))
 }
 
@@ -57,7 +72,7 @@ fn open(arguments: Str) -> HostProcess {
 }
 
 fn leave(studio: HostProcess, keys: Str) {
-  studio.type_text(keys)
+  type_keys(studio, keys)
   expect studio.wait_for_exit(5s) == 0
   expect studio.terminal_output().contains(leave_full_screen)
 }
@@ -146,8 +161,9 @@ test "quitting asks after a failed save, even if the change has been undone" {
 test "of two studios that save one file at once, one has to ask before it overwrites" {
   with_studio(() => {
     (first, second) = (open("art"), open("art"))
-    first.type_text("tFirst\x1bw")
-    second.type_text("tSecond\x1bw")
+    type_keys(first, "tFirst\x1b")
+    type_keys(second, "tSecond\x1b")
+    for studio in [first, second] { studio.type_text("w") }
     scenarios.wait(5s)
     (asker, own, other) = if screen(first).contains("Saved") {
       (second, "Second", "First")
@@ -566,8 +582,9 @@ test "a name that comes to lead to the work's own file during the question is an
 test "of two studios that save under one new name at once, one has to ask" {
   with_studio(() => {
     (first, second) = (open("a.art"), open("b.art"))
-    first.type_text("tFirst\x1bWc.art\r")
-    second.type_text("tSecond\x1bWc.art\r")
+    type_keys(first, "tFirst\x1b")
+    type_keys(second, "tSecond\x1b")
+    for studio in [first, second] { studio.type_text("Wc.art\r") }
     scenarios.wait(5s)
     (asker, kept) = if printed("c.art") == "First\n" { (second, first) } else { (first, second) }
     expect screen(asker).contains("Replace it?") and screen(kept).contains("Saved c.art")
@@ -587,12 +604,12 @@ test "the rescue and the check for other writers follow the new name" {
 
 fn make_first_banner() {
   studio = open("welcome.art --width 30 --height 3")
-  studio.type_text("g{down}{down}\rc{left}{left}\r")
-  studio.type_text("r{end}{page_down}\r")
-  studio.type_text("{home}{up}{right}{right}t<(/\x1b")
-  studio.type_text("{left}v{left}{left}s")
-  studio.type_text("s\rh{end}{left}{left}\r")
-  studio.type_text("{home}{shift_right}tWelcome, club!\x1b")
+  type_keys(studio, "g{down}{down}\rc{left}{left}\r")
+  type_keys(studio, "r{end}{page_down}\r")
+  type_keys(studio, "{home}{up}{right}{right}t<(/\x1b")
+  type_keys(studio, "{left}v{left}{left}s")
+  type_keys(studio, "s\rh{end}{left}{left}\r")
+  type_keys(studio, "{home}{shift_right}tWelcome, club!\x1b")
   leave(studio, "weq")
 }
 
@@ -982,8 +999,9 @@ test "a rescue exports nothing, and nor does a quit without a save" {
 test "of two studios that save one file at once, just the one that succeeds exports" {
   with_studio(() => {
     (first, second) = (open("art --auto-export"), open("art --auto-export"))
-    first.type_text("tFirst\x1bw")
-    second.type_text("tSecond\x1bw")
+    type_keys(first, "tFirst\x1b")
+    type_keys(second, "tSecond\x1b")
+    for studio in [first, second] { studio.type_text("w") }
     scenarios.wait(5s)
     kept = printed("art")
     expect read_file("art.ans") == kept
@@ -1032,6 +1050,91 @@ test "Alt and a key doesn't close the box that asks for a name" {
   })
 }
 
+// What a terminal sends for each key that Alt can be put before. Esc and [ or O would begin an
+// arrow.
+fn keys_for_alt() -> List<Text> {
+  characters = List.filled_by(128, code => "{Char(u8(code))}") + ["é", "█", "漢"]
+  characters.filter(key => key is not "\x1b" | "[" | "O") + [
+    up,
+    down,
+    left,
+    right,
+    home,
+    end,
+    delete,
+    page_down,
+    shift_right,
+    "\x1bOP",
+    "\x1b[Z",
+    "\x1b[99~",
+  ]
+}
+
+// The keys that lead to each place where text is typed, and type some.
+const text_entries: List<Text> = ["tab cd", "Wab cd", "Iab cd", "Nab cd", "ga", "lga", " qWab cd"]
+
+fn looks(studio: HostProcess) -> (List<List<tui.Run>>, (Int, Int)?) {
+  shown = frame(studio)
+  (shown.runs(), shown.cursor)
+}
+
+test "wherever text is typed, Alt with any key does nothing" {
+  entry = each(text_entries)
+  with_studio(() => {
+    before = names_here()
+    (studio, without_alt) = (open("art"), open("art"))
+    for each_studio in [studio, without_alt] { send_together(each_studio, "{entry}{left}") }
+    for key in keys_for_alt() + ["[", "O"] {
+      send_together(studio, "\x1b{key}")
+      expect looks(studio) == looks(without_alt)
+    }
+
+    // It makes no difference if they come in a burst, or if a read ends between Esc and its key.
+    send_together(studio, keys_for_alt().map(key => "\x1b{key}").join("") + "x")
+    for piece in ["\x1b", "h\x1b\x1b", "[", "Dy"] {
+      studio.type_text(piece)
+      scenarios.wait(1ms)
+    }
+
+    send_together(without_alt, "xy")
+    expect looks(studio) == looks(without_alt) and names_here() == before
+  })
+}
+
+test "wherever text is typed, Esc ends it, alone or with another Esc" {
+  (entry, escape) = (each(text_entries), each("\x1b", "\x1b\x1b"))
+  with_studio(() => {
+    studio = open("art")
+    send_together(studio, "{entry}{escape}")
+    expect not screen(studio).contains("esc close") and not title(studio).contains("Typing")
+  })
+}
+
+test "anywhere else, Alt and a key is Esc and then that key" (seed: u64) {
+  places = ["", "d", "l", "v", "v\r", "z", "c", "lC", "s", "?", "q", "t\x03", "Wtaken\r"]
+  var rng = random.new(seed)
+  keys = keys_for_alt().filter(key => key != "\x1a")  // That one would suspend the studio.
+  with_studio(() => {
+    write_file("taken", "")
+    (place, key) = (places[rng.below(places.size)], keys[rng.below(keys.size)])
+    ways: List<List<Text>> = [["\x1b{key}"], ["\x1b", key]]
+    shown = ways.map(pieces => {
+      meanwhile(() => io.remove("art"))
+      studio = open("art --width 20 --height 9")
+      send_together(studio, " {place}")
+      for sent in pieces { send_together(studio, sent) }
+      looks(studio)
+    })
+
+    expect shown[0] == shown[1]
+  })
+}
+
+test "an arrow that the terminal itself marks with Alt still leaps, also while I'm typing" {
+  mode = each("", "t", "v")
+  with_studio(() => { press(open("art"), "{mode}\x1b[1;3C", "9,1 of") })
+}
+
 // The tests below are about the backgrounds that the terminal shows.
 
 const small_canvas = Area { corner: Point(0, 1), width: 12, height: 3 }
@@ -1045,7 +1148,7 @@ fn open_with_red_background(width: Int = 12, height: Int = 3) -> HostProcess {
 }
 
 fn backgrounds_after(studio: HostProcess, keys: Str, area: Area = small_canvas) -> Text {
-  studio.type_text(keys)
+  type_keys(studio, keys)
   scenarios.wait(1s)
   screens.backgrounds(frame(studio), area)
 }

@@ -45,13 +45,13 @@ fn Running.new(source: Str? = none, auto_exports: Bool = false) -> Running {
   studio
 }
 
-// Types the keys, and waits for the screen to show the text.
-fn Running.press(edit self, keys: Str, text: Str) {
+// Types the keys, and waits for the screen to show the text, or to stop showing it.
+fn Running.press(edit self, keys: Str, text: Str, is_shown: Bool = true) {
   terminal = Exec.stream(@child, :input) else panic("it has no terminal")
   terminal.add(keys.bytes)
-  while not @screen.frame(0).text().contains(text) {
+  while @screen.frame(0).text().contains(text) != is_shown {
     output = tasks.limit_waits(60s, () => terminal.next()) catch _ { none }
-    _ = @screen.push(output else panic("it didn't show {text}, but {@screen.frame(0).text()}"))
+    _ = @screen.push(output else panic("waiting on {text}, it showed {@screen.frame(0).text()}"))
   }
 }
 
@@ -85,7 +85,8 @@ fn replaces_a_file_larger_than_memory() {
 
 fn rescues_while_busy() {
   var studio = Running()
-  studio.press("tHello\x1b", "Hello")
+  studio.press("tHello", "Hello")
+  studio.press("\x1b", "Pen up")
   studio.press("fu".repeat(20), "")  // These fills take some ten seconds, and spare the greeting.
   _ = tasks.sleep(300ms)
   _ = Exec.signal(studio.child, :hup, false)
@@ -103,7 +104,8 @@ fn pastes_a_whole_canvas() {
   text = ("x".repeat(1000) + "\n").repeat(1000)
   studio.press("t\x1b[200~{text}\x1b[201~", "xxxxxxxx")
   if Clock.monotonic() - start > 10s { panic("the paste froze the studio") }
-  studio.press("\x1bqn", "")
+  studio.press("\x1b", "Pen up")
+  studio.press("qn", "")
   _ = studio.wait_for_end()
 }
 
@@ -163,7 +165,8 @@ fn refuses_sources_that_would_hang() {
     }
 
     studio.press("I{source}\r", reason)
-    studio.press("\x1bu", "nothing to undo")
+    studio.press("\x1b", reason, is_shown: false)
+    studio.press("u", "nothing to undo")
   }
 
   // Text ends at Ctrl-Z, however much follows.
