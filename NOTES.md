@@ -33,6 +33,7 @@ None.
 17. Without --auto-export, no save writes an export.
 18. Once I'm told that a file was spared, no save under that name in that run replaces it until I
     press `e`.
+19. A key with Alt never turns what I'm typing into commands.
 
 ## Other rules
 - Cells that touch only at a corner aren't connected, so a fill stays inside a thin ellipse or a
@@ -60,6 +61,8 @@ None.
 - A box that's drawn with a line-drawing character gets that family's sides and corners.
 - Wide characters, flags, marks that take no column and control characters, tabs included, can't be
   typed or pasted. A file that already has a flag still opens, though the flag prints in one color.
+- Esc and a key arrive together if the key comes within 50 ms, or both are waiting while the studio
+  is busy. An Alt-arrow that the terminal sends as one code, with no Esc before it, leaps as usual.
 - The export is UTF-8 with the 256 indexed colors. Its rows wrap on a narrower terminal.
 - A color code is redundant if it could be deleted without changing a cell's colors. The export
   needn't be the shortest text that shows the picture.

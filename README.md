@@ -48,6 +48,11 @@ The bottom rows show the keys for what you're doing, and `?` lists the drawing k
 | Layers | `n` new, `N` name, `h` hide, `X` delete, `[` and `]` go down and up, `{` and `}` reorder. |
 | The work | `u` undo, `U` redo, `z` resize, `w` or Ctrl-S save, `W` save under another name, `e` export to FILE.ans, `q` quit. |
 
+While you're typing on the canvas, or in the box that `W`, `I`, `N` or `g` opens, a key with Alt is
+ignored. Elsewhere it counts as Esc and then that key. A terminal sends the same for both, so **an Esc
+that arrives together with the next key is taken for Alt,** as can happen in a script, on a slow link
+or while the studio is busy. Two Escs together still count as Esc.
+
 ## Exporting with each save
 With `--auto-export`, each save that succeeds is followed by the export to FILE.ans, and the bottom
 rows name both files. That goes for `w`, Ctrl-S, `W` and saving on the way out, but not for a rescue.
@@ -169,6 +174,7 @@ Only tested:
   refused. Indexed colors, tabs and moves are compared with a terminal emulator on random text.
 - No control code in a source reaches the terminal or the export. That's tried on random text, and
   for the terminal with a window's title.
+- Alt with each key changes nothing where text is typed. What it does elsewhere is tried on samples.
 - Saying at the start that a file couldn't be saved.
 - Shapes, brushes, typing, choosing a size, the layer actions and the rest of the screen.
 

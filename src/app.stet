@@ -1,6 +1,7 @@
 // The studio, and what surrounds it on the screen.
 import io
 import extra/tui
+import ./alt_keys
 import ./art_file
 import ./artwork { Artwork }
 import ./export
@@ -26,6 +27,7 @@ pub type App {
   pub readonly notice: Text = "",  // This is shown until the next key.
   pub readonly export_notice: Text = "",  // So is this, about the export that followed a save.
   is_quit_held: Bool = false,  // A quit is waiting for the user to read why there's no export.
+  ignores_keys: Bool = false,  // Alt is down, and text is being typed.
   pub was_shown: Bool = false,
   pub has_quit: Bool = false,
 }
@@ -78,6 +80,20 @@ pub fn App.has_unsaved_work(self) -> Bool {
 // A work that can't be saved may still be looked at, so this only warns.
 pub fn App.warn_if_unsavable(edit self) {
   art_file.check_can_save(@path) catch e { @notice = "You won't be able to save {e}" }
+}
+
+// Whether letters are text just now, on the canvas or in a box.
+fn App.is_taking_text(self) -> Bool {
+  dialog = @dialog else return @studio.mode is :typing(_)
+  dialog is :save_as(_, _, _) | :bring_in(_, _) | :layer_name(_) | :ink(:character, _)
+}
+
+// Returns true if nothing else is to see the event. Alt counts as Esc, so while text is being
+// typed, it would turn the letters that follow into commands.
+pub fn App.absorb_alt(edit self, event: tui.Event) -> Bool {
+  mark = alt_keys.mark_of(event) else return @ignores_keys
+  @ignores_keys = mark is :alt_down and @is_taking_text()
+  true
 }
 
 // Returns false if the event means nothing here.

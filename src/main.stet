@@ -6,6 +6,7 @@ import io
 import screen_io { ScreenIo }
 import terminal
 import extra/term_ui as ui
+import ./alt_keys
 import ./app { App }
 import ./art_file
 import ./artwork { Artwork, max_side }
@@ -50,9 +51,11 @@ fn run_on_screen(edit app: App) -> u8 {
   (ending, received) = terminal.full_screen(grace: forever, screen => with ScreenIo = screen.io() {
     app.was_shown = true
     options = ui.Options { uses_mouse: false, uses_alt: false }
-    ui.run(edit app, options, (edit draft, edit provider) => with ui.View = edit provider {
-      view.show(edit draft)
-    })
+    with alt_keys.Input = alt_keys.Unread(), ScreenIo = alt_keys.MarkingScreen {} {
+      ui.run(edit app, options, (edit draft, edit provider) => with ui.View = edit provider {
+        view.show(edit draft)
+      })
+    }
   })
 
   // If a signal stopped the program, it exits by that signal once main has returned.

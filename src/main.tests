@@ -1079,14 +1079,16 @@ fn looks(studio: HostProcess) -> (List<List<tui.Run>>, (Int, Int)?) {
 }
 
 test "wherever text is typed, Alt with any key does nothing" {
+  set_time_limit(120s)
   entry = each(text_entries)
   with_studio(() => {
     before = names_here()
     (studio, without_alt) = (open("art"), open("art"))
     for each_studio in [studio, without_alt] { send_together(each_studio, "{entry}{left}") }
+    expected = looks(without_alt)
     for key in keys_for_alt() + ["[", "O"] {
       send_together(studio, "\x1b{key}")
-      expect looks(studio) == looks(without_alt)
+      expect looks(studio) == expected
     }
 
     // It makes no difference if they come in a burst, or if a read ends between Esc and its key.

@@ -21,6 +21,7 @@ pub fn show(edit app: App) {
   bottom_rows(app)
   dialogs.show(edit app)
   ui.on_event(event => app.handle(event))
+  ui.intercept_keys(event => app.absorb_alt(event))
 
   // Ctrl-C would otherwise end the program at once.
   ui.intercept_keys(event => {
