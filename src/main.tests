@@ -1019,6 +1019,18 @@ test "--auto-export is in the help, and isn't for --print" {
   })
 }
 
+test "a long line of a sign that joins its neighbor shows whole, as it prints" {
+  sign = each("\u{ff9f}", "\u{ff9e}", "\u{e33}", "\u{93e}", "\u{bbe}", "\u{d4e}")
+  with_studio(() => {
+    studio = open("a --width 40 --height 2")
+    press(studio, "g\x1b[200~{sign}\x1b[201~\rl{end}\rw", "Saved")
+    expect printed("a") == "{sign.repeat(40)}\n"
+    for shown in [studio, open("a")] {
+      expect screen(shown).lines()[1] == sign.repeat(40) + "·".repeat(40)
+    }
+  })
+}
+
 // The tests below are about Alt, which a terminal sends as Esc together with the key.
 
 const alt_backspace = "\x1b\x7f"
