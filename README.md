@@ -166,7 +166,7 @@ Only tested:
 - The canvas on the screen has the characters and colors that the export prints, and just the
   selected cells are marked. A shape, a floating selection or a resize shows as it would be exported
   if it were confirmed, and so does a stamp on the shelf. That's tried with random pictures and
-  keys, and for the canvas with random screen sizes.
+  keys, and for the canvas with random screen sizes and a long line of each character.
 - Selecting a cell changes how it looks, for every pair of xterm's colors, on dark and light
   terminals.
 - A chart's marked choice is in view, on random screen sizes from 40 columns up.

@@ -9,29 +9,47 @@ import ./workspace { Workspace }
 
 // `scroll` is the canvas's cell at the top left of the screen. It follows the pen.
 pub fn show(workspace: Workspace, selection: Area?, edit scroll: Point) {
-  ui.canvas((edit frame) => {
+  ui.with_size((columns, rows) => {
     artwork = workspace.artwork
     pen = workspace.pen
     scroll = Point(
-      following(scroll.x, pen.x, frame.columns, artwork.width),
-      following(scroll.y, pen.y, frame.rows, artwork.height),
+      following(scroll.x, pen.x, columns, artwork.width),
+      following(scroll.y, pen.y, rows, artwork.height),
     )
 
-    for row in 0..frame.rows {
-      for column in 0..frame.columns {
-        point = scroll.plus(Point(column, row))
-        if point.x < artwork.width and point.y < artwork.height {
-          cell = artwork.seen_at(point)
-          is_selected = selection is some(area) and area.has(point)
-          run = if is_selected { highlighted(cell) } else { styles.cell_run(cell) }
-          frame.put(column, row, run.text, run.style)
-        } else {
-          frame.put(column, row, "·", styles.muted)
-        }
-      }
-    }
+    cells(columns, rows, cursor: pen.minus(scroll), place => {
+      point = scroll.plus(place)
+      if not artwork.canvas().has(point) { return tui.Run { text: "·", style: styles.muted } }
+      cell = artwork.seen_at(point)
+      is_selected = selection is some(area) and area.has(point)
+      if is_selected { highlighted(cell) } else { styles.cell_run(cell) }
+    })
+  })
+}
 
-    frame.cursor = (pen.x - scroll.x, pen.y - scroll.y)
+// Draws a picture with a run for each cell. One large ui.canvas won't do, since it joins neighbors
+// that Unicode counts as one character, and then drops all but the first 16.
+pub fn cells(columns: Size, rows: Size, cursor: Point? = none, run_at: fn(Point) -> tui.Run) {
+  for y in 0..rows {
+    runs = List.filled_by(columns, x => run_at(Point(x, y)))
+    if cursor is some(at) and at.y == y and 0 <= at.x < columns {
+      row_with_cursor(runs, at.x)
+    } else {
+      ui.styled_text(runs, wraps: false)
+    }
+  }
+}
+
+// Only a canvas can place the cursor, so its cell gets one to itself.
+fn row_with_cursor(runs: [tui.Run], column: Size) {
+  ui.row(() => {
+    ui.styled_text(copy runs[..column], wraps: false, width: :fixed(column))
+    ui.canvas(width: :fixed(1), height: :fixed(1), (edit frame) => {
+      frame.put(0, 0, runs[column].text, runs[column].style)
+      frame.cursor = (0, 0)
+    })
+
+    ui.styled_text(copy runs[column + 1..], wraps: false, width: :fill)
   })
 }
 

@@ -2,8 +2,8 @@
 import extra/term_ui as ui
 import extra/tui { Run }
 import ./app { App }
+import ./canvas_view
 import ./cell { CellPart }
-import ./geometry { Point }
 import ./grid { Grid }
 import ./ink { Ink }
 import ./keys { AfterSave }
@@ -58,13 +58,8 @@ fn stamp_shelf(edit app: App, was_selected: Size) {
 }
 
 fn picture(grid: Grid) {
-  ui.canvas((edit frame) => {
-    for y in 0..frame.rows {
-      for x in 0..frame.columns {
-        run = styles.cell_run(grid.at(Point(x, y)))
-        frame.put(x, y, run.text, run.style)
-      }
-    }
+  ui.with_size((columns, rows) => {
+    canvas_view.cells(columns, rows, point => styles.cell_run(grid.at(point)))
   })
 }
 
