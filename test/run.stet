@@ -176,7 +176,32 @@ fn refuses_sources_that_would_hang() {
   if not studio.wait_for_end() is :exited(0) { panic("it didn't end cleanly") }
 }
 
+const left = "\x1b[D"
+const right = "\x1b[C"
+const to_far_corner = "\x1b[F\x1b[6~"
+
+fn places_a_whole_canvas_in_seconds() {
+  program = settings.text("PROGRAM") else panic("PROGRAM isn't set")
+  for (keys, row) in [
+    ("fv{to_far_corner}\r{right.repeat(100)}", " ".repeat(100) + "█".repeat(900)),
+    ("R{to_far_corner}{left.repeat(100)}", "█".repeat(900)),
+  ] {
+    var studio = Running()
+    start = Clock.monotonic()
+    studio.press("{keys}\rwq", "")
+    if not studio.wait_for_end() is :exited(0) { panic("it didn't end cleanly") }
+    took = Clock.monotonic() - start
+    if took > 10s { panic("100 steps took {took}") }
+    if exec.output("{program} banner --print") != "{row}\n".repeat(1000) {
+      panic("what was placed is wrong")
+    }
+
+    io.remove("banner")
+  }
+}
+
 fn main() {
+  places_a_whole_canvas_in_seconds()
   brings_in_a_whole_canvas()
   exports_a_whole_canvas_with_each_save()
   refuses_sources_that_would_hang()
