@@ -45,12 +45,39 @@ pub fn Artwork.seen_at(self, point: Point) -> Cell {
 // The character is that of the highest visible layer which has anything at the point, and the
 // background is that of the highest which has one. A hidden layer counts for nothing.
 spec fn is_seen_through(layers: [Layer], point: Point, seen: Cell) -> Bool {
-  cells = layers.filter(layer => layer.is_visible).map(layer => layer.grid.at(point))
+  cells = shown_cells(layers, point)
   top = cells.last_where(cell => cell != blank) else blank
   backdrop = cells.last_where(cell => cell.background is not none) else blank
   seen.glyph == top.glyph
     and seen.foreground == top.foreground
     and seen.background == backdrop.background
+}
+
+spec fn shown_cells(layers: [Layer], point: Point) -> [Cell] {
+  layers.filter(layer => layer.is_visible).map(layer => layer.grid.at(point))
+}
+
+// What's seen at a point depends only on which layers are shown, and on what each has there.
+pub proof fn same_cells_look_alike(a: Artwork, b: Artwork, point: Point) {
+  require agree_at(a.layers, b.layers, point)
+  claim a.seen_at(point) == b.seen_at(point)
+
+  same_cells_are_shown(a.layers, b.layers, point)
+}
+
+pub spec fn agree_at(a: [Layer], b: [Layer], point: Point) -> Bool {
+  a.size == b.size and every i, layer in a {
+    layer.is_visible == b[i].is_visible and layer.grid.at(point) == b[i].grid.at(point)
+  }
+}
+
+proof fn same_cells_are_shown(a: [Layer], b: [Layer], point: Point) {
+  require agree_at(a, b, point)
+  claim shown_cells(a, point) == shown_cells(b, point)
+
+  if a.size > 0 {
+    same_cells_are_shown(a[..a.size - 1], b[..b.size - 1], point)
+  }
 }
 
 pub fn Artwork.flattened(self) -> Grid {

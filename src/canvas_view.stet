@@ -4,23 +4,25 @@ import extra/tui
 import ./cell { Cell }
 import ./contrast
 import ./geometry { Area, Point }
+import ./studio { Outlook, Studio }
 import ./styles
-import ./workspace { Workspace }
 
 // `scroll` is the canvas's cell at the top left of the screen. It follows the pen.
-pub fn show(workspace: Workspace, selection: Area?, edit scroll: Point) {
+pub fn show(studio: Studio, edit scroll: Point) {
   ui.with_size((columns, rows) => {
-    artwork = workspace.artwork
-    pen = workspace.pen
+    if columns == 0 or rows == 0 { return }
+    Outlook { canvas, pen } = studio.outlook()
     scroll = Point(
-      following(scroll.x, pen.x, columns, artwork.width),
-      following(scroll.y, pen.y, rows, artwork.height),
+      following(scroll.x, pen.x, columns, canvas.width),
+      following(scroll.y, pen.y, rows, canvas.height),
     )
 
+    shown = studio.preview(Area { corner: scroll, width: columns, height: rows })
+    selection = studio.selection()
     cells(columns, rows, cursor: pen.minus(scroll), place => {
       point = scroll.plus(place)
-      if not artwork.canvas().has(point) { return tui.Run { text: "·", style: styles.muted } }
-      cell = artwork.seen_at(point)
+      if not canvas.has(point) { return tui.Run { text: "·", style: styles.muted } }
+      cell = shown.seen_at(point)
       is_selected = selection is some(area) and area.has(point)
       if is_selected { highlighted(cell) } else { styles.cell_run(cell) }
     })

@@ -48,6 +48,28 @@ pub fn Floating.area(self) -> Area {
   Area { corner: @corner, width: @picture.width, height: @picture.height }
 }
 
+// Returns the part of this whose drop would change what's in the window.
+pub fn Floating.within(self, window: Area) -> Floating {
+  claim every point: Point {
+    if window.covers(point) {
+      result.picture.placed_at(result.corner, point) == @picture.placed_at(@corner, point)
+        and every layer: Int {
+          result.was_lifted_from(layer, point) == @was_lifted_from(layer, point)
+        }
+    }
+  }
+
+  Floating {
+    picture: @picture.crop(Area { ..window, corner: window.corner.minus(@corner) }),
+    corner: window.corner,
+    source: if @source is some(source) and source.area.overlap(window) is some(area) {
+      Source { ..source, area }
+    } else {
+      none
+    },
+  }
+}
+
 // It may hang over the canvas's edges, but one cell always stays inside.
 pub fn Floating.move(edit self, direction: Direction, stride: Stride, canvas: Area) {
   if stride is :to_edge {

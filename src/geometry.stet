@@ -33,6 +33,18 @@ pub fn Area.has(self, point: Point) -> Bool {
   0 <= point.x - @corner.x < @width and 0 <= point.y - @corner.y < @height
 }
 
+// Returns the cells that both areas have, if there are any.
+pub fn Area.overlap(self, other: Area) -> Area? {
+  claim every point: Point {
+    (result is some(both) and both.covers(point)) == (@covers(point) and other.covers(point))
+  }
+
+  corner = Point(max(@corner.x, other.corner.x), max(@corner.y, other.corner.y))
+  width = min(@corner.x + @width, other.corner.x + other.width) - corner.x
+  height = min(@corner.y + @height, other.corner.y + other.height) - corner.y
+  if width > 0 and height > 0 { Area { corner, width, height } } else { none }
+}
+
 pub fn Area.center(self) -> Point { @corner.plus(Point(@width / 2, @height / 2)) }
 
 // Lists the area's cells, row by row.

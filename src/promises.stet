@@ -3,10 +3,10 @@
 import ./artwork { Artwork }
 import ./cell { blank, is_typable }
 import ./export
-import ./geometry { Point }
+import ./geometry { Area, Point }
 import ./grid { Grid }
 import ./mirror { Flip }
-import ./studio { Action, Studio }
+import ./studio { Action, Outlook, Studio }
 import ./text_reader
 
 // Whatever floats is back as it was, and where it was, after two flips in the same direction.
@@ -39,13 +39,22 @@ pub fn dropping_where_lifted_changes_nothing(take studio: Studio) -> Bool {
   studio.workspace.artwork == artwork
 }
 
-// What's shown while a shape, a selection or a size is being placed is what confirming gives.
-pub fn confirming_gives_the_preview(take studio: Studio) -> Bool {
+// What's shown while a shape, a selection or a size is being placed is what confirming gives, at
+// each point of the canvas, in any window.
+pub fn confirming_gives_the_preview(take studio: Studio, window: Area, point: Point) -> Bool {
   claim result
 
-  shown = studio.preview()
+  spec mode = studio.mode
+  (outlook, shown) = (studio.outlook(), studio.preview(window))
   studio.apply(:confirm) catch _ {}
-  studio.workspace.artwork == shown.artwork
+  work = studio.workspace.artwork
+  if outlook != (Outlook { canvas: work.canvas(), pen: studio.workspace.pen }) { return false }
+  if not window.has(point) or not outlook.canvas.has(point) { return true }
+  prove if mode is :floating(_) { artwork.agree_at(shown.layers, work.layers, point) }
+  prove if mode is :shaping(_, _) { artwork.agree_at(shown.layers, work.layers, point) }
+  prove if mode is :resizing(_, _) { artwork.agree_at(shown.layers, work.layers, point) }
+  proof artwork.same_cells_look_alike(shown, work, point)
+  shown.seen_at(point) == work.seen_at(point)
 }
 
 // Flags and the size limit aside, bringing in an export gives back each of its cells, with no

@@ -15,6 +15,10 @@ pub table Brush | width: Length | height: Length {
 
 // Returns the cells that the brush covers when the pen is at `center`.
 pub fn Brush.footprint(self, center: Point) -> List<Point> {
+  claim every point in result {
+    (point.x - center.x).abs() <= @width / 2 and (point.y - center.y).abs() <= @height / 2
+  }
+
   area = Area {
     corner: center.minus(Point(@width / 2, @height / 2)),
     width: @width,
@@ -22,6 +26,15 @@ pub fn Brush.footprint(self, center: Point) -> List<Point> {
   }
 
   area.points().filter(point => is_in_ellipse(area, point))
+}
+
+// Returns the area from which the brush can touch this one.
+fn Brush.reach(self, area: Area) -> Area {
+  Area {
+    corner: area.corner.minus(Point(@width / 2, @height / 2)),
+    width: area.width + @width - 1,
+    height: area.height + @height - 1,
+  }
 }
 
 pub table Shape | label: Str {
@@ -33,32 +46,95 @@ pub table Shape | label: Str {
 }
 
 // Draws the shape between two ends, or two opposite corners. Lines and outlines are traced with the
-// brush, apart from a box of line-drawing characters, which is one cell thick.
-pub fn Shape.draw(self, edit grid: Grid, from: Point, to: Point, ink: Ink, brush: Brush) {
+// brush, apart from a box of line-drawing characters, which is one cell thick. To save time, it may
+// leave out what's outside the window.
+pub fn Shape.draw(
+  self,
+  edit grid: Grid,
+  from: Point,
+  to: Point,
+  ink: Ink,
+  brush: Brush,
+  window: Area,
+) {
   claim grid.width == old grid.width and grid.height == old grid.height
 
-  area = Area.between(from, to)
-  match self {
-    :line => stroke(edit grid, line(from, to), ink, brush)
-    :ellipse => stroke(edit grid, outline(area, point => is_in_ellipse(area, point)), ink, brush)
-    :solid_ellipse =>
-      ink.paint(edit grid, area.points().filter(point => is_in_ellipse(area, point)))
-    :solid_box => ink.paint(edit grid, area.points())
-    :box => {
-      edge = outline(area, point => area.has(point))
-      border = borders.first_where(each => each.has(ink.glyph))
-        else return stroke(edit grid, edge, ink, brush)
-      for point in edge {
-        Ink { ..ink, glyph: border.glyph_at(area, point) }.paint(edit grid, [point])
-      }
+  // What becomes of a cell doesn't depend on which window it's in.
+  claim every point: Point {
+    if window.covers(point) and grid.has(point) {
+      before = (old grid).at(point)
+      is_covered = @covers(from, to, ink, brush, point)
+      grid.at(point) == if is_covered { @ink_at(from, to, ink, point).on(before) } else { before }
     }
+  }
+
+  cells = @cells(from, to, ink, brush, window)
+  for done, cell in cells {
+    invariant every point: Point {
+      before = (old grid).at(point)
+      is_done = cells[..done].has(point) and grid.has(point)
+      grid.at(point) == if is_done { @ink_at(from, to, ink, point).on(before) } else { before }
+    }
+
+    grid.set(cell, @ink_at(from, to, ink, cell).on(grid.at(cell)))
   }
 }
 
-fn stroke(edit grid: Grid, path: [Point], ink: Ink, brush: Brush) {
-  claim grid.width == old grid.width and grid.height == old grid.height
+// Lists all of the shape's cells that are in the window, and some that are near it.
+fn Shape.cells(self, from: Point, to: Point, ink: Ink, brush: Brush, window: Area) -> List<Point> {
+  claim every point: Point {
+    if window.covers(point) { result.has(point) == @covers(from, to, ink, brush, point) }
+  }
 
-  for point in path { ink.paint(edit grid, brush.footprint(point)) }
+  path = @path(from, to, brush.reach(window))
+  if @is_solid() or @border(ink) is not none { return path }
+  path.flat_map(center => brush.footprint(center))
+}
+
+spec fn Shape.covers(self, from: Point, to: Point, ink: Ink, brush: Brush, point: Point) -> Bool {
+  if @is_solid() or @border(ink) is not none { return @passes(from, to, point) }
+  any center: Point { @passes(from, to, center) and brush.touches(center, point) }
+}
+
+spec fn Shape.passes(self, from: Point, to: Point, point: Point) -> Bool {
+  if self is :line {
+    return line(from, to) returns _ and line(from, to).has(point)
+  }
+
+  if not Area.between(from, to) returns _ { return false }
+  area = Area.between(from, to)
+  area.covers(point) and @has(area, point) returns _ and @has(area, point)
+}
+
+spec fn Brush.touches(self, center: Point, point: Point) -> Bool {
+  @footprint(center) returns _ and @footprint(center).has(point)
+}
+
+fn Shape.is_solid(self) -> Bool { self is :solid_ellipse | :solid_box }
+
+// Lists the shape's cells in an area, before any brush thickens them.
+fn Shape.path(self, from: Point, to: Point, within: Area) -> List<Point> {
+  claim every point: Point {
+    result.has(point) == (within.covers(point) and @passes(from, to, point))
+  }
+
+  if self is :line { return line(from, to).filter(point => within.has(point)) }
+  area = Area.between(from, to)
+  (area.overlap(within) else return []).points().filter(point => @has(area, point))
+}
+
+// Whether a cell is on the box or the ellipse that fits an area.
+fn Shape.has(self, area: Area, point: Point) -> Bool {
+  is_round = self is :ellipse | :solid_ellipse
+  if not is_inside(area, is_round, point) { return false }
+  @is_solid() or sides.any(side => not is_inside(area, is_round, point.plus(side)))
+}
+
+// An outline has the cells of a solid shape that share a side with a cell outside it.
+const sides: [Point; 4] = [Point(-1, 0), Point(1, 0), Point(0, -1), Point(0, 1)]
+
+fn is_inside(area: Area, is_round: Bool, point: Point) -> Bool {
+  if is_round { is_in_ellipse(area, point) } else { area.has(point) }
 }
 
 // Takes one step at a time along the longer axis, to the cell that's nearest the true line.
@@ -92,13 +168,6 @@ fn half_cells_from_middle(offset: Int, length: Length) -> Int {
   if distance == 1 { 0 } else { distance }
 }
 
-// Returns the cells of a solid shape that share a side with a cell outside it.
-fn outline(area: Area, is_inside: fn(Point) -> Bool) -> List<Point> {
-  sides = [Point(-1, 0), Point(1, 0), Point(0, -1), Point(0, 1)]
-  area.points()
-    .filter(point => is_inside(point) and sides.any(side => not is_inside(point.plus(side))))
-}
-
 // A family of line-drawing characters. Each pair of corners is the left one and then the right.
 data Border { across: Glyph, down: Glyph, top: [Glyph; 2], bottom: [Glyph; 2] }
 
@@ -109,14 +178,23 @@ const borders: List<Border> = [
   Border { across: '═', down: '║', top: ['╔', '╗'], bottom: ['╚', '╝'] },
 ]
 
+fn Shape.border(self, ink: Ink) -> Border? {
+  if self is :box { borders.first_where(each => each.has(ink.glyph)) } else { none }
+}
+
+fn Shape.ink_at(self, from: Point, to: Point, ink: Ink, point: Point) -> Ink {
+  border = @border(ink) else return ink
+  Ink { ..ink, glyph: border.glyph_at(from, to, point) }
+}
+
 fn Border.has(self, glyph: Glyph) -> Bool {
   glyph == @across or glyph == @down or @top.has(glyph) or @bottom.has(glyph)
 }
 
-fn Border.glyph_at(self, area: Area, point: Point) -> Glyph {
-  Point { x, y } = point.minus(area.corner)
-  if area.height == 1 or 0 < x < area.width - 1 { return @across }
-  if area.width == 1 or 0 < y < area.height - 1 { return @down }
-  corners = if y == 0 { @top } else { @bottom }
-  corners[if x == 0 { 0 } else { 1 }]
+fn Border.glyph_at(self, from: Point, to: Point, point: Point) -> Glyph {
+  (left, top) = (min(from.x, to.x), min(from.y, to.y))
+  if from.y == to.y or left < point.x < max(from.x, to.x) { return @across }
+  if from.x == to.x or top < point.y < max(from.y, to.y) { return @down }
+  corners = if point.y == top { @top } else { @bottom }
+  corners[if point.x == left { 0 } else { 1 }]
 }

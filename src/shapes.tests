@@ -7,7 +7,8 @@ type Extent = Int where 1 <= it <= 24
 // Draws the shape from corner to corner of a new grid.
 fn drawn(shape: Shape, width: Length, height: Length, glyph: Glyph = '#') -> Grid {
   var grid = Grid(width, height)
-  shape.draw(edit grid, Point(0, 0), Point(width - 1, height - 1), Ink { glyph }, :point)
+  (from, to) = (Point(0, 0), Point(width - 1, height - 1))
+  shape.draw(edit grid, from, to, Ink { glyph }, :point, Area.between(from, to))
   grid
 }
 
@@ -29,7 +30,8 @@ test "a box of a line-drawing character gets that family's sides and corners" {
 
 test "a line is as thick as the brush" {
   var grid = Grid(8, 4)
-  Shape.line.draw(edit grid, Point(1, 1), Point(4, 1), Ink { glyph: '#' }, :round)
+  whole = Area.between(Point(0, 0), Point(7, 3))
+  Shape.line.draw(edit grid, Point(1, 1), Point(4, 1), Ink { glyph: '#' }, :round, whole)
   expect sketch(grid) == "######..|#######.|######..|........"
 }
 

@@ -268,16 +268,33 @@ pub fn Studio.apply(edit self, action: Action) {
   }
 }
 
-// What to show: how things would be if the user confirmed what they're doing. If that would be
-// refused, they'd stay as they are.
-pub fn Studio.preview(self) -> Workspace {
-  @confirmed() catch _ { @workspace }
+// The canvas and the pen, as they would be if the user confirmed what they're doing.
+pub data Outlook { canvas: Area, pen: Point }
+
+pub fn Studio.outlook(self) -> Outlook {
+  :resizing(width, height) = @mode
+    else return Outlook { canvas: @workspace.artwork.canvas(), pen: @workspace.pen }
+  Outlook { canvas: Area { corner: Point(0, 0), width, height }, pen: Point(width - 1, height - 1) }
+}
+
+// What to show in a window onto that canvas. If confirming would be refused, the work stays as it
+// is. This runs several times for each key, so cells outside the window aren't brought up to date.
+pub fn Studio.preview(self, window: Area) -> Artwork {
+  var workspace = copy @workspace
+  match @mode {
+    :shaping(shape, anchor) => workspace.draw(shape, anchor, @ink, @brush, window) catch _ {}
+    :floating(floating) => floating.within(window).drop_on(edit workspace) catch _ {}
+    :resizing(_, _) | :pen_up | :pen_down | :typing(_) | :selecting(_) => {}
+  }
+
+  workspace.artwork
 }
 
 fn Studio.confirmed(self) -> Workspace {
   var workspace = copy @workspace
   match @mode {
-    :shaping(shape, anchor) => workspace.draw(shape, anchor, @ink, @brush)
+    :shaping(shape, anchor) =>
+      workspace.draw(shape, anchor, @ink, @brush, @workspace.artwork.canvas())
     :floating(floating) => floating.drop_on(edit workspace)
     :resizing(width, height) => workspace.resize(width, height)
     :pen_up | :pen_down | :typing(_) | :selecting(_) => {}
@@ -412,7 +429,7 @@ fn Studio.move(edit self, direction: Direction, stride: Stride) {
 
   from = @workspace.pen
   @workspace.move_pen(from.plus(offset))
-  if @mode is :pen_down { @workspace.draw(:line, from, @ink, @brush) }
+  if @mode is :pen_down { @workspace.draw(:line, from, @ink, @brush, canvas) }
   if edit @mode is :typing(caret) { caret.position = @workspace.pen }
 }
 

@@ -14,6 +14,7 @@ fn after(start: Str, actions: [Action]) -> Studio {
 }
 
 fn Studio.canvas(self) -> Text { sketch(@workspace.artwork.flattened()) }
+fn Studio.shown(self) -> Text { sketch(@preview(@outlook().canvas).flattened()) }
 
 test "the pen paints only while it's down" {
   actions: List<Action> = [
@@ -71,7 +72,7 @@ test "undo and redo retrace every version of the artwork" (actions: List<Action>
 
 test "a shape is only a preview until it's confirmed" {
   var studio = after("...|...", [:start_shape(:line), right, down, :start_shape(:solid_box)])
-  expect sketch(studio.preview().artwork.flattened()) == "██.|██." and studio.canvas() == "...|..."
+  expect studio.shown() == "██.|██." and studio.canvas() == "...|..."
   (ending, expected) = each((Action.confirm, "██.|██."), (Action.cancel, "...|..."))
   studio.apply(ending)
   expect studio.canvas() == expected and studio.mode is :pen_up
@@ -79,7 +80,7 @@ test "a shape is only a preview until it's confirmed" {
 
 test "a lifted selection passes over the picture, and changes it only where it's dropped" {
   var studio = after("a.b12345", [:start_selection, right, right, :lift, right])
-  expect sketch(studio.preview().artwork.flattened()) == ".a.b2345"
+  expect studio.shown() == ".a.b2345"
   studio.apply(:move(:right, :to_edge))
   expect studio.canvas() == "a.b12345"
   (ending, expected) = each((Action.confirm, "...12a4b"), (Action.cancel, "a.b12345"))

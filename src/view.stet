@@ -8,15 +8,14 @@ import ./cell { Cell, Color }
 import ./dialogs
 import ./fill { Respects }
 import ./keys
-import ./studio { Mode, Studio }
+import ./studio { Mode, Outlook, Studio }
 import ./styles
 import ./workspace { Workspace }
 
 // This runs several times for each key, so only its handlers act on the app.
 pub fn show(edit app: App) {
-  preview = app.studio.preview()
-  title_bar(app, preview)
-  canvas_view.show(preview, app.studio.selection(), edit app.scroll)
+  title_bar(app)
+  canvas_view.show(app.studio, edit app.scroll)
   ui.styled_text(pen_settings(app.studio), wraps: false)
   bottom_rows(app)
   dialogs.show(edit app)
@@ -33,15 +32,14 @@ pub fn show(edit app: App) {
   if app.has_quit { ui.quit() }
 }
 
-fn title_bar(app: App, workspace: Workspace) {
+fn title_bar(app: App) {
+  Outlook { canvas, pen } = app.studio.outlook()
   ui.row(gap: 2, padding: (1, 0), style: styles.chosen, () => {
     ui.label(mode_name(app.studio.mode), style: tui.Style { bold: true })
-    ui.label(layer_summary(workspace), width: :fill)
+    ui.label(layer_summary(app.studio.workspace), width: :fill)
     name = unicode.truncate_start(app.path.display(), 22)
     ui.label(if app.has_unsaved_work() { "{name} *" } else { name })
-    ui.label(
-      "{workspace.pen.x + 1},{workspace.pen.y + 1} of {workspace.artwork.width}×{workspace.artwork.height}"
-    )
+    ui.label("{pen.x + 1},{pen.y + 1} of {canvas.width}×{canvas.height}")
   })
 }
 

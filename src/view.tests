@@ -486,6 +486,8 @@ fn Viewer.expect_export(self) {
   picture = confirmed.workspace.artwork.flattened()
   printed = as_exported(picture)
   spots = screens.spots(@terminal.frame(0))
+  pen = confirmed.workspace.pen.minus(app.scroll)
+  expect @terminal.frame(0).cursor == (pen.x, pen.y + 1)
   room = Area { corner: Point(0, 0), width: spots[0].size, height: spots.size - rows_of_bars }
   for place in room.points() {
     (point, spot) = (place.plus(app.scroll), spots[place.y + 1][place.x])

@@ -78,13 +78,13 @@ pub fn Workspace.change_grid(edit self, change: fn(edit Grid)) {
   @artwork.layers[@layer].grid = grid
 }
 
-// Draws a shape from a point to the pen.
-pub fn Workspace.draw(edit self, shape: Shape, from: Point, ink: Ink, brush: Brush) {
+// Draws a shape from a point to the pen. It may leave out what's outside the window.
+pub fn Workspace.draw(edit self, shape: Shape, from: Point, ink: Ink, brush: Brush, window: Area) {
   claim succeeds == (old self).is_on_visible_layer()
   claim if succeeds { @differs_only_in_grid(old self) } else { identical(self, old self) }
 
   to = @pen
-  @change_grid((edit grid) => shape.draw(edit grid, from, to, ink, brush))
+  @change_grid((edit grid) => shape.draw(edit grid, from, to, ink, brush, window))
 }
 
 pub fn Workspace.clear(edit self, layer: Size, area: Area) {
