@@ -5,7 +5,7 @@ import file_details
 import io
 import settings
 import tasks
-import extra/tui
+import ./running { Running, colorful_text }
 
 // Each step is some keys, and what the screen shows once they've been handled.
 const steps: List<(Text, Text)> = [
@@ -16,52 +16,6 @@ const steps: List<(Text, Text)> = [
   ("e", "Exported"),
   ("Wcopy\r", "Saved copy"),
 ]
-
-// The program, and a terminal emulator that plays its output.
-type Running { child: exec.Child, screen: tui.Pane }
-
-// With a source, the work starts from that. Either way its canvas is as large as can be.
-fn Running.new(source: Str? = none, auto_exports: Bool = false) -> Running {
-  program = settings.text("PROGRAM") else panic("PROGRAM isn't set")
-  options = exec.Start {
-    input: :terminal,
-    output: :terminal,
-    rows: 24,
-    columns: 80,
-    input_permit: exec.any_input(),
-  }
-
-  command: exec.Command = if source is some(name) {
-    "{program} imported --from {exec.any_argument(name)}"
-  } else if auto_exports {
-    "{program} auto --width 1000 --height 1000 --auto-export"
-  } else {
-    "{program} banner --width 1000 --height 1000"
-  }
-
-  :started(child) = exec.start(command, options) else panic("it didn't start")
-  var studio = Running { child, screen: tui.Pane.new(80, 24, 0) }
-  studio.press("", "of 1000×1000")
-  studio
-}
-
-// Types the keys, and waits for the screen to show the text, or to stop showing it.
-fn Running.press(edit self, keys: Str, text: Str, is_shown: Bool = true) {
-  terminal = Exec.stream(@child, :input) else panic("it has no terminal")
-  terminal.add(keys.bytes)
-  while @screen.frame(0).text().contains(text) != is_shown {
-    output = tasks.limit_waits(60s, () => terminal.next()) catch _ { none }
-    _ = @screen.push(output else panic("waiting on {text}, it showed {@screen.frame(0).text()}"))
-  }
-}
-
-fn Running.wait_for_end(self) -> exec.StopResult {
-  terminal = Exec.stream(@child, :input) else panic("it has no terminal")
-
-  // Read to the end, since it can't end while the terminal's buffer is full.
-  while tasks.limit_waits(120s, () => terminal.next()) is not none {}
-  exec.wait_for_end(@child)
-}
 
 fn paints_and_exports() {
   var studio = Running()
@@ -107,17 +61,6 @@ fn pastes_a_whole_canvas() {
   studio.press("\x1b", "Pen up")
   studio.press("qn", "")
   _ = studio.wait_for_end()
-}
-
-// The export of a whole canvas that has a new color in each cell.
-fn colorful_text() -> Text {
-  var text = ""
-  for y in 0..1000 {
-    for x in 0..1000 { text.add("\x1b[38;5;{16 + (x + y) % 240}mx") }
-    text.add(if y < 999 { "\n" } else { "\x1b[0m\n" })
-  }
-
-  text
 }
 
 fn brings_in_a_whole_canvas() {
@@ -176,57 +119,7 @@ fn refuses_sources_that_would_hang() {
   if not studio.wait_for_end() is :exited(0) { panic("it didn't end cleanly") }
 }
 
-const left = "\x1b[D"
-const right = "\x1b[C"
-const to_far_corner = "\x1b[F\x1b[6~"
-
-fn places_a_whole_canvas_in_seconds() {
-  program = settings.text("PROGRAM") else panic("PROGRAM isn't set")
-  for (keys, row) in [
-    ("fv{to_far_corner}\r{right.repeat(100)}", " ".repeat(100) + "█".repeat(900)),
-    ("R{to_far_corner}{left.repeat(100)}", "█".repeat(900)),
-  ] {
-    var studio = Running()
-    start = Clock.monotonic()
-    studio.press("{keys}\rwq", "")
-    if not studio.wait_for_end() is :exited(0) { panic("it didn't end cleanly") }
-    took = Clock.monotonic() - start
-    if took > 10s { panic("100 steps took {took}") }
-    if exec.output("{program} banner --print") != "{row}\n".repeat(1000) {
-      panic("what was placed is wrong")
-    }
-
-    io.remove("banner")
-  }
-}
-
-// The keys that start each way of placing something over the whole canvas, such that confirming it
-// would change a million cells or as many as it can, and the key of any chart to take the steps in.
-fn placings() -> List<(Text, Text)> {
-  shapes = ["l", "o", "O", "r", "R", "g═\rr"].map(shape => "bbb{shape}{to_far_corner}")
-  floats = ["\r", "c", "c[", "ss\r"].map(lift => "nfv{to_far_corner}{lift}")
-  starts = shapes + floats + ["{"n".repeat(10)}z", "Icolors\r"]
-  starts.map(keys => (keys, "")) + ["c", "C", "g"].map(chart => ("R{to_far_corner}", Text(chart)))
-}
-
-fn steps_are_quick_whatever_is_being_placed() {
-  io.save("colors", colorful_text())
-  for (keys, chart) in placings() {
-    var studio = Running()
-    studio.press(" {keys}\x03", "Unsaved work")  // Ctrl-C shows that the keys have been handled.
-    studio.press("\x1b", "Unsaved work", is_shown: false)
-    start = Clock.monotonic()
-    studio.press("{chart}{left.repeat(100)}\x03", "Unsaved work")
-    took = Clock.monotonic() - start
-    if took > 5s { panic("100 steps took {took}, after {keys}{chart}") }
-    studio.press("n", "")
-    _ = studio.wait_for_end()
-  }
-}
-
 fn main() {
-  steps_are_quick_whatever_is_being_placed()
-  places_a_whole_canvas_in_seconds()
   brings_in_a_whole_canvas()
   exports_a_whole_canvas_with_each_save()
   refuses_sources_that_would_hang()
