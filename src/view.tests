@@ -287,6 +287,24 @@ test "the help shows every key on a small terminal, and keys don't paint through
   expect not player.press("\x1b").text().contains("Keys") and player.canvas() == "."
 }
 
+// Opens the help, and returns each screen that's seen on the way down to its end.
+fn help_screens(columns: Int, rows: Int) -> List<Text> {
+  var player = Player.with_picture(Grid(1, 1), (columns, rows))
+  var seen: List<Text> = [player.press("?").text()]
+  loop {
+    screen = player.press(down).text()
+    if screen == seen.last() { return seen }
+    seen.push(screen)
+  }
+}
+
+test "on a narrow terminal, the help's last keys can be read too" {
+  seen = help_screens(each(40, 60), 24)
+  for entry in ["3 fill by background", "I bring in a file", "z resize canvas"] {
+    expect seen.any(screen => screen.contains(entry))
+  }
+}
+
 test "a character that isn't in the chart can be pasted into it, if it fits a cell" {
   var player = Player(1, 1)
   player.press("g")
