@@ -305,6 +305,33 @@ test "on a narrow terminal, the help's last keys can be read too" {
   }
 }
 
+test "from 40 columns up, all of the help can be read, with the down arrow if need be" (
+  columns: WideEnough,
+  rows: TallEnough,
+) {
+  // The hints below the dialog name some of the keys too, so just what's inside it counts.
+  inside = help_screens(columns, rows).flat_map(
+    screen => screen.lines().filter_map(row => row.cut_text("│").1.map(rest => Text(rest)))
+  )
+  for binding in keys.bindings(:pen_up) {
+    expect inside.any(row => row.contains(" {binding.key} {binding.help} "))
+  }
+
+  for words in ["Arrows move", "pen. ", "escape close"] {
+    expect inside.any(row => row.contains(words))
+  }
+}
+
+test "at 80 by 24, the help is in three columns, and doesn't scroll" {
+  [screen] = help_screens(80, 24) else panic("it scrolled")
+  rows = screen.lines()
+  expect rows[2].starts_with("·╭ Keys ") and rows[21].starts_with(" ╰")
+  expect rows[8]
+    == "·│     d pen down/up           m next ink effect       3 fill by background   │·"
+  expect rows[18]
+    == "·│     v select                R solid box                                    │·"
+}
+
 test "a character that isn't in the chart can be pasted into it, if it fits a cell" {
   var player = Player(1, 1)
   player.press("g")
