@@ -49,7 +49,8 @@ None.
 - Painting, filling and selecting look only at the current layer. Picking up ink takes what's seen.
 - A pen that's down paints the cell that it leaves too, so a new ink starts there.
 - A hidden layer isn't exported, and can't be painted on, selected from or dropped on.
-- A shape, a floating selection or a resize is shown as it would be if I confirmed it.
+- A shape, a floating selection or a resize is shown as it would be if I confirmed it. A step takes
+  about as long however large it is.
 - A selection may be carried to a hidden layer, where it can't be seen or dropped.
 - An action that's refused changes nothing.
 - Whatever is painted, typed or dropped beyond an edge is cut off. So is what a resize leaves out.
@@ -58,6 +59,7 @@ None.
 - There's no undo while a selection floats, and a save then keeps it where it was lifted from.
 - From 40 columns up, a chart's marked choice is always in view. A chart that's too wide or too tall
   for the terminal scrolls to follow it.
+- From 40 columns up, `?` shows every key with its whole description, in as many columns as fit.
 - A box that's drawn with a line-drawing character gets that family's sides and corners.
 - Wide characters, flags, marks that take no column and control characters, tabs included, can't be
   typed or pasted. A file that already has a flag still opens, though the flag prints in one color.

@@ -32,7 +32,8 @@ Now `cat welcome.art.ans` prints:
     ╚════════════════════════════╝
 
 ## Keys
-The bottom rows show the keys for what you're doing, and `?` lists the drawing keys. Esc cancels.
+The bottom rows show the keys for what you're doing, and `?` lists the drawing keys, which ↓ scrolls
+if they don't fit. Esc cancels.
 
 | | |
 |-|-|
@@ -169,7 +170,9 @@ Only tested:
   keys, and for the canvas with random screen sizes and a long line of each character.
 - Selecting a cell changes how it looks, for every pair of xterm's colors, on dark and light
   terminals.
-- A chart's marked choice is in view, on random screen sizes from 40 columns up.
+- A chart's marked choice is in view, and all of the help can be read, on random screen sizes from 40
+  columns up.
+- A step takes a small part of a second while anything is being placed on 1000 by 1000, at 80 by 24.
 - How text other than an export's comes in, code page 437, the warning, and which sources are
   refused. Indexed colors, tabs and moves are compared with a terminal emulator on random text.
 - No control code in a source reaches the terminal or the export. That's tried on random text, and

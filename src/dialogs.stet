@@ -99,16 +99,33 @@ fn ink_picker(edit app: App, cell_part: CellPart, take draft: Ink) {
   })
 }
 
+const help_introduction = "Arrows move the pen, and leap with Shift. Home, End, Page Up and Page Down go to the edges. Shapes and selections start at the pen."
+const key_column_width = 24
+
 fn help(edit app: App) {
-  ui.dialog("help", "Keys", width: :fixed(78), gap: 1, () => {
-    ui.text(
-      "Arrows move the pen, and leap with Shift. Home, End, Page Up and Page Down go to the edges. Shapes and selections start at the pen."
-    )
-    bindings = keys.bindings(:pen_up)
-    rows = bindings.size.ceil_div(3)
+  ui.dialog("help", "Keys", width: :fixed(78), () => ui.with_size(height: :fit, (width, _) => {
+    // Two gaps and the hint take three rows.
+    height = tui.wrap([Run { text: help_introduction }], width).size + key_rows(width) + 3
+    ui.with_size(height: :at_most(height), (_, room) => {
+      // A scroll keeps a column for its bar even if there's nothing to scroll.
+      if room >= height { return help_page(edit app, width) }
+      ui.scroll("keys", () => help_page(edit app, width - 2))
+    })
+  }))
+}
+
+// How many rows the keys take, in as many whole columns as fit in this width.
+fn key_rows(width: Int) -> Size {
+  keys.bindings(:pen_up).size.ceil_div(max(width / key_column_width, 1))
+}
+
+fn help_page(edit app: App, width: Int) {
+  ui.column(gap: 1, () => {
+    ui.text(help_introduction)
+    rows = key_rows(width)
     ui.canvas(height: :fixed(rows), (edit frame) => {
-      for i, binding in bindings {
-        frame.put(24 * (i / rows), i % rows, binding.key.pad_start(5), styles.accent)
+      for i, binding in keys.bindings(:pen_up) {
+        frame.put(key_column_width * (i / rows), i % rows, binding.key.pad_start(5), styles.accent)
         frame.append(" {binding.help}", styles.plain)
       }
     })

@@ -317,7 +317,7 @@ test "from 40 columns up, all of the help can be read, with the down arrow if ne
     expect inside.any(row => row.contains(" {binding.key} {binding.help} "))
   }
 
-  for words in ["Arrows move", "pen. ", "escape close"] {
+  for words in ["Arrows move", "pen.", "escape close"] {
     expect inside.any(row => row.contains(words))
   }
 }
