@@ -52,7 +52,8 @@ if they don't fit. Esc cancels.
 While you're typing on the canvas, or in the box that `W`, `I`, `N` or `g` opens, a key with Alt is
 ignored. Elsewhere it counts as Esc and then that key. A terminal sends the same for both, so **an Esc
 that arrives together with the next key is taken for Alt,** as can happen in a script, on a slow link
-or while the studio is busy. Two Escs together still count as Esc.
+or while the studio is busy. Two Escs together still count as Esc. Many terminals have codes of their
+own for Alt and an arrow, and those leap as with Shift, also while you're typing on the canvas.
 
 ## Exporting with each save
 With `--auto-export`, each save that succeeds is followed by the export to FILE.ans, and the bottom
@@ -141,9 +142,9 @@ Proved, for every input:
 - **Exporting with a save.** With `--auto-export`, an export is tried after each save that succeeds,
   and after no other. Without it, no save tries one. An export that succeeds has written the text
   that `--print` gives for the work just saved. From when `W` gives the work a new name until an
-  export succeeds, a save writes the export only if its name is free. At other times it replaces the
-  file. A save on the way out quits only if it and any export succeeded. That the next `q` quits
-  after a failed export is only tested.
+  export succeeds, a save writes the export only if its name is free. At other times it needn't be.
+  A save on the way out quits only if it and any export succeeded. That the next `q` quits after a
+  failed export is only tested.
 - **Rescue.** A rescue that succeeds has written the work to the file that it names, and a rescue
   never replaces a file. That a signal leads to one, and which folder it goes to, are only tested.
 - **Open.** Reading a file gives just the work that its bytes decode to. That the studio then starts

@@ -43,6 +43,7 @@ pub type App {
   claim every method { @auto_exports == old @auto_exports }
 
   // Sparing starts with each new name, and lasts until an export has been written under it.
+  claim every method { @path == old @path or has_saved_elsewhere() }
   claim every method {
     @spares_export
       == ((old @spares_export or has_saved_elsewhere()) and not write_export returned _)
@@ -377,6 +378,7 @@ fn write_export(path: Path, artwork: Artwork, replaces: Bool) {
     replaces and target == path and last art_file.holds_artwork(target) returned false
   }
 
+  claim before art_file.write_new(_, _) { not replaces }
   claim never uses files except [art_file.holds_artwork, io.save, art_file.write_new]
 
   if art_file.holds_artwork(path) { fail HoldsArtwork {} }
