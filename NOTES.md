@@ -8,32 +8,28 @@ None.
    I chose. It paints all of them, and no others.
 2. Flipping a stamp twice gives me back every character and color exactly.
 3. Moving a floating selection never damages what lies under it until I drop it.
-4. What I save opens again just as it was, with all its layers and stamps. A save that fails leaves
-   a whole file: the earlier one, or the new one if only the last step failed.
-5. The export prints the picture that I see, has no color code that could be left out, and leaves my
+4. Whatever I save, or saved with an earlier version, opens again just as it was, with all its layers
+   and stamps. A save that fails leaves a whole file: the earlier one, or the new one if only the
+   last step failed.
+5. I never lose work without being asked. Any change can be undone, and quitting asks first unless
+   the work has been written to the file named in the title.
+6. Saving under another name never changes the file that I was on, and never replaces another file
+   without asking. Once I'm told that an export's file was spared, no save under that name in that
+   run replaces it until I press `e`.
+7. The export prints the picture that I see, has no color code that could be left out, and leaves my
    terminal in its usual colors.
-6. I never lose work without being asked: any change can be undone, and quitting asks first.
-7. When I'm not in the middle of a shape, a selection, a resize or a dialog, each cell of the canvas
+8. A save writes an export only with --auto-export, and it then has the same bytes that --print
+   gives for the file just saved.
+9. When I'm not in the middle of a shape, a selection, a resize or a dialog, each cell of the canvas
    that's on my screen has the character and colors that the export prints for it. A terminal
    with fewer than 256 colors, or with NO_COLOR set, shows fewer on the screen.
-8. I can see the whole rectangle that I'm selecting, also where it's empty.
-9. Saving under another name never changes the file that I was on, and never replaces another file
-   without asking.
-10. A change counts as saved only once it has been written to the file named in the title. The
-    studio needn't watch that file afterwards.
-11. Every work that opened before still opens just as it was.
-12. Bringing in an export gives back every character and color that it shows, in its place, flags
+10. I can see the whole rectangle that I'm selecting, also where it's empty.
+11. Bringing in an export gives back every character and color that it shows, in its place, flags
     and the size limit aside.
-13. Bringing in never changes the source, and changes nothing in an open work until I drop or keep
-    the picture.
-14. No control code in a source reaches my terminal or my export.
-15. No source may hang or crash the studio.
-16. An export that's written with a save has the same bytes that --print gives for the file just
-    saved.
-17. Without --auto-export, no save writes an export.
-18. Once I'm told that a file was spared, no save under that name in that run replaces it until I
-    press `e`.
-19. A key with Alt never turns what I'm typing into commands.
+12. Bringing in does no harm. It never changes the source, and changes nothing in an open work until
+    I drop or keep the picture. No source may hang or crash the studio, and no control code in one
+    reaches my terminal or my export.
+13. A key with Alt never turns what I'm typing into commands.
 
 ## Other rules
 - Cells that touch only at a corner aren't connected, so a fill stays inside a thin ellipse or a
@@ -62,9 +58,9 @@ None.
 - From 40 columns up, `?` shows every key with its whole description, in as many columns as fit.
 - A box that's drawn with a line-drawing character gets that family's sides and corners.
 - Wide characters, flags, marks that take no column and control characters, tabs included, can't be
-  typed or pasted. A file that already has a flag still opens, though the flag prints in one color.
+  typed or pasted. A flag that an older work holds prints in one color.
 - Esc and a key arrive together if the key comes within 50 ms, or both are waiting while the studio
-  is busy. An Alt-arrow that the terminal sends as one code, with no Esc before it, leaps as usual.
+  is busy.
 - The export is UTF-8 with the 256 indexed colors. Its rows wrap on a narrower terminal.
 - A color code is redundant if it could be deleted without changing a cell's colors. The export
   needn't be the shortest text that shows the picture.
@@ -103,7 +99,7 @@ None.
 - With --auto-export, each save that succeeds is followed by the export, even if nothing had changed.
   A save that fails or is declined exports nothing. Nor does a rescue, or a quit with nothing to save.
 - After `W` to another file, a save writes the export only if its name is free, until an export has
-  succeeded under that name (rules 9 and 18). That holds too if `W`'s export failed for another reason.
+  succeeded under that name (rule 6). That holds too if `W`'s export failed for another reason.
 - The bottom rows name both files, or say that the work was saved and why it wasn't exported. If that
   needs more than two rows, it takes them from the canvas until the next key. Only what wouldn't fit
   on the whole screen is cut off.
@@ -121,8 +117,7 @@ None.
   NEW exists, and a link that leads to no file yet is a free name. If the terminal can't be used at
   all, nothing is rescued.
 - `--from` also exits with 2, and suggests another name for NEW, if SOURCE is the file that NEW's
-  export would go to, even by a symbolic or hard link. A SOURCE that's missing is still reported as
-  missing. `I` and `e` have no such check.
+  export would go to, even by a symbolic or hard link.
 - A saved work is read as its export would be, so a flag in it becomes `??`, and a warning's line is
   its row. Any other file is text, even a damaged work, and ends at its first Ctrl-Z.
 - The picture starts at row 1 and column 1, even if they're blank, and ends at the last row and
