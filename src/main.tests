@@ -7,6 +7,10 @@ import server/scenarios {
   CommandResult, HostProcess, becomes_true, read_file, read_file_bytes, run_command, set_disk_fault,
   start_command, write_file,
 }
+import /test/key_codes {
+  alt_right, backspace, ctrl_c, ctrl_s, ctrl_z, delete, down, end, esc, f1, home, left, page_down,
+  pasted, right, shift_right, shift_tab, to_far_corner, unknown_key, up,
+}
 import ./cell
 import ./geometry { Area, Point }
 import ./screens
@@ -14,16 +18,6 @@ import ./screens
 with scenarios
 
 const leave_full_screen = "\x1b[?1049l"
-const up = "\x1b[A"
-const down = "\x1b[B"
-const right = "\x1b[C"
-const left = "\x1b[D"
-const home = "\x1b[H"
-const end = "\x1b[F"
-const delete = "\x1b[3~"
-const ctrl_s = "\x13"
-const page_down = "\x1b[6~"
-const shift_right = "\x1b[1;2C"
 
 fn with_studio(scene: fn()) {
   files: [(Str, [u8])] = [("/home/ann/.profile", "")]
@@ -87,7 +81,7 @@ test "q quits at once if nothing has changed, and the terminal is put back" {
 test "Ctrl-C isn't a success" {
   with_studio(() => {
     studio = open("art")
-    studio.type_text("\x03")
+    studio.type_text(ctrl_c)
     expect studio.wait_for_exit(5s) == 130
   })
 }
@@ -111,7 +105,7 @@ test "it says so if there's no terminal" {
 test "the work opens again with its size, layers and stamps" {
   with_studio(() => {
     studio = open("art --width 9 --height 2")
-    press(studio, " vsnNTitle\rtHello\x1b", "art *")
+    press(studio, " vsnNTitle\rtHello{esc}", "art *")
     press(studio, "w", "Saved")
     leave(studio, "q")
 
@@ -122,10 +116,10 @@ test "the work opens again with its size, layers and stamps" {
 }
 
 test "quitting with unsaved work asks first" {
-  (quit, answer) = (each("q", "\x03"), each("y", "n"))
+  (quit, answer) = (each("q", ctrl_c), each("y", "n"))
   with_studio(() => {
     studio = open("art")
-    press(studio, "tHello\x1b{quit}", "Save before you quit?")
+    press(studio, "tHello{esc}{quit}", "Save before you quit?")
     leave(studio, answer)
     expect screen(open("art")).contains("Hello") == (answer == "y")
   })
@@ -137,7 +131,7 @@ test "a save that fails keeps the earlier file, and the studio stays open" {
     press(studio, " w", "Saved")
     earlier = read_file_bytes("art")
     set_disk_fault(:full)
-    press(studio, "tHello\x1bqy", "Couldn't save")
+    press(studio, "tHello{esc}qy", "Couldn't save")
     expect read_file_bytes("art") == earlier
     set_disk_fault(:ok)
     leave(studio, "qy")
@@ -148,7 +142,7 @@ test "a save that fails keeps the earlier file, and the studio stays open" {
 test "quitting asks after a failed save, even if the change has been undone" {
   with_studio(() => {
     studio = open("art")
-    press(studio, "tHello\x1b{home}w", "Saved")
+    press(studio, "tHello{esc}{home}w", "Saved")
     set_disk_fault(:error_after(1))  // The file is replaced, and then its folder can't be synced.
     press(studio, "xw", "Couldn't save")
     set_disk_fault(:ok)
@@ -161,8 +155,8 @@ test "quitting asks after a failed save, even if the change has been undone" {
 test "of two studios that save one file at once, one has to ask before it overwrites" {
   with_studio(() => {
     (first, second) = (open("art"), open("art"))
-    type_keys(first, "tFirst\x1b")
-    type_keys(second, "tSecond\x1b")
+    type_keys(first, "tFirst{esc}")
+    type_keys(second, "tSecond{esc}")
     for studio in [first, second] { studio.type_text("w") }
     scenarios.wait(5s)
     (asker, own, other) = if screen(first).contains("Saved") {
@@ -229,7 +223,7 @@ test "the export has the visible layers, and is the same from the studio and fro
   with_studio(() => {
     write_file("/club/readme", "")
     studio = open("/club/art")
-    press(studio, "c\x1b[C\x1b[C\rtHi all\x1bn he", "Exported")
+    press(studio, "c{right}{right}\rtHi all{esc}n he", "Exported")
     leave(studio, "qy")
     expected = "\x1b[31mHi all\x1b[0m\n"
     expect read_file("/club/art.ans") == expected
@@ -241,14 +235,14 @@ test "the export has the visible layers, and is the same from the studio and fro
 
 test "an export replaces the one before it" {
   with_studio(() => {
-    leave(open("art"), "ta\x1betb\x1beqn")
+    leave(open("art"), "ta{esc}etb{esc}eqn")
     expect read_file("art.ans") == "ab\n"
   })
 }
 
 test "an export doesn't replace a saved work that has its name" {
   with_studio(() => {
-    leave(open("art.ans"), "tHello\x1bwq")
+    leave(open("art.ans"), "tHello{esc}wq")
     studio = open("art")
     studio.type_text(" e")
     scenarios.wait(1s)
@@ -285,7 +279,7 @@ test "a signal's unsaved work is rescued, without replacing an earlier rescue" {
 fn open_and_lose_folder() -> HostProcess {
   write_file("art/readme", "")
   studio = open("art/w.art --width 10 --height 2")
-  press(studio, "thi\x1b", "art/w.art *")
+  press(studio, "thi{esc}", "art/w.art *")
   meanwhile(() => io.rename("art", "moved"))
   studio
 }
@@ -386,12 +380,12 @@ test "with no home folder, a rescue goes beside the file or says that the work w
 }
 
 test "Esc takes back a quit, and the work is still there and still unsaved" {
-  quit = each("q", "\x03")
+  quit = each("q", ctrl_c)
   with_studio(() => {
     studio = open("art")
-    press(studio, "tHello\x1b{quit}", "Save before you quit?")
-    press(studio, "\x1b", "Hello")
-    press(studio, "t, club\x1b", "Hello, club")
+    press(studio, "tHello{esc}{quit}", "Save before you quit?")
+    press(studio, esc, "Hello")
+    press(studio, "t, club{esc}", "Hello, club")
     press(studio, quit, "Save before you quit?")
   })
 }
@@ -400,8 +394,8 @@ test "saving to quit doesn't quit or overwrite if something else has written the
   with_studio(() => {
     studio = open("art")
     write_file("art", "someone else's")
-    press(studio, "tHello\x1bqy", "Overwrite it?")
-    press(studio, "\x1bq", "Save before you quit?")
+    press(studio, "tHello{esc}qy", "Overwrite it?")
+    press(studio, "{esc}q", "Save before you quit?")
     expect read_file("art") == "someone else's"
   })
 }
@@ -430,7 +424,7 @@ test "a work that couldn't be saved again opens with a warning, and no other doe
   (file_mode, folder_mode) = (each(0o644, 0o444), each(0o755, 0o555))
   with_studio(() => {
     write_file("club/readme", "")
-    leave(open("club/art"), "tHello\x1bwq")
+    leave(open("club/art"), "tHello{esc}wq")
     scenarios.main_host().run_function(() => {
       file_details.chmod("club/art", file_mode) catch e { panic("{e}") }
       file_details.chmod("club", folder_mode) catch e { panic("{e}") }
@@ -459,12 +453,12 @@ test "work whose folder has gone can be saved elsewhere on the way out, at the s
 
 test "after a save under another name, the title, saving and the export follow it" {
   with_studio(() => {
-    leave(open("a.art"), "tA\x1bwq")
+    leave(open("a.art"), "tA{esc}wq")
     before = read_file_bytes("a.art")
     studio = open("a.art")
-    press(studio, "{right}tB\x1bWb.art\r", "Saved b.art")
+    press(studio, "{right}tB{esc}Wb.art\r", "Saved b.art")
     expect title(studio).contains(" b.art ") and not title(studio).contains("*")
-    press(studio, "tC\x1bwe", "Exported")
+    press(studio, "tC{esc}we", "Exported")
     expect printed("b.art") == "ABC\n" and read_file("b.art.ans") == "ABC\n"
     expect read_file_bytes("a.art") == before and read_file("a.art.ans") is none
     press(studio, "uuq", "Save before you quit?")
@@ -473,11 +467,11 @@ test "after a save under another name, the title, saving and the export follow i
 }
 
 test "saving over another file asks first" {
-  decline = each("n", "\x1b")
+  decline = each("n", esc)
   with_studio(() => {
     write_file("notes.txt", "plain text")
     studio = open("a.art")
-    press(studio, "thi\x1bWnotes.txt\r", "Replace it?")
+    press(studio, "thi{esc}Wnotes.txt\r", "Replace it?")
     studio.type_text(decline)
     scenarios.wait(1s)
     expect read_file("notes.txt") == "plain text" and title(studio).contains(" a.art * ")
@@ -489,7 +483,7 @@ test "saving over another file asks first" {
 test "saving under the work's own name asks nothing" {
   with_studio(() => {
     studio = open("a.art")
-    press(studio, "th\x1bwti\x1bW./a.art\r", "Saved a.art")
+    press(studio, "th{esc}wti{esc}W./a.art\r", "Saved a.art")
     expect becomes_true(5s, () => printed("a.art") == "hi\n")
   })
 }
@@ -497,8 +491,8 @@ test "saving under the work's own name asks nothing" {
 test "when something else has written the file, both versions can be kept" {
   with_studio(() => {
     (first, second) = (open("w.art"), open("w.art"))
-    press(first, "tA\x1bw", "Saved")
-    press(second, "tB\x1bw", "The file has changed")
+    press(first, "tA{esc}w", "Saved")
+    press(second, "tB{esc}w", "The file has changed")
     expect screen(second).contains("W save as")
     press(second, "Wmine.art\r", "Saved mine.art")
     expect printed("w.art") == "A\n" and printed("mine.art") == "B\n"
@@ -506,25 +500,25 @@ test "when something else has written the file, both versions can be kept" {
 }
 
 test "whatever becomes of its folder, work can be saved elsewhere, while drawing or quitting" {
-  (mishap, first_key) = (each(Mishap.all), each("", "w", "q", "\x03"))
+  (mishap, first_key) = (each(Mishap.all), each("", "w", "q", ctrl_c))
   (name, place) = each(("b.art", "b.art"), ("../home/ann/b.art", "/home/ann/b.art"))
   with_studio(() => {
     write_file("art/readme", "")
     studio = open("art/w.art")
-    press(studio, "th\x1bw", "Saved")
+    press(studio, "th{esc}w", "Saved")
     meanwhile(() => mishap.befall("art"))
-    is_quitting = first_key is "q" | "\x03"
-    leave(studio, "ti\x1b{first_key}W{name}\r{if is_quitting { "" } else { "q" }}")
+    is_quitting = first_key == "q" or first_key == ctrl_c
+    leave(studio, "ti{esc}{first_key}W{name}\r{if is_quitting { "" } else { "q" }}")
     expect printed(place) == "hi\n"
   })
 }
 
 test "Esc, an empty name or declining takes back the save and the quit" {
-  keys = each("b.art\x1b", "\r", "notes.txt\rn", "notes.txt\r\x1b", "gone/b.art\r\x1b")
+  keys = each("b.art{esc}", "\r", "notes.txt\rn", "notes.txt\r{esc}", "gone/b.art\r{esc}")
   with_studio(() => {
     write_file("notes.txt", "plain text")
     studio = open("a.art")
-    press(studio, "th\x1bqW{keys}ti\x1b", "hi")
+    press(studio, "th{esc}qW{keys}ti{esc}", "hi")
     expect title(studio).contains(" a.art * ") and read_file("notes.txt") == "plain text"
     expect read_file_bytes("a.art") is none and read_file_bytes("b.art") is none
 
@@ -540,7 +534,7 @@ test "saving as to quit still quits if there's a question on the way" {
   with_studio(() => {
     studio = open("a.art")
     for file in ["a.art", "notes.txt"] { write_file(file, "someone else's") }
-    leave(studio, "thi\x1bqW{keys}")
+    leave(studio, "thi{esc}qW{keys}")
     expect printed(place) == "hi\n"
   })
 }
@@ -550,8 +544,8 @@ test "a name that can't be saved under says why, and a name with spaces is kept 
   with_studio(() => {
     write_file("club/readme", "")
     studio = open("a.art")
-    press(studio, "thi\x1bW{name}\r", reason)
-    press(studio, "{"\x7f".repeat(name.size)} my art \r", "Saved")
+    press(studio, "thi{esc}W{name}\r", reason)
+    press(studio, "{backspace.repeat(name.size)} my art \r", "Saved")
     expect read_file_bytes(" my art ") is not none
   })
 }
@@ -559,9 +553,9 @@ test "a name that can't be saved under says why, and a name with spaces is kept 
 test "a hard link to the work is its own file, until a save has parted them" {
   with_studio(() => {
     studio = open("a.art")
-    press(studio, "th\x1bw", "Saved")
+    press(studio, "th{esc}w", "Saved")
     meanwhile(() => file_details.make_hard_link("a.art", "twin"))
-    press(studio, "ti\x1b", "a.art *")
+    press(studio, "ti{esc}", "a.art *")
     press(studio, "Wtwin\r", "Saved a.art")
     press(studio, "Wtwin\r", "Replace it?")
   })
@@ -571,7 +565,7 @@ test "a name that comes to lead to the work's own file during the question is an
   with_studio(() => {
     write_file("notes.txt", "plain text")
     studio = open("a.art")
-    press(studio, "thi\x1bWnotes.txt\r", "Replace it?")
+    press(studio, "thi{esc}Wnotes.txt\r", "Replace it?")
     meanwhile(() => io.rename("notes.txt", "a.art"))
     meanwhile(() => file_details.make_symlink("a.art", "notes.txt"))
     press(studio, "y", "The file has changed")
@@ -582,8 +576,8 @@ test "a name that comes to lead to the work's own file during the question is an
 test "of two studios that save under one new name at once, one has to ask" {
   with_studio(() => {
     (first, second) = (open("a.art"), open("b.art"))
-    type_keys(first, "tFirst\x1b")
-    type_keys(second, "tSecond\x1b")
+    type_keys(first, "tFirst{esc}")
+    type_keys(second, "tSecond{esc}")
     for studio in [first, second] { studio.type_text("Wc.art\r") }
     scenarios.wait(5s)
     (asker, kept) = if printed("c.art") == "First\n" { (second, first) } else { (first, second) }
@@ -594,9 +588,9 @@ test "of two studios that save under one new name at once, one has to ask" {
 test "the rescue and the check for other writers follow the new name" {
   with_studio(() => {
     studio = open("a.art")
-    press(studio, "th\x1bWb.art\r", "Saved")
+    press(studio, "th{esc}Wb.art\r", "Saved")
     write_file("b.art", "someone else's")
-    press(studio, "ti\x1bw", "The file has changed")
+    press(studio, "ti{esc}w", "The file has changed")
     hang_up(studio)
     expect printed("b.art.rescued-1") == "hi\n" and read_file_bytes("a.art.rescued-1") is none
   })
@@ -605,11 +599,11 @@ test "the rescue and the check for other writers follow the new name" {
 fn make_first_banner() {
   studio = open("welcome.art --width 30 --height 3")
   type_keys(studio, "g{down}{down}\rc{left}{left}\r")
-  type_keys(studio, "r{end}{page_down}\r")
-  type_keys(studio, "{home}{up}{right}{right}t<(/\x1b")
+  type_keys(studio, "r{to_far_corner}\r")
+  type_keys(studio, "{home}{up}{right}{right}t<(/{esc}")
   type_keys(studio, "{left}v{left}{left}s")
   type_keys(studio, "s\rh{end}{left}{left}\r")
-  type_keys(studio, "{home}{shift_right}tWelcome, club!\x1b")
+  type_keys(studio, "{home}{shift_right}tWelcome, club!{esc}")
   leave(studio, "weq")
 }
 
@@ -675,7 +669,7 @@ test "a work and its export both come in as that export, and neither changes" {
   source = each("welcome.art.ans", "welcome.art")
   with_studio(() => {
     make_first_banner()
-    leave(open("welcome.art"), "ntSecret\x1bhwq")
+    leave(open("welcome.art"), "ntSecret{esc}hwq")
     before = (read_file_bytes("welcome.art"), read_file_bytes("welcome.art.ans"))
     leave(open("copy.art --from {source}"), "weq")
     expect read_file_bytes("copy.art.ans") == before.1
@@ -721,7 +715,7 @@ test "I gives the same reasons, and keeps the name to correct" {
       press(studio, "I{source}\r", reason)
       press(studio, " mended\r", "Floating")
       expect screen(studio).lines()[1].starts_with("Hello")
-      press(studio, "\x1b", "Pen up")
+      press(studio, esc, "Pen up")
     }
 
     leave(studio, "q")
@@ -812,7 +806,7 @@ test "of two studios that start one new file from a source, the second to save h
 
 fn type_hi_with_auto_export() -> HostProcess {
   studio = open("a.art --width 5 --height 1 --auto-export")
-  press(studio, "tHi\x1b", "a.art *")
+  press(studio, "tHi{esc}", "a.art *")
   studio
 }
 
@@ -950,7 +944,7 @@ test "q finishes a quit that the export held up, whatever Ctrl-C had interrupted
   with_studio(() => {
     write_file("a.art.ans/readme", "")
     studio = type_hi_with_auto_export()
-    press(studio, "{each("t", "l", "v", "z", "{home}v\r")}\x03y", "it's a folder")
+    press(studio, "{each("t", "l", "v", "z", "{home}v\r")}{ctrl_c}y", "it's a folder")
     leave(studio, "q")
     expect printed("a.art") == "Hi\n"
   })
@@ -959,14 +953,14 @@ test "q finishes a quit that the export held up, whatever Ctrl-C had interrupted
 test "after a failed export, q is a letter if I've gone back to typing or wasn't quitting" {
   with_studio(() => {
     write_file("a.art.ans/readme", "")
-    press(type_hi_with_auto_export(), each("t\x03y!q", "t!{ctrl_s}q"), "Hi!q")
+    press(type_hi_with_auto_export(), each("t{ctrl_c}y!q", "t!{ctrl_s}q"), "Hi!q")
   })
 }
 
 test "a save's export doesn't replace a saved work, not even the one that was just left" {
   with_studio(() => {
     studio = open("a.ans --auto-export")
-    press(studio, "tHi\x1bwt!\x1bWa\r", "the work saved in a.ans")
+    press(studio, "tHi{esc}wt!{esc}Wa\r", "the work saved in a.ans")
     leave(studio, "wq")
     expect printed("a.ans") == "Hi\n" and printed("a") == "Hi!\n"
   })
@@ -977,8 +971,8 @@ test "a save that's declined exports nothing, until it's confirmed" {
     studio = type_hi_with_auto_export()
     press(studio, "w", "Exported")
     write_file("a.art", bytes.encode(Artwork(2, 2)))
-    press(studio, "t!\x1bw", "Overwrite it?")
-    studio.type_text("\x1b")
+    press(studio, "t!{esc}w", "Overwrite it?")
+    studio.type_text(esc)
     scenarios.wait(1s)
     expect read_file("a.art.ans") == "Hi\n"
     press(studio, "wy", "Exported")
@@ -999,8 +993,8 @@ test "a rescue exports nothing, and nor does a quit without a save" {
 test "of two studios that save one file at once, just the one that succeeds exports" {
   with_studio(() => {
     (first, second) = (open("art --auto-export"), open("art --auto-export"))
-    type_keys(first, "tFirst\x1b")
-    type_keys(second, "tSecond\x1b")
+    type_keys(first, "tFirst{esc}")
+    type_keys(second, "tSecond{esc}")
     for studio in [first, second] { studio.type_text("w") }
     scenarios.wait(5s)
     kept = printed("art")
@@ -1023,7 +1017,7 @@ test "a long line of a sign that joins its neighbor shows whole, as it prints" {
   sign = each("\u{ff9f}", "\u{ff9e}", "\u{e33}", "\u{93e}", "\u{bbe}", "\u{d4e}")
   with_studio(() => {
     studio = open("a --width 40 --height 2")
-    press(studio, "g\x1b[200~{sign}\x1b[201~\rl{end}\rw", "Saved")
+    press(studio, "g{pasted(sign)}\rl{end}\rw", "Saved")
     expect printed("a") == "{sign.repeat(40)}\n"
     for shown in [studio, open("a")] {
       expect screen(shown).lines()[1] == sign.repeat(40) + "·".repeat(40)
@@ -1033,7 +1027,7 @@ test "a long line of a sign that joins its neighbor shows whole, as it prints" {
 
 // The tests below are about Alt, which a terminal sends as Esc together with the key.
 
-const alt_backspace = "\x1b\x7f"
+const alt_backspace = "{esc}{backspace}"
 
 // Sends the bytes in one piece, and waits until they've been handled.
 fn send_together(studio: HostProcess, sent: Str) {
@@ -1044,12 +1038,12 @@ fn send_together(studio: HostProcess, sent: Str) {
 test "Alt and a key doesn't stop me typing, or turn my words into commands" {
   with_studio(() => {
     studio = open("a --width 20 --height 1")
-    press(studio, "tWelcome\x1bwe", "Exported")
-    send_together(studio, "t{alt_backspace}\x1bbhello")
+    press(studio, "tWelcome{esc}we", "Exported")
+    send_together(studio, "t{alt_backspace}{esc}bhello")
     expect title(studio).contains("Typing")
       and screen(studio).lines()[1].starts_with("Welcomehello")
     expect read_file("a.ans") == "Welcome\n"
-    press(studio, "\x1be", "Exported")
+    press(studio, "{esc}e", "Exported")
     expect read_file("a.ans") == "Welcomehello\n"
   })
 }
@@ -1066,20 +1060,8 @@ test "Alt and a key doesn't close the box that asks for a name" {
 // arrow.
 fn keys_for_alt() -> List<Text> {
   characters = List.filled_by(128, code => "{Char(u8(code))}") + ["é", "█", "漢"]
-  characters.filter(key => key is not "\x1b" | "[" | "O") + [
-    up,
-    down,
-    left,
-    right,
-    home,
-    end,
-    delete,
-    page_down,
-    shift_right,
-    "\x1bOP",
-    "\x1b[Z",
-    "\x1b[99~",
-  ]
+  characters.filter(key => key != esc and key is not "[" | "O")
+    + [up, down, left, right, home, end, delete, page_down, shift_right, f1, shift_tab, unknown_key]
 }
 
 // The keys that lead to each place where text is typed, and type some.
@@ -1099,13 +1081,13 @@ test "wherever text is typed, Alt with any key does nothing" {
     for each_studio in [studio, without_alt] { send_together(each_studio, "{entry}{left}") }
     expected = looks(without_alt)
     for key in keys_for_alt() + ["[", "O"] {
-      send_together(studio, "\x1b{key}")
+      send_together(studio, "{esc}{key}")
       expect looks(studio) == expected
     }
 
     // It makes no difference if they come in a burst, or if a read ends between Esc and its key.
-    send_together(studio, keys_for_alt().map(key => "\x1b{key}").join("") + "x")
-    for piece in ["\x1b", "h\x1b\x1b", "[", "Dy"] {
+    send_together(studio, keys_for_alt().map(key => "{esc}{key}").join("") + "x")
+    for piece in [esc, "h{esc}{esc}", "[", "Dy"] {
       studio.type_text(piece)
       scenarios.wait(1ms)
     }
@@ -1116,7 +1098,7 @@ test "wherever text is typed, Alt with any key does nothing" {
 }
 
 test "wherever text is typed, Esc ends it, alone or with another Esc" {
-  (entry, escape) = (each(text_entries), each("\x1b", "\x1b\x1b"))
+  (entry, escape) = (each(text_entries), each(esc, "{esc}{esc}"))
   with_studio(() => {
     studio = open("art")
     send_together(studio, "{entry}{escape}")
@@ -1125,13 +1107,13 @@ test "wherever text is typed, Esc ends it, alone or with another Esc" {
 }
 
 test "anywhere else, Alt and a key is Esc and then that key" (seed: u64) {
-  places = ["", "d", "l", "v", "v\r", "z", "c", "lC", "s", "?", "q", "t\x03", "Wtaken\r"]
+  places = ["", "d", "l", "v", "v\r", "z", "c", "lC", "s", "?", "q", "t{ctrl_c}", "Wtaken\r"]
   var rng = random.new(seed)
-  keys = keys_for_alt().filter(key => key != "\x1a")  // That one would suspend the studio.
+  keys = keys_for_alt().filter(key => key != ctrl_z)  // That one would suspend the studio.
   with_studio(() => {
     write_file("taken", "")
     (place, key) = (places[rng.below(places.size)], keys[rng.below(keys.size)])
-    ways: List<List<Text>> = [["\x1b{key}"], ["\x1b", key]]
+    ways: List<List<Text>> = [["{esc}{key}"], [esc, key]]
     shown = ways.map(pieces => {
       meanwhile(() => io.remove("art"))
       studio = open("art --width 20 --height 9")
@@ -1146,7 +1128,7 @@ test "anywhere else, Alt and a key is Esc and then that key" (seed: u64) {
 
 test "an arrow that the terminal itself marks with Alt still leaps, also while I'm typing" {
   mode = each("", "t", "v")
-  with_studio(() => { press(open("art"), "{mode}\x1b[1;3C", "9,1 of") })
+  with_studio(() => { press(open("art"), "{mode}{alt_right}", "9,1 of") })
 }
 
 // The tests below are about the backgrounds that the terminal shows.
@@ -1170,7 +1152,7 @@ fn backgrounds_after(studio: HostProcess, keys: Str, area: Area = small_canvas) 
 test "a typed space shows its background" {
   with_studio(() => {
     studio = open_with_red_background()
-    expect backgrounds_after(studio, "ta b\x1b") == "rrr.........|............|............"
+    expect backgrounds_after(studio, "ta b{esc}") == "rrr.........|............|............"
   })
 }
 
@@ -1188,7 +1170,7 @@ test "a backdrop of spaces shows, and does again after a redo and when the file 
 test "a backdrop shows through the layer above it, until it's hidden" {
   with_studio(() => {
     studio = open_with_red_background()
-    expect backgrounds_after(studio, "g \rfnC{left}{left}\rtH i\x1b") == all_red
+    expect backgrounds_after(studio, "g \rfnC{left}{left}\rtH i{esc}") == all_red
     expect screen(studio).lines()[1].starts_with("H i ")
     expect backgrounds_after(studio, "[h") == no_background
     expect screen(studio).lines()[1].starts_with("H i ")
@@ -1200,7 +1182,7 @@ test "a shape of spaces shows while it's being placed" {
     studio = open_with_red_background()
     expect backgrounds_after(studio, "g \rR{right}{right}{down}")
       == "rrr.........|rrr.........|............"
-    expect backgrounds_after(studio, "\x1b") == no_background
+    expect backgrounds_after(studio, esc) == no_background
   })
 }
 
@@ -1208,7 +1190,7 @@ test "a stamp's spaces show on the shelf, and while it floats" {
   with_studio(() => {
     studio = open_with_red_background()
     below_title = Area { corner: Point(0, 2), width: 80, height: 19 }
-    shelf = backgrounds_after(studio, "ta b  \x1b{home}v{right.repeat(4)}ss", below_title)
+    shelf = backgrounds_after(studio, "ta b  {esc}{home}v{right.repeat(4)}ss", below_title)
     expect shelf.contains("rrrrr") and shelf.count("r") == 5
     expect backgrounds_after(studio, "\r{down}") == "rrrrr.......|..rrrrr.....|............"
   })
@@ -1228,7 +1210,7 @@ test "selected spaces stand out from a backdrop" {
   with_studio(() => {
     studio = open_with_red_background()
     expect backgrounds_after(studio, "g \rfv{right}") == "##rrrrrrrrrr|rrrrrrrrrrrr|rrrrrrrrrrrr"
-    expect backgrounds_after(studio, "\x1b") == all_red
+    expect backgrounds_after(studio, esc) == all_red
   })
 }
 
@@ -1237,6 +1219,6 @@ test "a selection shows where it's empty" {
     studio = open("art --width 12 --height 3")
     expect backgrounds_after(studio, "v{right.repeat(3)}{down}")
       == "####........|####........|............"
-    expect backgrounds_after(studio, "\x1b") == no_background
+    expect backgrounds_after(studio, esc) == no_background
   })
 }

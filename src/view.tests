@@ -4,6 +4,10 @@ import io
 import random
 import system { FakeDisk }
 import unicode
+import /test/key_codes {
+  backspace, down, end, esc, home, left, page_down, page_up, right, shift_down, shift_right,
+  shift_up, to_far_corner, up,
+}
 import ./art_file
 import ./artwork { Artwork, Layer }
 import ./cell { Cell, Color, Glyph }
@@ -15,15 +19,6 @@ import ./pictures { Sample, SampleColor, SampleGlyph, SampleLength, sketch }
 import ./screens { Theme }
 
 with Fs, Disk, FileInfo, FileControl = FakeDisk.new()
-
-const right = "\x1b[C"
-const left = "\x1b[D"
-const up = "\x1b[A"
-const down = "\x1b[B"
-const home = "\x1b[H"
-const end = "\x1b[F"
-const page_up = "\x1b[5~"
-const page_down = "\x1b[6~"
 
 type Player { app: App, session: ui.Session }
 
@@ -54,7 +49,7 @@ test "the screen shows the canvas, the pen and the keys" {
 
 test "a large canvas scrolls to follow the pen" {
   var player = Player(200, 50)
-  screen = player.press("{end}{page_down} ")
+  screen = player.press("{to_far_corner} ")
   expect screen.cursor == (79, 20) and screen.text().lines()[20].ends_with("█")
 }
 
@@ -92,18 +87,18 @@ test "a box holds a fill in, until the fill stops comparing characters" {
 test "a line is shown while its end is being placed" {
   var player = Player(4, 1)
   expect player.press("l{right}{right}").text().lines()[1].starts_with("███ ·")
-  expect player.press("\x1b").text().lines()[1].starts_with("    ·")
+  expect player.press(esc).text().lines()[1].starts_with("    ·")
 }
 
 test "while typing, letters are text, and a new line starts under the first" {
   var player = Player(5, 2)
-  player.press("{right}tq U\rén\x7fx\x1b ")
+  player.press("{right}tq U\rén{backspace}x{esc} ")
   expect player.canvas() == ".q.U.|.éx█."
 }
 
 test "text that passes an edge is cut off" {
   var player = Player(3, 1)
-  player.press("tabcde\x7f\rz")
+  player.press("tabcde{backspace}\rz")
   expect player.canvas() == "abc"
 }
 
@@ -113,7 +108,7 @@ test "a paste is one change, and is refused whole if a character wouldn't fit a 
   player.session.send_event(:paste(each("a漢", "a\x1b[2J", "a\t")))
   expect player.press("").text().contains("one column wide") and player.canvas() == "..|.."
   player.session.send_event(:paste("ab\r\ncd"))
-  player.press("\x1b")
+  player.press(esc)
   expect player.canvas() == "ab|cd"
   player.press("u")
   expect player.canvas() == "..|.."
@@ -121,7 +116,7 @@ test "a paste is one change, and is refused whole if a character wouldn't fit a 
 
 test "a stamp is kept, chosen from the shelf and flipped, and stays on the shelf as it was" {
   var player = Player(6, 2)
-  player.press("t(/\x1b{home}vsv{right}s")
+  player.press("t(/{esc}{home}vsv{right}s")
   expect player.press("{down}s{down}").text().contains("2. 2×1")
   player.press("\r {end}h\r")
   expect player.canvas() == `(/....|(/..\)`
@@ -131,7 +126,7 @@ test "a stamp is kept, chosen from the shelf and flipped, and stays on the shelf
 test "each flip key flips its own way" {
   (key, expected) = each(("h", `\)|b╗`), ("v", `╚b|(\`))
   var player = Player(2, 2)
-  player.press("t(/\r╔b\x1bv{up}{left}\r{key}\r")
+  player.press("t(/\r╔b{esc}v{up}{left}\r{key}\r")
   expect player.canvas() == expected
 }
 
@@ -143,7 +138,7 @@ test "a floating selection goes flush against each edge" {
     (page_down, "....|....|....|.ab."),
   )
   var player = Player(4, 4)
-  player.press("{right}{down}tab\x1b{left}v{left}\r{key}\r")
+  player.press("{right}{down}tab{esc}{left}v{left}\r{key}\r")
   expect player.canvas() == expected
 }
 
@@ -161,12 +156,12 @@ test "ink that's picked up has the character and both colors that are seen" {
 test "the last stamp can be deleted, and undo brings it back" {
   var player = Player(2, 1)
   expect player.press(" vssx").text().contains("no stamps yet")
-  expect player.press("\x1bus").text().contains("1. 1×1")
+  expect player.press("{esc}us").text().contains("1. 1×1")
 }
 
 test "layers are added, named, reordered and deleted" {
   var player = Player(2, 1)
-  expect player.press("tab\x1bntc\x1bNTitle\r").text().contains("Title (2/2)")
+  expect player.press("tab{esc}ntc{esc}NTitle\r").text().contains("Title (2/2)")
   expect player.canvas() == "ac" and player.press("]").text().contains("top layer")
   expect player.press("\{").text().contains("Title (1/2)") and player.canvas() == "ab"
   expect player.press("[").text().contains("bottom layer")
@@ -175,7 +170,7 @@ test "layers are added, named, reordered and deleted" {
 
 test "a hidden layer isn't shown, and can't be painted on" {
   var player = Player(2, 1)
-  expect player.press("ta\x1bh").text().contains("(1/1, hidden)") and player.canvas() == ".."
+  expect player.press("ta{esc}h").text().contains("(1/1, hidden)") and player.canvas() == ".."
   expect player.press(each(" ", "d", "x", "f", "l", "t", "v"))
     .text()
     .contains("This layer is hidden")
@@ -193,7 +188,7 @@ test "a lifted selection can be dropped on another layer, but not on a hidden on
 
 test "resizing cuts off only what's outside the size that's kept" {
   var player = Player(3, 1)
-  expect player.press("tabc\x1bz{left}{left}{left}").text().contains("of 1×1")
+  expect player.press("tabc{esc}z{left}{left}{left}").text().contains("of 1×1")
   player.press("{right}{down}\r")
   expect player.canvas() == "ab|.."
   player.press("u")
@@ -203,7 +198,7 @@ test "resizing cuts off only what's outside the size that's kept" {
 test "a resize goes as far as the limit, or back to a side's length if that's over the limit" {
   (start, longest) = each((996, 1000), (1000, 1000), (1200, 1200))
   is_across = each(true, false)
-  (shrink, leap) = if is_across { (left, "\x1b[1;2C") } else { (up, "\x1b[1;2B") }
+  (shrink, leap) = if is_across { (left, shift_right) } else { (up, shift_down) }
   var player = if is_across { Player(start, 1) } else { Player(1, start) }
   player.press("z{shrink}{leap}{leap}\r")
   artwork = player.app.studio.workspace.artwork
@@ -220,7 +215,7 @@ test "the ink's character and colors are chosen from charts" {
   var player = Player(2, 1)
   player.press("g{down}{right}\rc{right}{right}\r")
   expect player.press("C{down}{left}\r ").text().contains("│││ 1 on 51")
-  player.press("{right}gq\rc{right}\x1b ")
+  player.press("{right}gq\rc{right}{esc} ")
   grid = player.app.studio.workspace.grid()
   expect grid.rows[0].value == [Cell('│', 1, 51), Cell('q', 1, 51)]
 }
@@ -242,7 +237,7 @@ test "the far end of a chart is in view on a narrow terminal" {
   var player = Player(1, 1)
   player.session.resize((each(60, 40), 24))
   expect marked_swatch(player.press("c{down}{left}")) == (some(51), some(51))
-  expect player.press("\x1bg{left}").text().contains("[▞]")
+  expect player.press("{esc}g{left}").text().contains("[▞]")
 }
 
 type WideEnough = Int where 40 <= it <= 90
@@ -284,7 +279,7 @@ test "the help shows every key on a small terminal, and keys don't paint through
   var player = Player(1, 1)
   screen = player.press("? ").text()
   for binding in keys.bindings(:pen_up) { expect screen.contains("{binding.key} {binding.help}") }
-  expect not player.press("\x1b").text().contains("Keys") and player.canvas() == "."
+  expect not player.press(esc).text().contains("Keys") and player.canvas() == "."
 }
 
 // Opens the help, and returns each screen that's seen on the way down to its end.
@@ -354,7 +349,7 @@ test "a picture that's brought in floats at the pen, and is then like a stamp" {
   screen = player.press("Ipic\r").text()
   expect screen.contains("Floating") and screen.contains("~~(a~b~~~~")
   expect screen.contains("enter drop") and not player.app.has_unsaved_work()
-  player.press("\x1b")
+  player.press(esc)
   expect player.app.studio.workspace == sea
 
   for (keys, row) in [("\r", "~~(a~b~~~~"), ("h\r", "~~b~a)~~~~")] {
@@ -365,7 +360,7 @@ test "a picture that's brought in floats at the pen, and is then like a stamp" {
     expect player.app.studio.workspace.artwork == sea.artwork
   }
 
-  expect player.press("Ipic\rs\x1bs").text().contains("1. 4×1")
+  expect player.press("Ipic\rs{esc}s").text().contains("1. 4×1")
   expect player.app.studio.workspace.artwork.layers == sea.artwork.layers
   expect io.read_text("pic") == "(a b"
 }
@@ -374,7 +369,7 @@ test "Esc, an empty name or a failure brings nothing in, and leaves a lowered pe
   var player = player_at_sea()
   player.press("d")
   before = copy player.app.studio
-  player.press(each("Ipic\x1b", "I\r", "Imissing\r\x1b", "I-\r\x1b"))
+  player.press(each("Ipic{esc}", "I\r", "Imissing\r{esc}", "I-\r{esc}"))
   expect player.app.studio == before and player.app.dialog is none
 }
 
@@ -399,17 +394,17 @@ const special_keys: List<Text> = [
   down,
   left,
   up,
-  "\x1b[1;2C",
-  "\x1b[1;2A",
+  shift_right,
+  shift_up,
   home,
   end,
   page_down,
   "\r",
   "\r",
   "\r",
-  "\x1b",
-  "\x1b",
-  "\x7f",
+  esc,
+  esc,
+  backspace,
 ]
 
 fn random_key(edit rng: random.Rng) -> Text {
@@ -456,7 +451,7 @@ test "however saves under other names go, they harm no other file and lose no ch
     is_declined = is_asked and rng.below(2) == 0
     screen = player.press(if is_declined { "n" } else if is_asked { "y" } else { "" }).text()
     Disk.failing_changes = []
-    player.press("\x1b")
+    player.press(esc)
 
     // Another file is replaced only with leave, and only the one that was named is touched.
     is_taken = not is_own and before[target] is not none
@@ -566,14 +561,14 @@ test "a terminal shows what the export prints, and marks just the selected cells
   var rng = random.new(seed)
   for step in 0..60 {
     // Random keys would mostly stay in a dialog or a shape, so this often leaves it.
-    viewer.press(if step % 6 == 0 { "\x1b" } else { random_key(edit rng) })
+    viewer.press(if step % 6 == 0 { esc } else { random_key(edit rng) })
     if viewer.player.app.dialog is none { viewer.expect_export() }
   }
 }
 
 test "the halves of a flag can't be given colors that the export wouldn't print" {
   var viewer = Viewer(Artwork(3, 1), 80, 24)
-  viewer.press(each("t🇩\x1bc{right}{right}\rt🇪\x1b", "g🇩\r {right}c{right}{right}\r "))
+  viewer.press(each("t🇩{esc}c{right}{right}\rt🇪{esc}", "g🇩\r {right}c{right}{right}\r "))
   viewer.expect_export()
 }
 
@@ -643,7 +638,7 @@ test "each cell shows by itself whatever is beside it, on the canvas and on the 
 
   viewer.press("s")
   on_shelf = screens.spots(viewer.terminal.frame(0))
-  viewer.press("\x1bv{end}{page_down}")
+  viewer.press("{esc}v{to_far_corner}")
   selected = screens.spots(viewer.terminal.frame(0))
   for point in viewer.player.app.studio.workspace.artwork.canvas().points() {
     expect on_shelf[shelf.corner.y + point.y][shelf.corner.x + point.x].cell() == grid.at(point)
@@ -684,7 +679,7 @@ test "a shape that's being placed shows as it will be exported" (
 // The keys that start something floating, from the top left of the canvas.
 table Start | keys: Str {
   lifted    | "v{right}{right}{down}\r"
-  copied    | "v{end}{page_down}c"
+  copied    | "v{to_far_corner}c"
   stamp     | "s\r"
 }
 
@@ -753,7 +748,7 @@ test "selecting a cell changes how it looks, in any two colors, on dark and ligh
   grid = Grid.filled_by(257, 257, point => Cell(glyph, colors[point.x], colors[point.y]))
   var player = Player.with_picture(grid, (257, 257 + rows_of_bars))
   plain = screens.spots(player.press(""))
-  selected = screens.spots(player.press("v{end}{page_down}"))
+  selected = screens.spots(player.press("v{to_far_corner}"))
   for point in player.app.studio.workspace.artwork.canvas().points() {
     (before, after) = (plain[point.y + 1][point.x], selected[point.y + 1][point.x])
     for theme in Theme.all { expect not after.looks_like(before, theme) }

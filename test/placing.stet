@@ -2,11 +2,8 @@
 import exec
 import io
 import settings
+import ./key_codes { ctrl_c, esc, left, right, to_far_corner }
 import ./running { Running, colorful_text }
-
-const left = "\x1b[D"
-const right = "\x1b[C"
-const to_far_corner = "\x1b[F\x1b[6~"
 
 fn places_a_whole_canvas_in_seconds() {
   program = settings.text("PROGRAM") else panic("PROGRAM isn't set")
@@ -41,10 +38,12 @@ fn steps_are_quick_whatever_is_being_placed() {
   io.save("colors", colorful_text())
   for (keys, chart) in placings() {
     var studio = Running()
-    studio.press(" {keys}\x03", "Unsaved work")  // Ctrl-C shows that the keys have been handled.
-    studio.press("\x1b", "Unsaved work", is_shown: false)
+
+    // Ctrl-C shows that the keys have been handled.
+    studio.press(" {keys}{ctrl_c}", "Unsaved work")
+    studio.press(esc, "Unsaved work", is_shown: false)
     start = Clock.monotonic()
-    studio.press("{chart}{left.repeat(100)}\x03", "Unsaved work")
+    studio.press("{chart}{left.repeat(100)}{ctrl_c}", "Unsaved work")
     took = Clock.monotonic() - start
     if took > 5s { panic("100 steps took {took}, after {keys}{chart}") }
     studio.press("n", "")

@@ -5,12 +5,13 @@ import file_details
 import io
 import settings
 import tasks
+import ./key_codes { esc, pasted, to_far_corner }
 import ./running { Running, colorful_text }
 
 // Each step is some keys, and what the screen shows once they've been handled.
 const steps: List<(Text, Text)> = [
   ("g/\rf", "////////"),
-  ("v\x1b[F\x1b[6~\r", "Floating"),
+  ("v{to_far_corner}\r", "Floating"),
   ("hs\r", `\\\\\\\\`),
   ("w", "Saved"),
   ("e", "Exported"),
@@ -40,7 +41,7 @@ fn replaces_a_file_larger_than_memory() {
 fn rescues_while_busy() {
   var studio = Running()
   studio.press("tHello", "Hello")
-  studio.press("\x1b", "Pen up")
+  studio.press(esc, "Pen up")
   studio.press("fu".repeat(20), "")  // These fills take some ten seconds, and spare the greeting.
   _ = tasks.sleep(300ms)
   _ = Exec.signal(studio.child, :hup, false)
@@ -56,9 +57,9 @@ fn pastes_a_whole_canvas() {
   var studio = Running()
   start = Clock.monotonic()
   text = ("x".repeat(1000) + "\n").repeat(1000)
-  studio.press("t\x1b[200~{text}\x1b[201~", "xxxxxxxx")
+  studio.press("t{pasted(text)}", "xxxxxxxx")
   if Clock.monotonic() - start > 10s { panic("the paste froze the studio") }
-  studio.press("\x1b", "Pen up")
+  studio.press(esc, "Pen up")
   studio.press("qn", "")
   _ = studio.wait_for_end()
 }
@@ -108,14 +109,14 @@ fn refuses_sources_that_would_hang() {
     }
 
     studio.press("I{source}\r", reason)
-    studio.press("\x1b", reason, is_shown: false)
+    studio.press(esc, reason, is_shown: false)
     studio.press("u", "nothing to undo")
   }
 
   // Text ends at Ctrl-Z, however much follows.
   io.open_to_write("hole").write_at(0, "Hello\x1a")
   studio.press("Ihole\r", "Hello")
-  studio.press("\x1bq", "")
+  studio.press("{esc}q", "")
   if not studio.wait_for_end() is :exited(0) { panic("it didn't end cleanly") }
 }
 
