@@ -1,8 +1,7 @@
 import file_details
 import system { FakeDisk }
-import ./artwork { Layer }
 import ./export
-import ./pictures { Sample, picture }
+import ./pictures { Sample, artwork_of, picture }
 
 with Fs, Disk, FileInfo, FileControl = FakeDisk.new()
 
@@ -23,8 +22,7 @@ test "a damaged file is refused, or else prints nothing but glyphs and color cod
   new_byte: u8?,
 ) {
   grid = sample.grid()
-  layers: List<Layer> = [Layer { name: "Sky", grid }]
-  var contents = encode(Artwork { width: grid.width, height: grid.height, layers, stamps: [grid] })
+  var contents = encode(artwork_of([grid], stamps: [grid]))
   index = Int(position) % contents.size
   if new_byte is some(byte) { contents[index] = byte } else { contents.truncate(index) }
   artwork = decode(contents) else return
@@ -34,8 +32,7 @@ test "a damaged file is refused, or else prints nothing but glyphs and color cod
 }
 
 test "a file can't smuggle an escape character into a cell" {
-  layers: List<Layer> = [Layer { name: "Sky", grid: picture("Z") }]
-  contents = encode(Artwork { width: 1, height: 1, layers, stamps: [] })
+  contents = encode(artwork_of([picture("Z")]))
   expect decode(contents.replace("Z", "Y"))?.layers.first()?.grid == picture("Y")
   expect decode(contents.replace("Z", "\x1b")) is none
 }

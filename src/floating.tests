@@ -1,12 +1,6 @@
-import ./artwork { Artwork, Layer }
-import ./pictures { Sample }
+import ./pictures { Sample, artwork_of }
 
 type Coordinate = Int where -3 <= it <= 6
-
-fn workspace_of(grid: Grid) -> Workspace {
-  layers: List<Layer> = [Layer { name: "Below", grid }, Layer { name: "Current", grid }]
-  Workspace(Artwork { width: grid.width, height: grid.height, layers, stamps: [] })
-}
 
 test "a drop changes only where the picture came from and where it holds something" (
   canvas: Sample,
@@ -16,7 +10,7 @@ test "a drop changes only where the picture came from and where it holds somethi
 ) {
   (before, picture, corner) = (canvas.grid(), carried.grid(), Point(x, y))
   area = Area { corner: Point(1, 1), width: picture.width, height: picture.height }
-  var workspace = workspace_of(before)
+  var workspace = Workspace(artwork_of([before, before]))
   Floating { picture, corner, source: Source { layer: 1, area } }.drop_on(edit workspace)
 
   expect workspace.artwork.layers[0].grid == before

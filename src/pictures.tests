@@ -1,5 +1,7 @@
-// Helpers that make grids for tests, and show them as text.
+// Helpers that make grids and works for tests, and show them as text.
+import ./artwork { Artwork, Layer }
 import ./cell { Cell, Color, Glyph, blank }
+import ./geometry { Area, Point }
 import ./grid { Grid }
 
 // Reads rows that are separated by "|", in which "." is a blank cell.
@@ -11,6 +13,15 @@ pub fn picture(text: Str) -> Grid {
 // The reverse of `picture`. Colors are left out.
 pub fn sketch(grid: Grid) -> Text {
   grid.rows.map(row => row.value.map(cell => "{cell.glyph}").join("")).join("|").replace(" ", ".")
+}
+
+// Makes a work with a layer for each grid, from the bottom up. The upper ones are cut or padded to
+// the size of the first.
+pub fn artwork_of(grids: [Grid], stamps: [Grid] = []) -> Artwork {
+  canvas = Area { corner: Point(0, 0), width: grids[0].width, height: grids[0].height }
+  layers =
+    List.filled_by(grids.size, i => Layer { name: "Layer {i + 1}", grid: grids[i].crop(canvas) })
+  Artwork { width: canvas.width, height: canvas.height, layers, stamps }
 }
 
 // Generated pictures use few characters and colors, so that neighbors often match.

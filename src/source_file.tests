@@ -1,16 +1,12 @@
 import file_details
 import system { FakeDisk }
-import ./artwork { Artwork, Layer }
+import ./artwork { Artwork }
 import ./cell { Cell }
 import ./geometry { Point }
 import ./grid { Grid }
-import ./pictures { picture }
+import ./pictures { artwork_of, picture }
 
 with Fs, Disk, FileInfo, FileControl = FakeDisk.new()
-
-fn work_of(layers: List<Layer>) -> Artwork {
-  Artwork { width: layers[0].grid.width, height: layers[0].grid.height, layers, stamps: [] }
-}
 
 fn refusal(path: Path, max_bytes: Size = 1000) -> Text {
   _ = read(path, max_bytes) catch e { return "{e}" }
@@ -18,22 +14,16 @@ fn refusal(path: Path, max_bytes: Size = 1000) -> Text {
 }
 
 test "a saved work gives its visible layers, as far as they hold something" {
-  artwork = work_of([
-    Layer { name: "Ground", grid: picture("....|.ab.|....") },
-    Layer { name: "Lettering", grid: picture("....|..c.|....") },
-    Layer { name: "Draft", is_visible: false, grid: picture("xxxx|xxxx|xxxx") },
-  ])
+  var artwork =
+    artwork_of([picture("....|.ab.|...."), picture("....|..c.|...."), picture("xxxx|xxxx|xxxx")])
+  artwork.layers[2].is_visible = false
   art_file.save("art", artwork, [])
   file_details.make_symlink("art", "link")
   expect read(each("art", "link")) == Imported { picture: picture("...|.ac") }
 }
 
 test "a saved work's flags are replaced, as its export's would be" {
-  art_file.save(
-    "art",
-    work_of([Layer { name: "Flag", grid: picture("a.|\u{1f1eb}\u{1f1f7}") }]),
-    [],
-  )
+  art_file.save("art", artwork_of([picture("a.|\u{1f1eb}\u{1f1f7}")]), [])
   expect read("art") == Imported { picture: picture("a.|??"), inexact_line: 2 }
 }
 
@@ -68,7 +58,7 @@ test "a file with too many bytes is refused, unless it's text that ends in time"
 
   // Color 26 is saved as the byte of Ctrl-Z.
   grid = Grid.filled_by(50, 1, _ => Cell('x', 26, none))
-  art_file.save("art", work_of([Layer { name: "Blue", grid }]), [])
+  art_file.save("art", artwork_of([grid]), [])
   expect io.read("art")[..100].has(end_of_text) and refusal("art", max_bytes: 100).contains("over")
   expect read("art").picture == grid
 }

@@ -1,14 +1,11 @@
-import ./artwork { Layer }
-import ./pictures { picture, sketch }
+import ./pictures { artwork_of, picture, sketch }
 
 const right = Action.move(:right, :step)
 const down = Action.move(:down, :step)
 
 // Returns a studio whose one layer held this picture before these actions.
 fn after(start: Str, actions: [Action]) -> Studio {
-  grid = picture(start)
-  layers: List<Layer> = [Layer { name: "Layer 1", grid }]
-  var studio = Studio(Artwork { width: grid.width, height: grid.height, layers, stamps: [] })
+  var studio = Studio(artwork_of([picture(start)]))
   for action in actions { studio.apply(action) }
   studio
 }

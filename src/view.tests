@@ -9,13 +9,13 @@ import /test/key_codes {
   shift_up, to_far_corner, up,
 }
 import ./art_file
-import ./artwork { Artwork, Layer }
+import ./artwork { Artwork }
 import ./cell { Cell, Color, Glyph }
 import ./export
 import ./geometry { Area, Point }
 import ./grid { Grid }
 import ./ink { Ink }
-import ./pictures { Sample, SampleColor, SampleGlyph, SampleLength, sketch }
+import ./pictures { Sample, SampleColor, SampleGlyph, SampleLength, artwork_of, sketch }
 import ./screens { Theme }
 
 with Fs, Disk, FileInfo, FileControl = FakeDisk.new()
@@ -27,7 +27,7 @@ fn Player.new(width: Int, height: Int) -> Player {
 }
 
 fn Player.with_picture(grid: Grid, screen_size: (Int, Int)) -> Player {
-  Player { app: App("art", artwork_of(grid)), session: ui.Session.new(screen_size) }
+  Player { app: App("art", artwork_of([grid])), session: ui.Session.new(screen_size) }
 }
 
 // Types the keys, and returns the screen.
@@ -538,26 +538,13 @@ fn Viewer.expect_export(self) {
   }
 }
 
-// The upper layer is cut or padded to the size of the lower one.
-fn artwork_of(lower: Grid, upper: Grid? = none, stamps: [Grid] = []) -> Artwork {
-  var layers: List<Layer> = [Layer { name: "Lower", grid: lower }]
-  if upper is some(grid) {
-    layers.push(Layer {
-      name: "Upper",
-      grid: Grid.filled_by(lower.width, lower.height, point => grid.at(point)),
-    })
-  }
-
-  Artwork { width: lower.width, height: lower.height, layers, stamps }
-}
-
 test "a terminal shows what the export prints, and marks just the selected cells" (
   sample: Sample,
   room_across: SampleLength,
   room_down: SampleLength,
   seed: u64,
 ) {
-  var viewer = Viewer(artwork_of(sample.grid()), room_across, room_down + rows_of_bars)
+  var viewer = Viewer(artwork_of([sample.grid()]), room_across, room_down + rows_of_bars)
   var rng = random.new(seed)
   for step in 0..60 {
     // Random keys would mostly stay in a dialog or a shape, so this often leaves it.
@@ -632,7 +619,7 @@ fn stretches(edit rng: random.Rng) -> Grid {
 test "each cell shows by itself whatever is beside it, on the canvas and on the shelf" (seed: u64) {
   var rng = random.new(seed)
   grid = stretches(edit rng)
-  var viewer = Viewer(artwork_of(grid, stamps: [grid]), 80, 24)
+  var viewer = Viewer(artwork_of([grid], stamps: [grid]), 80, 24)
   viewer.press("")
   viewer.expect_export()
 
@@ -657,7 +644,8 @@ test "a shape that's being placed shows as it will be exported" (
   room_down: SampleLength,
   seed: u64,
 ) {
-  var viewer = Viewer(artwork_of(lower.grid(), upper.grid()), room_across, room_down + rows_of_bars)
+  var viewer =
+    Viewer(artwork_of([lower.grid(), upper.grid()]), room_across, room_down + rows_of_bars)
   viewer.player.app.studio.ink = Ink {
     glyph: ink.0.glyph,
     foreground: ink.1.color,
@@ -696,7 +684,7 @@ test "a floating selection or stamp shows as it will be exported" (
 
   // An empty selection can't be lifted.
   if top.at(Point(0, 0)) == cell.blank { top.set(Point(0, 0), Cell(' ', none, 4)) }
-  artwork = artwork_of(lower.grid(), top, [stamp.grid()])
+  artwork = artwork_of([lower.grid(), top], stamps: [stamp.grid()])
   var viewer = Viewer(artwork, room_across, room_down + rows_of_bars), rng = random.new(seed)
   choices = moves + ["h", "v", "c", "[", "]", " "]
   viewer.press(start.keys)
@@ -716,7 +704,7 @@ test "the shelf shows each stamp as it would be exported, and nothing of the can
 ) {
   stamps = [first.grid(), second.grid()]
   var viewer =
-    Viewer(artwork_of(Grid.filled_by(80, 20, _ => Cell('x', 2, 3)), stamps: stamps), 80, 24)
+    Viewer(artwork_of([Grid.filled_by(80, 20, _ => Cell('x', 2, 3))], stamps: stamps), 80, 24)
   for (key, chosen) in [("s", 0), (down, 1), (up, 0)] {
     viewer.press(key)
     spots = screens.spots(viewer.terminal.frame(0))
