@@ -1,25 +1,19 @@
 // Times the built program while something as large as the largest canvas is being placed.
-import exec
 import io
-import settings
 import ./key_codes { ctrl_c, esc, left, right, to_far_corner }
-import ./running { Running, colorful_text }
+import ./running { Running, colorful_text, printed }
 
 fn places_a_whole_canvas_in_seconds() {
-  program = settings.text("PROGRAM") else panic("PROGRAM isn't set")
   for (keys, row) in [
     ("fv{to_far_corner}\r{right.repeat(100)}", " ".repeat(100) + "█".repeat(900)),
     ("R{to_far_corner}{left.repeat(100)}", "█".repeat(900)),
   ] {
-    var studio = Running()
+    var studio = Running("banner")
     start = Clock.monotonic()
-    studio.press("{keys}\rwq", "")
-    if not studio.wait_for_end() is :exited(0) { panic("it didn't end cleanly") }
+    studio.leave("{keys}\rwq")
     took = Clock.monotonic() - start
     if took > 10s { panic("100 steps took {took}") }
-    if exec.output("{program} banner --print") != "{row}\n".repeat(1000) {
-      panic("what was placed is wrong")
-    }
+    if printed("banner") != "{row}\n".repeat(1000) { panic("what was placed is wrong") }
 
     io.remove("banner")
   }
@@ -37,7 +31,7 @@ fn placings() -> List<(Text, Text)> {
 fn steps_are_quick_whatever_is_being_placed() {
   io.save("colors", colorful_text())
   for (keys, chart) in placings() {
-    var studio = Running()
+    var studio = Running("banner")
 
     // Ctrl-C shows that the keys have been handled.
     studio.press(" {keys}{ctrl_c}", "Unsaved work")
@@ -46,8 +40,7 @@ fn steps_are_quick_whatever_is_being_placed() {
     studio.press("{chart}{left.repeat(100)}{ctrl_c}", "Unsaved work")
     took = Clock.monotonic() - start
     if took > 5s { panic("100 steps took {took}, after {keys}{chart}") }
-    studio.press("n", "")
-    _ = studio.wait_for_end()
+    studio.leave("n")
   }
 }
 

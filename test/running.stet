@@ -7,9 +7,11 @@ import extra/tui
 // The program, and a terminal emulator that plays its output.
 pub type Running { pub child: exec.Child, screen: tui.Pane }
 
-// With a source, the work starts from that. Either way its canvas is as large as can be.
-pub fn Running.new(source: Str? = none, auto_exports: Bool = false) -> Running {
-  program = settings.text("PROGRAM") else panic("PROGRAM isn't set")
+pub fn program() -> Setting { settings.text("PROGRAM") else panic("PROGRAM isn't set") }
+
+// Starts a new work in this file, from the source if there is one. Either way its canvas is as
+// large as can be.
+pub fn Running.new(file: Str, source: Str? = none, auto_exports: Bool = false) -> Running {
   options = exec.Start {
     input: :terminal,
     output: :terminal,
@@ -18,12 +20,13 @@ pub fn Running.new(source: Str? = none, auto_exports: Bool = false) -> Running {
     input_permit: exec.any_input(),
   }
 
+  work = exec.any_argument(file)
   command: exec.Command = if source is some(name) {
-    "{program} imported --from {exec.any_argument(name)}"
+    "{program()} {work} --from {exec.any_argument(name)}"
   } else if auto_exports {
-    "{program} auto --width 1000 --height 1000 --auto-export"
+    "{program()} {work} --width 1000 --height 1000 --auto-export"
   } else {
-    "{program} banner --width 1000 --height 1000"
+    "{program()} {work} --width 1000 --height 1000"
   }
 
   :started(child) = exec.start(command, options) else panic("it didn't start")
@@ -42,6 +45,12 @@ pub fn Running.press(edit self, keys: Str, text: Str, is_shown: Bool = true) {
   }
 }
 
+// Types the keys, which have to end the program with exit code 0.
+pub fn Running.leave(edit self, keys: Str) {
+  @press(keys, "")
+  if @wait_for_end() is not :exited(0) { panic("it didn't end cleanly") }
+}
+
 pub fn Running.wait_for_end(self) -> exec.StopResult {
   terminal = Exec.stream(@child, :input) else panic("it has no terminal")
 
@@ -49,6 +58,9 @@ pub fn Running.wait_for_end(self) -> exec.StopResult {
   while tasks.limit_waits(120s, () => terminal.next()) is not none {}
   exec.wait_for_end(@child)
 }
+
+// What --print gives for a saved work.
+pub fn printed(file: Str) -> Text { exec.output("{program()} {exec.any_argument(file)} --print") }
 
 // The export of a whole canvas that has a new color in each cell.
 pub fn colorful_text() -> Text {
