@@ -1,7 +1,7 @@
 import file_details
 import system { FakeDisk }
 import ./export
-import ./pictures { Sample, artwork_of, picture }
+import ./helpers/pictures { Sample, artwork_of, picture }
 
 with Fs, Disk, FileInfo, FileControl = FakeDisk.new()
 

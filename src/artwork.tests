@@ -1,4 +1,4 @@
-import ./pictures { picture, sketch }
+import ./helpers/pictures { picture, sketch }
 
 fn two_layers() -> Artwork {
   layers: List<Layer> = [

@@ -1,6 +1,6 @@
 import ./geometry { Point }
-import ./pictures { Sample, picture }
-import ./screens { printed }
+import ./helpers/pictures { Sample, picture }
+import ./helpers/screens { printed }
 
 fn grid_of(width: Int, cells: [Cell]) -> Grid {
   Grid.filled_by(width, cells.size / width, point => cells[point.y * width + point.x])

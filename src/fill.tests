@@ -1,6 +1,6 @@
 import ./geometry { Area }
 import ./ink { Ink }
-import ./pictures { Sample, picture, sketch }
+import ./helpers/pictures { Sample, picture, sketch }
 
 fn filled(take grid: Grid, start: Point, respects: Respects = Respects {}) -> Text {
   points = region(grid, start, respects)

@@ -1,4 +1,4 @@
-import ./pictures { Sample, artwork_of }
+import ./helpers/pictures { Sample, artwork_of }
 
 type Coordinate = Int where -3 <= it <= 6
 

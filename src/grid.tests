@@ -1,4 +1,4 @@
-import ./pictures { picture, sketch }
+import ./helpers/pictures { picture, sketch }
 
 test "paint beyond an edge is cut off, and doesn't wrap to another row" {
   var grid = Grid(2, 2)

@@ -13,7 +13,7 @@ import /test/key_codes {
 }
 import ./cell
 import ./geometry { Area, Point }
-import ./screens
+import ./helpers/screens
 
 with scenarios
 

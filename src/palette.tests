@@ -1,4 +1,4 @@
-import ./screens { xterm_colors }
+import ./helpers/screens { xterm_colors }
 
 // Tries every color, in the tests' own list of them.
 fn nearest_by_search(color: Rgb) -> Int {

@@ -1,6 +1,6 @@
 import ./cell { blank }
 import ./fill { Respects }
-import ./pictures { sketch }
+import ./helpers/pictures { sketch }
 
 type Extent = Int where 1 <= it <= 24
 

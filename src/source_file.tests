@@ -4,7 +4,7 @@ import ./artwork { Artwork }
 import ./cell { Cell }
 import ./geometry { Point }
 import ./grid { Grid }
-import ./pictures { artwork_of, picture }
+import ./helpers/pictures { artwork_of, picture }
 
 with Fs, Disk, FileInfo, FileControl = FakeDisk.new()
 

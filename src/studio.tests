@@ -1,4 +1,4 @@
-import ./pictures { artwork_of, picture, sketch }
+import ./helpers/pictures { artwork_of, picture, sketch }
 
 const right = Action.move(:right, :step)
 const down = Action.move(:down, :step)

@@ -2,8 +2,8 @@ import random
 import ./cell { Color }
 import ./export
 import ./geometry { Point }
-import ./pictures { Sample, picture }
-import ./screens
+import ./helpers/pictures { Sample, picture }
+import ./helpers/screens
 
 fn exact(rows: Str) -> Imported { Imported { picture: picture(rows) } }
 

@@ -3,40 +3,22 @@ import file_details
 import io
 import random
 import system { FakeDisk }
-import unicode
 import /test/key_codes {
   backspace, down, end, esc, home, left, page_down, page_up, right, shift_down, shift_right,
-  shift_up, to_far_corner, up,
+  to_far_corner, up,
 }
 import ./art_file
 import ./artwork { Artwork }
 import ./cell { Cell, Color, Glyph }
-import ./export
 import ./geometry { Area, Point }
 import ./grid { Grid }
+import ./helpers/pictures { Sample, SampleColor, SampleGlyph, SampleLength, artwork_of, sketch }
+import ./helpers/player { Player, random_key, rows_of_bars }
+import ./helpers/screens { Theme }
+import ./helpers/viewer { Viewer, as_exported, shelf }
 import ./ink { Ink }
-import ./pictures { Sample, SampleColor, SampleGlyph, SampleLength, artwork_of, sketch }
-import ./screens { Theme }
 
 with Fs, Disk, FileInfo, FileControl = FakeDisk.new()
-
-type Player { app: App, session: ui.Session }
-
-fn Player.new(width: Int, height: Int) -> Player {
-  Player { app: App("art", Artwork(width, height)), session: ui.Session.new((80, 24)) }
-}
-
-fn Player.with_picture(grid: Grid, screen_size: (Int, Int)) -> Player {
-  Player { app: App("art", artwork_of([grid])), session: ui.Session.new(screen_size) }
-}
-
-// Types the keys, and returns the screen.
-fn Player.press(edit self, typed: Str) -> ignorable tui.Frame {
-  @session.send_keys(typed, uses_alt: false)
-  @session.render((edit provider) => with ui.View = edit provider { show(edit @app) })
-}
-
-fn Player.canvas(self) -> Text { sketch(@app.studio.workspace.artwork.flattened()) }
 
 test "the screen shows the canvas, the pen and the keys" {
   var player = Player(4, 2)
@@ -386,32 +368,6 @@ test "from 40 columns up, the bottom row names the first inexact line until the 
   expect not player.press(right).text().contains("12345")
 }
 
-// The keys that aren't single characters, with the most useful ones repeated.
-const special_keys: List<Text> = [
-  right,
-  right,
-  down,
-  down,
-  left,
-  up,
-  shift_right,
-  shift_up,
-  home,
-  end,
-  page_down,
-  "\r",
-  "\r",
-  "\r",
-  esc,
-  esc,
-  backspace,
-]
-
-fn random_key(edit rng: random.Rng) -> Text {
-  choices = special_keys + keys.bindings(:pen_up).map(binding => binding.key.replace("space", " "))
-  choices[rng.below(choices.size)]
-}
-
 // The files that the next test uses, and some of the ways to spell each one's name.
 const spellings: List<(Text, Text)> = [
   ("art", "art"),
@@ -493,49 +449,6 @@ test "no run of keys, on a screen of any size, panics or does what undo can't ta
   }
 
   expect player.app.studio.workspace.artwork == Artwork(6, 4)
-}
-
-// The title bar, the pen's settings and the hints take four of the screen's rows.
-const rows_of_bars = 4
-
-// A player whose screen is sent to a terminal emulator, as the changes since the key before.
-type Viewer { player: Player, display: tui.Display, terminal: tui.Pane }
-
-fn Viewer.new(take artwork: Artwork, columns: Int, rows: Int) -> Viewer {
-  Viewer {
-    player: Player { app: App("art", artwork), session: ui.Session.new((columns, rows)) },
-    display: tui.Display.new(tui.Modes {}),
-    terminal: tui.Pane.new(columns, rows, 0),
-  }
-}
-
-fn Viewer.press(edit self, typed: Str) {
-  _ = @terminal.push(@display.draw(@player.press(typed)).bytes)
-}
-
-fn as_exported(picture: Grid) -> Grid {
-  screens.printed(export.colored_text(picture), picture.width, picture.height + 1)
-}
-
-// Compares the canvas on the terminal with what the export would print, if whatever is being placed
-// were confirmed now.
-fn Viewer.expect_export(self) {
-  app = @player.app
-  var confirmed = copy app.studio
-  confirmed.apply(:confirm) catch :hidden_layer {}
-  picture = confirmed.workspace.artwork.flattened()
-  printed = as_exported(picture)
-  spots = screens.spots(@terminal.frame(0))
-  pen = confirmed.workspace.pen.minus(app.scroll)
-  expect @terminal.frame(0).cursor == (pen.x, pen.y + 1)
-  room = Area { corner: Point(0, 0), width: spots[0].size, height: spots.size - rows_of_bars }
-  for place in room.points() {
-    (point, spot) = (place.plus(app.scroll), spots[place.y + 1][place.x])
-    if not picture.has(point) { continue }
-    is_selected = app.studio.selection() is some(area) and area.has(point)
-    expect spot.style.reverse == is_selected
-    if not is_selected { expect spot.cell() == printed.at(point) }
-  }
 }
 
 test "a terminal shows what the export prints, and marks just the selected cells" (
@@ -694,9 +607,6 @@ test "a floating selection or stamp shows as it will be exported" (
     viewer.press(choices[rng.below(choices.size)])
   }
 }
-
-// Where the shelf shows the chosen stamp, on a terminal of 80 by 24.
-const shelf = Area { corner: Point(22, 4), width: 8, height: 8 }
 
 test "the shelf shows each stamp as it would be exported, and nothing of the canvas behind it" (
   first: Sample,

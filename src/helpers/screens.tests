@@ -1,8 +1,8 @@
 // Helpers that read the characters and the styles on a screen, which its text alone doesn't show.
 import extra/tui { Frame, Style }
-import ./cell { Cell, Color }
-import ./geometry { Area, Point }
-import ./grid { Grid }
+import ../cell { Cell, Color }
+import ../geometry { Area, Point }
+import ../grid { Grid }
 
 // What one cell of the screen shows.
 pub data Spot { glyph: Char = ' ', style: Style = Style {} }

@@ -1,8 +1,8 @@
 // Helpers that make grids and works for tests, and show them as text.
-import ./artwork { Artwork, Layer }
-import ./cell { Cell, Color, Glyph, blank }
-import ./geometry { Area, Point }
-import ./grid { Grid }
+import ../artwork { Artwork, Layer }
+import ../cell { Cell, Color, Glyph, blank }
+import ../geometry { Area, Point }
+import ../grid { Grid }
 
 // Reads rows that are separated by "|", in which "." is a blank cell.
 pub fn picture(text: Str) -> Grid {
