@@ -17,30 +17,26 @@ import ./helpers/screens
 
 with scenarios
 
-const leave_full_screen = "\x1b[?1049l"
+pub const leave_full_screen = "\x1b[?1049l"
 
-fn with_studio(scene: fn()) {
+pub fn with_studio(scene: fn()) {
   files: [(Str, [u8])] = [("/home/ann/.profile", "")]
   scenarios.run(main, autostart: false, settings: ["HOME=/home/ann"], files: files, scene)
 }
 
-// Does something to the files behind the studio's back.
-fn meanwhile(change: fn() fails io.Error) {
-  scenarios.main_host().run_function(() => change() catch e { panic("{e}") })
+// The machine has no home folder, and just this in its environment.
+pub fn with_only_setting(setting: Str, scene: fn()) {
+  scenarios.run(main, autostart: false, settings: [setting], scene)
 }
 
-fn printed(path: Str) -> Text { run_command("{path} --print").stdout }
-
-fn frame(studio: HostProcess) -> tui.Frame {
-  var pane = tui.Pane.new(80, 24, 0)
-  _ = pane.push(studio.terminal_output().bytes)
-  pane.frame(0)
+pub fn open(arguments: Str) -> HostProcess {
+  studio = start_command(arguments, has_terminal: true)
+  press(studio, "", "Pen up")
+  studio
 }
-
-fn screen(studio: HostProcess) -> Text { frame(studio).text() }
 
 // Pauses after each Esc, as a person would, since Esc together with a key is Alt.
-fn type_keys(studio: HostProcess, keys: Str) {
+pub fn type_keys(studio: HostProcess, keys: Str) {
   var start = 0
   for at, byte in keys.bytes {
     if byte == '\x1b' and keys.get(at + 1) != '[' {
@@ -54,136 +50,48 @@ fn type_keys(studio: HostProcess, keys: Str) {
 }
 
 // Types the keys, and waits for the screen to show the text.
-fn press(studio: HostProcess, keys: Str, expected: Str) {
+pub fn press(studio: HostProcess, keys: Str, expected: Str) {
   type_keys(studio, keys)
   expect becomes_true(5s, () => screen(studio).contains(expected))
 }
 
-fn open(arguments: Str) -> HostProcess {
-  studio = start_command(arguments, has_terminal: true)
-  press(studio, "", "Pen up")
-  studio
-}
-
-fn leave(studio: HostProcess, keys: Str) {
+pub fn leave(studio: HostProcess, keys: Str) {
   type_keys(studio, keys)
   expect studio.wait_for_exit(5s) == 0
   expect studio.terminal_output().contains(leave_full_screen)
 }
 
-test "q quits at once if nothing has changed, and the terminal is put back" {
-  with_studio(() => {
-    leave(open("art"), " uq")
-    expect read_file_bytes("art") is none
-  })
+pub fn hang_up(studio: HostProcess) {
+  studio.signal(:hup)
+  expect studio.wait_for_exit(5s) == 129
 }
 
-test "Ctrl-C isn't a success" {
-  with_studio(() => {
-    studio = open("art")
-    studio.type_text(ctrl_c)
-    expect studio.wait_for_exit(5s) == 130
-  })
+pub fn frame(studio: HostProcess) -> tui.Frame {
+  var pane = tui.Pane.new(80, 24, 0)
+  _ = pane.push(studio.terminal_output().bytes)
+  pane.frame(0)
 }
 
-test "the terminal is put back after SIGTERM" {
-  with_studio(() => {
-    studio = open("art")
-    studio.signal(:term)
-    expect studio.wait_for_exit(5s) == 143
-    expect studio.terminal_output().contains(leave_full_screen)
-  })
+pub fn screen(studio: HostProcess) -> Text { frame(studio).text() }
+
+pub fn title(studio: HostProcess) -> Text { screen(studio).lines()[0] }
+
+pub fn bottom_row(studio: HostProcess) -> Text { screen(studio).lines()[23] }
+
+pub fn bottom_rows(studio: HostProcess) -> List<Text> {
+  screen(studio).lines()[22..].map(row => Text(row.trim()))
 }
 
-test "it says so if there's no terminal" {
-  with_studio(() => {
-    result = run_command("art")
-    expect result.exit_code == 1 and result.stderr.contains("can't use the terminal")
-  })
+pub fn printed(path: Str) -> Text { run_command("{path} --print").stdout }
+
+// The names in the folder that the studio is started in. The simulated machine has one there too.
+pub fn names_here() -> List<Text> {
+  scenarios.main_host().run_function(() => io.list_names(".") catch e { panic("{e}") })
 }
 
-test "the work opens again with its size, layers and stamps" {
-  with_studio(() => {
-    studio = open("art --width 9 --height 2")
-    press(studio, " vsnNTitle\rtHello{esc}", "art *")
-    press(studio, "w", "Saved")
-    leave(studio, "q")
-
-    again = open("art")
-    expect ["Hello", "Title (2/2)", "of 9×2"].all(text => screen(again).contains(text))
-    press(again, "s", "1. 1×1")
-  })
-}
-
-test "quitting with unsaved work asks first" {
-  (quit, answer) = (each("q", ctrl_c), each("y", "n"))
-  with_studio(() => {
-    studio = open("art")
-    press(studio, "tHello{esc}{quit}", "Save before you quit?")
-    leave(studio, answer)
-    expect screen(open("art")).contains("Hello") == (answer == "y")
-  })
-}
-
-test "a save that fails keeps the earlier file, and the studio stays open" {
-  with_studio(() => {
-    studio = open("art")
-    press(studio, " w", "Saved")
-    earlier = read_file_bytes("art")
-    set_disk_fault(:full)
-    press(studio, "tHello{esc}qy", "Couldn't save")
-    expect read_file_bytes("art") == earlier
-    set_disk_fault(:ok)
-    leave(studio, "qy")
-    expect screen(open("art")).contains("Hello")
-  })
-}
-
-test "quitting asks after a failed save, even if the change has been undone" {
-  with_studio(() => {
-    studio = open("art")
-    press(studio, "tHello{esc}{home}w", "Saved")
-    set_disk_fault(:error_after(1))  // The file is replaced, and then its folder can't be synced.
-    press(studio, "xw", "Couldn't save")
-    set_disk_fault(:ok)
-    press(studio, "uq", "Save before you quit?")
-    leave(studio, "y")
-    expect run_command("art --print").stdout == "Hello\n"
-  })
-}
-
-test "of two studios that save one file at once, one has to ask before it overwrites" {
-  with_studio(() => {
-    (first, second) = (open("art"), open("art"))
-    type_keys(first, "tFirst{esc}")
-    type_keys(second, "tSecond{esc}")
-    for studio in [first, second] { studio.type_text("w") }
-    scenarios.wait(5s)
-    (asker, own, other) = if screen(first).contains("Saved") {
-      (second, "Second", "First")
-    } else {
-      (first, "First", "Second")
-    }
-
-    expect screen(asker).contains("Overwrite") and screen(open("art")).contains(other)
-    press(asker, "y", "Saved")
-    expect screen(open("art")).contains(own)
-  })
-}
-
-test "a file that isn't an artwork is refused, and so is a wrong size" {
-  with_studio(() => {
-    write_file("notes", "not art")
-    expect run_command("notes") == CommandResult {
-      exit_code: 1,
-      stderr: "textart: notes isn't a textart file, or it's damaged. "
-        + "To bring in colored text, use textart NEW --from notes\n",
-    }
-
-    expect run_command("art --width 0").exit_code == 2
-    leave(open("art"), "wq")
-    expect run_command("art --height 5").exit_code == 2
-  })
+// Does something to the files behind the studio's back.
+pub fn meanwhile(change: fn() fails io.Error) {
+  scenarios.main_host().run_function(() => change() catch e { panic("{e}") })
 }
 
 test "a size over the limit is refused, with a message that gives the limit" {
@@ -284,11 +192,6 @@ fn open_and_lose_folder() -> HostProcess {
   studio
 }
 
-fn hang_up(studio: HostProcess) {
-  studio.signal(:hup)
-  expect studio.wait_for_exit(5s) == 129
-}
-
 test "work whose folder has gone is rescued to the first free name in the home folder" {
   with_studio(() => {
     write_file("/home/ann/textart.rescued-1", "earlier")
@@ -369,7 +272,7 @@ test "a rescue that fails says that the work was lost" {
 
 test "with no home folder, a rescue goes beside the file or says that the work was lost" {
   (mishap, message) = each((Mishap.nothing, "is in art/w.art.rescued-1"), (Mishap.renamed, "lost"))
-  scenarios.run(main, autostart: false, settings: [each("USER=ann", "HOME=", "HOME=/gone")], () => {
+  with_only_setting(each("USER=ann", "HOME=", "HOME=/gone"), () => {
     write_file("art/readme", "")
     studio = open("art/w.art")
     press(studio, "thi", "hi")
@@ -378,67 +281,6 @@ test "with no home folder, a rescue goes beside the file or says that the work w
     expect studio.terminal_output().contains(message)
   })
 }
-
-test "Esc takes back a quit, and the work is still there and still unsaved" {
-  quit = each("q", ctrl_c)
-  with_studio(() => {
-    studio = open("art")
-    press(studio, "tHello{esc}{quit}", "Save before you quit?")
-    press(studio, esc, "Hello")
-    press(studio, "t, club{esc}", "Hello, club")
-    press(studio, quit, "Save before you quit?")
-  })
-}
-
-test "saving to quit doesn't quit or overwrite if something else has written the file" {
-  with_studio(() => {
-    studio = open("art")
-    write_file("art", "someone else's")
-    press(studio, "tHello{esc}qy", "Overwrite it?")
-    press(studio, "{esc}q", "Save before you quit?")
-    expect read_file("art") == "someone else's"
-  })
-}
-
-test "a new file's folder has to exist" {
-  with_studio(() => {
-    result = run_command("nowhere/art")
-    expect result.exit_code == 1 and result.stderr.contains("no such file or folder")
-  })
-}
-
-test "a new file that could never be saved is refused before anything is painted" {
-  path = each("read_only/art", "art/")
-  with_studio(() => {
-    scenarios.main_host().run_function(() => {
-      file_details.make_folder("read_only", 0o555) catch e { panic("{e}") }
-    })
-
-    studio = start_command(path, has_terminal: true)
-    expect studio.wait_for_exit(5s) == 1
-    expect studio.terminal_output().contains(path)
-  })
-}
-
-test "a work that couldn't be saved again opens with a warning, and no other does" {
-  (file_mode, folder_mode) = (each(0o644, 0o444), each(0o755, 0o555))
-  with_studio(() => {
-    write_file("club/readme", "")
-    leave(open("club/art"), "tHello{esc}wq")
-    scenarios.main_host().run_function(() => {
-      file_details.chmod("club/art", file_mode) catch e { panic("{e}") }
-      file_details.chmod("club", folder_mode) catch e { panic("{e}") }
-    })
-
-    studio = open("club/art")
-    expect screen(studio).contains("Hello")
-    has_warned = screen(studio).contains("won't be able to save")
-    press(studio, "xw", if has_warned { "Couldn't save" } else { "Saved" })
-    expect has_warned == (file_mode == 0o444 or folder_mode == 0o555)
-  })
-}
-
-fn title(studio: HostProcess) -> Text { screen(studio).lines()[0] }
 
 test "work whose folder has gone can be saved elsewhere on the way out, at the second try" {
   with_studio(() => {
@@ -619,11 +461,7 @@ test "the README's first banner" {
   })
 }
 
-// The tests below are about bringing in colored text.
-
 const motd = "\x1b[31mHi\x1b[0m \x1b[44m  \x1b[0m\n\n  \x1b[38;5;208m*\n\n"
-
-fn bottom_row(studio: HostProcess) -> Text { screen(studio).lines()[23] }
 
 test "--from starts an unsaved work of the picture's size" {
   with_studio(() => {
@@ -739,11 +577,6 @@ test "--from is only for a new file that could be saved, and not for --print" {
   })
 }
 
-// The names in the folder that the studio is started in. The simulated machine has one there too.
-fn names_here() -> List<Text> {
-  scenarios.main_host().run_function(() => io.list_names(".") catch e { panic("{e}") })
-}
-
 test "--from refuses a source that the export would go to, by any name" {
   (new, source) = each(
     ("motd", "motd.ans"),
@@ -802,16 +635,10 @@ test "of two studios that start one new file from a source, the second to save h
   })
 }
 
-// The tests below are about exporting with each save.
-
 fn type_hi_with_auto_export() -> HostProcess {
   studio = open("a.art --width 5 --height 1 --auto-export")
   press(studio, "tHi{esc}", "a.art *")
   studio
-}
-
-fn bottom_rows(studio: HostProcess) -> List<Text> {
-  screen(studio).lines()[22..].map(row => Text(row.trim()))
 }
 
 test "--auto-export exports after w and Ctrl-S, and names both files" {
@@ -1025,8 +852,6 @@ test "a long line of a sign that joins its neighbor shows whole, as it prints" {
   })
 }
 
-// The tests below are about Alt, which a terminal sends as Esc together with the key.
-
 const alt_backspace = "{esc}{backspace}"
 
 // Sends the bytes in one piece, and waits until they've been handled.
@@ -1131,10 +956,10 @@ test "an arrow that the terminal itself marks with Alt still leaps, also while I
   with_studio(() => { press(open("art"), "{mode}{alt_right}", "9,1 of") })
 }
 
-// The tests below are about the backgrounds that the terminal shows.
-
 const small_canvas = Area { corner: Point(0, 1), width: 12, height: 3 }
+
 const all_red = "rrrrrrrrrrrr|rrrrrrrrrrrr|rrrrrrrrrrrr"
+
 const no_background = "............|............|............"
 
 fn open_with_red_background(width: Int = 12, height: Int = 3) -> HostProcess {

@@ -15,7 +15,7 @@ import ./grid { Grid }
 import ./helpers/pictures { Sample, SampleColor, SampleGlyph, SampleLength, artwork_of, sketch }
 import ./helpers/player { Player, random_key, rows_of_bars }
 import ./helpers/screens { Theme }
-import ./helpers/viewer { Viewer, as_exported, shelf }
+import ./helpers/viewer { Viewer, as_exported, stamp_area }
 import ./ink { Ink }
 
 with Fs, Disk, FileInfo, FileControl = FakeDisk.new()
@@ -541,7 +541,8 @@ test "each cell shows by itself whatever is beside it, on the canvas and on the 
   viewer.press("{esc}v{to_far_corner}")
   selected = screens.spots(viewer.terminal.frame(0))
   for point in viewer.player.app.studio.workspace.artwork.canvas().points() {
-    expect on_shelf[shelf.corner.y + point.y][shelf.corner.x + point.x].cell() == grid.at(point)
+    expect on_shelf[stamp_area.corner.y + point.y][stamp_area.corner.x + point.x].cell()
+      == grid.at(point)
     expect selected[1 + point.y][point.x].glyph == grid.at(point).glyph
   }
 }
@@ -619,9 +620,9 @@ test "the shelf shows each stamp as it would be exported, and nothing of the can
     viewer.press(key)
     spots = screens.spots(viewer.terminal.frame(0))
     printed = as_exported(stamps[chosen])
-    for point in shelf.points() {
+    for point in stamp_area.points() {
       spot = spots[point.y][point.x]
-      expect not spot.style.reverse and spot.cell() == printed.at(point.minus(shelf.corner))
+      expect not spot.style.reverse and spot.cell() == printed.at(point.minus(stamp_area.corner))
     }
   }
 }

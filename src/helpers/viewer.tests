@@ -50,4 +50,4 @@ pub fn Viewer.expect_export(self) {
 }
 
 // Where the shelf shows the chosen stamp, on a terminal of 80 by 24.
-pub const shelf = Area { corner: Point(22, 4), width: 8, height: 8 }
+pub const stamp_area = Area { corner: Point(22, 4), width: 8, height: 8 }
