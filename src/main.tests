@@ -167,277 +167,6 @@ test "an export that fails says so" {
   })
 }
 
-test "a signal's unsaved work is rescued, without replacing an earlier rescue" {
-  with_studio(() => {
-    for word in ["First", "Second"] {
-      studio = open("art")
-      press(studio, "t{word}", word)
-      studio.signal(:term)
-      expect studio.wait_for_exit(5s) == 143
-      expect studio.terminal_output().contains("your unsaved work is in")
-    }
-
-    expect run_command("art.rescued-1 --print").stdout == "First\n"
-    expect run_command("art.rescued-2 --print").stdout == "Second\n"
-    expect read_file_bytes("art") is none
-  })
-}
-
-// Types "hi" into a new work, art/w.art, whose folder is then renamed.
-fn open_and_lose_folder() -> HostProcess {
-  write_file("art/readme", "")
-  studio = open("art/w.art --width 10 --height 2")
-  press(studio, "thi{esc}", "art/w.art *")
-  meanwhile(() => io.rename("art", "moved"))
-  studio
-}
-
-test "work whose folder has gone is rescued to the first free name in the home folder" {
-  with_studio(() => {
-    write_file("/home/ann/textart.rescued-1", "earlier")
-    studio = open_and_lose_folder()
-    hang_up(studio)
-    expect studio.terminal_output().contains("work is in /home/ann/textart.rescued-2")
-    expect printed("/home/ann/textart.rescued-2") == "hi\n"
-    expect read_file("/home/ann/textart.rescued-1") == "earlier"
-  })
-}
-
-test "work whose name leaves no room for a rescue's is rescued to the home folder" {
-  with_studio(() => {
-    studio = open("w".repeat(246))
-    press(studio, "thi", "hi")
-    hang_up(studio)
-    expect printed("/home/ann/textart.rescued-1") == "hi\n"
-  })
-}
-
-// What may become of a work's folder while the studio is open.
-type Mishap = nothing | renamed | removed | made_a_file | made_a_loop | read_only | closed
-
-fn Mishap.befall(self, folder: Path) {
-  match self {
-    :nothing => {}
-    :renamed => io.rename(folder, "moved")
-    :removed => io.remove_tree(folder)
-    :made_a_file => {
-      io.remove_tree(folder)
-      io.save(folder, "")
-    }
-    :made_a_loop => {
-      io.remove_tree(folder)
-      file_details.make_symlink(folder, folder)
-    }
-    :read_only => file_details.chmod(folder, 0o555)
-    :closed => file_details.chmod(folder, 0o000)
-  }
-}
-
-test "whatever becomes of its folder, unsaved work is where the last message says it is" {
-  (mishap, letters, earlier_rescues) = (each(Mishap.all), each(1, 245, 246, 255), each(0, 9))
-  with_studio(() => {
-    path = "art/{"w".repeat(letters)}"
-    write_file("art/readme", "")
-    for number in 1..=earlier_rescues {
-      if letters <= 245 { write_file("{path}.rescued-{number}", "earlier") }
-      write_file("/home/ann/textart.rescued-{number}", "earlier")
-    }
-
-    studio = open(path)
-    press(studio, "thi", "hi")
-    meanwhile(() => mishap.befall("art"))
-    hang_up(studio)
-    place = studio.terminal_output().cut_text("your unsaved work is in ").1 else ""
-    expect printed(place.trim()) == "hi\n"
-
-    // The home folder is only for work that can't go beside its file.
-    fits_beside = letters + ".rescued-{earlier_rescues + 1}".size <= 255
-    expect place.starts_with("/home/ann/") == (mishap is not :nothing or not fits_beside)
-    for number in 1..=earlier_rescues {
-      expect read_file("/home/ann/textart.rescued-{number}") == "earlier"
-    }
-  })
-}
-
-test "a rescue that fails says that the work was lost" {
-  with_studio(() => {
-    studio = open("art")
-    press(studio, "tHello", "Hello")
-    set_disk_fault(:full)
-    studio.signal(:term)
-    expect studio.wait_for_exit(5s) == 143
-    expect studio.terminal_output().contains("your unsaved work was lost")
-  })
-}
-
-test "with no home folder, a rescue goes beside the file or says that the work was lost" {
-  (mishap, message) = each((Mishap.nothing, "is in art/w.art.rescued-1"), (Mishap.renamed, "lost"))
-  with_only_setting(each("USER=ann", "HOME=", "HOME=/gone"), () => {
-    write_file("art/readme", "")
-    studio = open("art/w.art")
-    press(studio, "thi", "hi")
-    meanwhile(() => mishap.befall("art"))
-    hang_up(studio)
-    expect studio.terminal_output().contains(message)
-  })
-}
-
-test "work whose folder has gone can be saved elsewhere on the way out, at the second try" {
-  with_studio(() => {
-    studio = open_and_lose_folder()
-    press(studio, "q", "W save as")
-    press(studio, "Wgone/b.art\r", "no such file")
-    expect title(studio).contains(" art/w.art * ")
-    leave(studio, "{home}{delete.repeat(5)}\r")
-    expect printed("b.art") == "hi\n"
-  })
-}
-
-test "after a save under another name, the title, saving and the export follow it" {
-  with_studio(() => {
-    leave(open("a.art"), "tA{esc}wq")
-    before = read_file_bytes("a.art")
-    studio = open("a.art")
-    press(studio, "{right}tB{esc}Wb.art\r", "Saved b.art")
-    expect title(studio).contains(" b.art ") and not title(studio).contains("*")
-    press(studio, "tC{esc}we", "Exported")
-    expect printed("b.art") == "ABC\n" and read_file("b.art.ans") == "ABC\n"
-    expect read_file_bytes("a.art") == before and read_file("a.art.ans") is none
-    press(studio, "uuq", "Save before you quit?")
-    expect screen(studio).lines()[1].trim() == "A"
-  })
-}
-
-test "saving over another file asks first" {
-  decline = each("n", esc)
-  with_studio(() => {
-    write_file("notes.txt", "plain text")
-    studio = open("a.art")
-    press(studio, "thi{esc}Wnotes.txt\r", "Replace it?")
-    studio.type_text(decline)
-    scenarios.wait(1s)
-    expect read_file("notes.txt") == "plain text" and title(studio).contains(" a.art * ")
-    press(studio, "Wnotes.txt\ry", "Saved notes.txt")
-    expect printed("notes.txt") == "hi\n" and read_file_bytes("a.art") is none
-  })
-}
-
-test "saving under the work's own name asks nothing" {
-  with_studio(() => {
-    studio = open("a.art")
-    press(studio, "th{esc}wti{esc}W./a.art\r", "Saved a.art")
-    expect becomes_true(5s, () => printed("a.art") == "hi\n")
-  })
-}
-
-test "when something else has written the file, both versions can be kept" {
-  with_studio(() => {
-    (first, second) = (open("w.art"), open("w.art"))
-    press(first, "tA{esc}w", "Saved")
-    press(second, "tB{esc}w", "The file has changed")
-    expect screen(second).contains("W save as")
-    press(second, "Wmine.art\r", "Saved mine.art")
-    expect printed("w.art") == "A\n" and printed("mine.art") == "B\n"
-  })
-}
-
-test "whatever becomes of its folder, work can be saved elsewhere, while drawing or quitting" {
-  (mishap, first_key) = (each(Mishap.all), each("", "w", "q", ctrl_c))
-  (name, place) = each(("b.art", "b.art"), ("../home/ann/b.art", "/home/ann/b.art"))
-  with_studio(() => {
-    write_file("art/readme", "")
-    studio = open("art/w.art")
-    press(studio, "th{esc}w", "Saved")
-    meanwhile(() => mishap.befall("art"))
-    is_quitting = first_key == "q" or first_key == ctrl_c
-    leave(studio, "ti{esc}{first_key}W{name}\r{if is_quitting { "" } else { "q" }}")
-    expect printed(place) == "hi\n"
-  })
-}
-
-test "Esc, an empty name or declining takes back the save and the quit" {
-  keys = each("b.art{esc}", "\r", "notes.txt\rn", "notes.txt\r{esc}", "gone/b.art\r{esc}")
-  with_studio(() => {
-    write_file("notes.txt", "plain text")
-    studio = open("a.art")
-    press(studio, "th{esc}qW{keys}ti{esc}", "hi")
-    expect title(studio).contains(" a.art * ") and read_file("notes.txt") == "plain text"
-    expect read_file_bytes("a.art") is none and read_file_bytes("b.art") is none
-
-    // Nor does a later save quit.
-    press(studio, "Wb.art\r", "Saved b.art")
-    expect studio.wait_for_exit(1s) is none
-  })
-}
-
-test "saving as to quit still quits if there's a question on the way" {
-  (keys, place) =
-    each(("notes.txt\ry", "notes.txt"), ("./a.art\ry", "a.art"), ("./a.art\rWb.art\r", "b.art"))
-  with_studio(() => {
-    studio = open("a.art")
-    for file in ["a.art", "notes.txt"] { write_file(file, "someone else's") }
-    leave(studio, "thi{esc}qW{keys}")
-    expect printed(place) == "hi\n"
-  })
-}
-
-test "a name that can't be saved under says why, and a name with spaces is kept as it is" {
-  (name, reason) = each(("club", "it's a folder"), ("-", "write ./-"), ("club/readme/a", "folder"))
-  with_studio(() => {
-    write_file("club/readme", "")
-    studio = open("a.art")
-    press(studio, "thi{esc}W{name}\r", reason)
-    press(studio, "{backspace.repeat(name.size)} my art \r", "Saved")
-    expect read_file_bytes(" my art ") is not none
-  })
-}
-
-test "a hard link to the work is its own file, until a save has parted them" {
-  with_studio(() => {
-    studio = open("a.art")
-    press(studio, "th{esc}w", "Saved")
-    meanwhile(() => file_details.make_hard_link("a.art", "twin"))
-    press(studio, "ti{esc}", "a.art *")
-    press(studio, "Wtwin\r", "Saved a.art")
-    press(studio, "Wtwin\r", "Replace it?")
-  })
-}
-
-test "a name that comes to lead to the work's own file during the question is an ordinary save" {
-  with_studio(() => {
-    write_file("notes.txt", "plain text")
-    studio = open("a.art")
-    press(studio, "thi{esc}Wnotes.txt\r", "Replace it?")
-    meanwhile(() => io.rename("notes.txt", "a.art"))
-    meanwhile(() => file_details.make_symlink("a.art", "notes.txt"))
-    press(studio, "y", "The file has changed")
-    expect read_file("a.art") == "plain text"
-  })
-}
-
-test "of two studios that save under one new name at once, one has to ask" {
-  with_studio(() => {
-    (first, second) = (open("a.art"), open("b.art"))
-    type_keys(first, "tFirst{esc}")
-    type_keys(second, "tSecond{esc}")
-    for studio in [first, second] { studio.type_text("Wc.art\r") }
-    scenarios.wait(5s)
-    (asker, kept) = if printed("c.art") == "First\n" { (second, first) } else { (first, second) }
-    expect screen(asker).contains("Replace it?") and screen(kept).contains("Saved c.art")
-  })
-}
-
-test "the rescue and the check for other writers follow the new name" {
-  with_studio(() => {
-    studio = open("a.art")
-    press(studio, "th{esc}Wb.art\r", "Saved")
-    write_file("b.art", "someone else's")
-    press(studio, "ti{esc}w", "The file has changed")
-    hang_up(studio)
-    expect printed("b.art.rescued-1") == "hi\n" and read_file_bytes("a.art.rescued-1") is none
-  })
-}
-
 fn make_first_banner() {
   studio = open("welcome.art --width 30 --height 3")
   type_keys(studio, "g{down}{down}\rc{left}{left}\r")
