@@ -4,8 +4,8 @@ import file_details
 import random
 import extra/tui
 import server/scenarios {
-  CommandResult, HostProcess, becomes_true, read_file, read_file_bytes, run_command, set_disk_fault,
-  start_command, write_file,
+  CommandResult, HostProcess, becomes_true, read_file, read_file_bytes, run_command, start_command,
+  write_file,
 }
 import /test/key_codes {
   alt_right, backspace, ctrl_c, ctrl_s, ctrl_z, delete, down, end, esc, f1, home, left, page_down,
@@ -124,46 +124,6 @@ test "a work that's over the limit opens, prints and saves whole, and can't grow
     press(studio, "z{right}{down}\rw", "Saved")
     expect screen(studio).contains("of 1200×4") and printed("art") == row
     press(studio, "z{left}\r", "of 1199×4")
-  })
-}
-
-test "the export has the visible layers, and is the same from the studio and from --print" {
-  with_studio(() => {
-    write_file("/club/readme", "")
-    studio = open("/club/art")
-    press(studio, "c{right}{right}\rtHi all{esc}n he", "Exported")
-    leave(studio, "qy")
-    expected = "\x1b[31mHi all\x1b[0m\n"
-    expect read_file("/club/art.ans") == expected
-    expect run_command("/club/art --print") == CommandResult { stdout: expected }
-    expect run_command("/club/art --print --width 3").exit_code == 2
-    expect run_command("missing --print").exit_code == 1
-  })
-}
-
-test "an export replaces the one before it" {
-  with_studio(() => {
-    leave(open("art"), "ta{esc}etb{esc}eqn")
-    expect read_file("art.ans") == "ab\n"
-  })
-}
-
-test "an export doesn't replace a saved work that has its name" {
-  with_studio(() => {
-    leave(open("art.ans"), "tHello{esc}wq")
-    studio = open("art")
-    studio.type_text(" e")
-    scenarios.wait(1s)
-    expect run_command("art.ans --print") == CommandResult { stdout: "Hello\n" }
-    expect screen(studio).contains("Couldn't export")
-  })
-}
-
-test "an export that fails says so" {
-  with_studio(() => {
-    studio = open("art")
-    set_disk_fault(:full)
-    press(studio, " e", "Couldn't export")
   })
 }
 

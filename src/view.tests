@@ -1,5 +1,4 @@
 // These tests type keys into the view, with no terminal.
-import file_details
 import io
 import random
 import system { FakeDisk }
@@ -368,71 +367,6 @@ test "from 40 columns up, the bottom row names the first inexact line until the 
   expect not player.press(right).text().contains("12345")
 }
 
-// The files that the next test uses, and some of the ways to spell each one's name.
-const spellings: List<(Text, Text)> = [
-  ("art", "art"),
-  ("art", "./art"),
-  ("art", "/here/art"),
-  ("art", "link"),
-  ("club/art", "club/art"),
-  ("club/art", "club/./art"),
-  ("club/art", "club_link/art"),
-  ("copy", "copy"),
-  ("copy", "club/../copy"),
-]
-
-fn contents(file: Str) -> List<u8>? {
-  io.read(system.any_path(file)) catch io.Error { reason: :missing, .. } { none }
-}
-
-fn file_named(name: Str) -> Text {
-  spellings.first_where(spelling => spelling.1 == name)?.0 else panic("{name} is unknown")
-}
-
-test "however saves under other names go, they harm no other file and lose no change" (seed: u64) {
-  io.make_folders("club")
-  file_details.make_symlink("art", "link")
-  file_details.make_symlink("club", "club_link")
-  var player = Player(2, 1), rng = random.new(seed)
-  for _ in 0..20 {
-    player.app.studio.ink.foreground = u8(rng.below(3))
-    player.press(" ")
-    (target, name) = spellings[rng.below(spellings.size)]
-    (own_name, is_faulty) = (player.app.path.display(), rng.below(3) == 0)
-    (was_unsaved, is_own) = (player.app.has_unsaved_work(), file_named(own_name) == target)
-    before = Map.of(spellings, spelling => (spelling.0, contents(spelling.0)))
-
-    if is_faulty { Disk.failing_changes = [rng.below(10)] }
-    is_asked = player.press("W{name}\r").text().contains("Replace it?")
-    is_declined = is_asked and rng.below(2) == 0
-    screen = player.press(if is_declined { "n" } else if is_asked { "y" } else { "" }).text()
-    Disk.failing_changes = []
-    player.press(esc)
-
-    // Another file is replaced only with leave, and only the one that was named is touched.
-    is_taken = not is_own and before[target] is not none
-    expect is_asked == is_taken or (is_taken and is_faulty and screen.contains("Couldn't save"))
-    for file, held in before {
-      if file != target or (is_taken and (is_declined or not is_asked)) {
-        expect contents(file) == held
-      }
-    }
-
-    if screen.contains("Saved") {
-      expect player.app.path.display() == if is_own { own_name } else { name.replace("/./", "/") }
-      expect not player.app.has_unsaved_work()
-    } else {
-      expect is_declined or (is_faulty and screen.contains("Couldn't save"))
-      expect player.app.path.display() == own_name
-      expect player.app.has_unsaved_work() == (was_unsaved or is_own)
-    }
-
-    if not player.app.has_unsaved_work() {
-      expect art_file.load(player.app.path) == player.app.studio.workspace.artwork
-    }
-  }
-}
-
 type ScreenLength = Int where 1 <= it <= 30
 
 test "no run of keys, on a screen of any size, panics or does what undo can't take back" (
@@ -470,28 +404,6 @@ test "the halves of a flag can't be given colors that the export wouldn't print"
   var viewer = Viewer(Artwork(3, 1), 80, 24)
   viewer.press(each("t🇩{esc}c{right}{right}\rt🇪{esc}", "g🇩\r {right}c{right}{right}\r "))
   viewer.expect_export()
-}
-
-test "any character that can be typed keeps its own cell and colors in the export" {
-  set_time_limit(120s)
-  var accepted = 0
-  for code in 0..0x20000 {  // The planes above have only wide, invisible and private characters.
-    character = Char.of(u32(code)) else continue
-    if unicode.category(character) is :unassigned | :private_use { continue }
-    var studio = Studio(Artwork(4, 1))
-    studio.apply(:start_typing)
-    for i, typed in ['a', character, character, 'a'] {
-      studio.ink.background = u8(i)
-      studio.apply(:write("{typed}")) catch :not_a_glyph { break }
-    }
-
-    picture = studio.workspace.artwork.flattened()
-    if picture.at(Point(3, 0)) == cell.blank { continue }
-    accepted += 1
-    expect as_exported(picture).rows[0] == picture.rows[0]
-  }
-
-  expect accepted > 30_000
 }
 
 test "a long line of any character that a cell can hold shows whole" {

@@ -1,5 +1,16 @@
+// Random runs of saves and exports, on a disk that sometimes fails.
+import file_details
+import io
 import random
 import system { FakeDisk }
+import server/scenarios { write_file }
+import /test/key_codes { esc }
+import ../app { App }
+import ../art_file
+import ../artwork { Artwork }
+import ../export
+import ../helpers/player { Player }
+import ../keys { AfterSave, Command }
 
 with Fs, Disk, FileInfo, FileControl = FakeDisk.new()
 
@@ -41,6 +52,71 @@ test "on a failing disk, just the saves that succeed export, and only with the o
       }
     } else {
       expect after == before and app.export_notice == ""
+    }
+  }
+}
+
+// The files that the next test uses, and some of the ways to spell each one's name.
+const spellings: List<(Text, Text)> = [
+  ("art", "art"),
+  ("art", "./art"),
+  ("art", "/here/art"),
+  ("art", "link"),
+  ("club/art", "club/art"),
+  ("club/art", "club/./art"),
+  ("club/art", "club_link/art"),
+  ("copy", "copy"),
+  ("copy", "club/../copy"),
+]
+
+fn contents(file: Str) -> List<u8>? {
+  io.read(system.any_path(file)) catch io.Error { reason: :missing, .. } { none }
+}
+
+fn file_named(name: Str) -> Text {
+  spellings.first_where(spelling => spelling.1 == name)?.0 else panic("{name} is unknown")
+}
+
+test "however saves under other names go, they harm no other file and lose no change" (seed: u64) {
+  io.make_folders("club")
+  file_details.make_symlink("art", "link")
+  file_details.make_symlink("club", "club_link")
+  var player = Player(2, 1), rng = random.new(seed)
+  for _ in 0..20 {
+    player.app.studio.ink.foreground = u8(rng.below(3))
+    player.press(" ")
+    (target, name) = spellings[rng.below(spellings.size)]
+    (own_name, is_faulty) = (player.app.path.display(), rng.below(3) == 0)
+    (was_unsaved, is_own) = (player.app.has_unsaved_work(), file_named(own_name) == target)
+    before = Map.of(spellings, spelling => (spelling.0, contents(spelling.0)))
+
+    if is_faulty { Disk.failing_changes = [rng.below(10)] }
+    is_asked = player.press("W{name}\r").text().contains("Replace it?")
+    is_declined = is_asked and rng.below(2) == 0
+    screen = player.press(if is_declined { "n" } else if is_asked { "y" } else { "" }).text()
+    Disk.failing_changes = []
+    player.press(esc)
+
+    // Another file is replaced only with leave, and only the one that was named is touched.
+    is_taken = not is_own and before[target] is not none
+    expect is_asked == is_taken or (is_taken and is_faulty and screen.contains("Couldn't save"))
+    for file, held in before {
+      if file != target or (is_taken and (is_declined or not is_asked)) {
+        expect contents(file) == held
+      }
+    }
+
+    if screen.contains("Saved") {
+      expect player.app.path.display() == if is_own { own_name } else { name.replace("/./", "/") }
+      expect not player.app.has_unsaved_work()
+    } else {
+      expect is_declined or (is_faulty and screen.contains("Couldn't save"))
+      expect player.app.path.display() == own_name
+      expect player.app.has_unsaved_work() == (was_unsaved or is_own)
+    }
+
+    if not player.app.has_unsaved_work() {
+      expect art_file.load(player.app.path) == player.app.studio.workspace.artwork
     }
   }
 }
