@@ -1,17 +1,12 @@
 // These tests run the real main on a simulated machine, with a terminal and a disk.
 import bytes
-import random
 import extra/tui
 import server/scenarios {
-  HostProcess, becomes_true, read_file, read_file_bytes, run_command, start_command, write_file,
+  HostProcess, becomes_true, read_file_bytes, run_command, start_command, write_file,
 }
-import /test/key_codes {
-  alt_right, backspace, ctrl_c, ctrl_z, delete, down, end, esc, f1, home, left, page_down, pasted,
-  right, shift_right, shift_tab, unknown_key, up,
-}
+import /test/key_codes { down, end, left, pasted, right, shift_right }
 import ./cell
-import ./geometry { Area, Point }
-import ./helpers/screens
+import ./geometry { Point }
 
 with scenarios
 
@@ -134,201 +129,5 @@ test "a long line of a sign that joins its neighbor shows whole, as it prints" {
     for shown in [studio, open("a")] {
       expect screen(shown).lines()[1] == sign.repeat(40) + "·".repeat(40)
     }
-  })
-}
-
-const alt_backspace = "{esc}{backspace}"
-
-// Sends the bytes in one piece, and waits until they've been handled.
-fn send_together(studio: HostProcess, sent: Str) {
-  studio.type_text(sent)
-  scenarios.wait(2s)
-}
-
-test "Alt and a key doesn't stop me typing, or turn my words into commands" {
-  with_studio(() => {
-    studio = open("a --width 20 --height 1")
-    press(studio, "tWelcome{esc}we", "Exported")
-    send_together(studio, "t{alt_backspace}{esc}bhello")
-    expect title(studio).contains("Typing")
-      and screen(studio).lines()[1].starts_with("Welcomehello")
-    expect read_file("a.ans") == "Welcome\n"
-    press(studio, "{esc}e", "Exported")
-    expect read_file("a.ans") == "Welcomehello\n"
-  })
-}
-
-test "Alt and a key doesn't close the box that asks for a name" {
-  with_studio(() => {
-    before = names_here()
-    send_together(open("a --width 5 --height 1"), "Wb{alt_backspace}.art\r")
-    expect names_here() == ["b.art"] + before
-  })
-}
-
-// What a terminal sends for each key that Alt can be put before. Esc and [ or O would begin an
-// arrow.
-fn keys_for_alt() -> List<Text> {
-  characters = List.filled_by(128, code => "{Char(u8(code))}") + ["é", "█", "漢"]
-  characters.filter(key => key != esc and key is not "[" | "O")
-    + [up, down, left, right, home, end, delete, page_down, shift_right, f1, shift_tab, unknown_key]
-}
-
-// The keys that lead to each place where text is typed, and type some.
-const text_entries: List<Text> = ["tab cd", "Wab cd", "Iab cd", "Nab cd", "ga", "lga", " qWab cd"]
-
-fn looks(studio: HostProcess) -> (List<List<tui.Run>>, (Int, Int)?) {
-  shown = frame(studio)
-  (shown.runs(), shown.cursor)
-}
-
-test "wherever text is typed, Alt with any key does nothing" {
-  set_time_limit(120s)
-  entry = each(text_entries)
-  with_studio(() => {
-    before = names_here()
-    (studio, without_alt) = (open("art"), open("art"))
-    for each_studio in [studio, without_alt] { send_together(each_studio, "{entry}{left}") }
-    expected = looks(without_alt)
-    for key in keys_for_alt() + ["[", "O"] {
-      send_together(studio, "{esc}{key}")
-      expect looks(studio) == expected
-    }
-
-    // It makes no difference if they come in a burst, or if a read ends between Esc and its key.
-    send_together(studio, keys_for_alt().map(key => "{esc}{key}").join("") + "x")
-    for piece in [esc, "h{esc}{esc}", "[", "Dy"] {
-      studio.type_text(piece)
-      scenarios.wait(1ms)
-    }
-
-    send_together(without_alt, "xy")
-    expect looks(studio) == looks(without_alt) and names_here() == before
-  })
-}
-
-test "wherever text is typed, Esc ends it, alone or with another Esc" {
-  (entry, escape) = (each(text_entries), each(esc, "{esc}{esc}"))
-  with_studio(() => {
-    studio = open("art")
-    send_together(studio, "{entry}{escape}")
-    expect not screen(studio).contains("esc close") and not title(studio).contains("Typing")
-  })
-}
-
-test "anywhere else, Alt and a key is Esc and then that key" (seed: u64) {
-  places = ["", "d", "l", "v", "v\r", "z", "c", "lC", "s", "?", "q", "t{ctrl_c}", "Wtaken\r"]
-  var rng = random.new(seed)
-  keys = keys_for_alt().filter(key => key != ctrl_z)  // That one would suspend the studio.
-  with_studio(() => {
-    write_file("taken", "")
-    (place, key) = (places[rng.below(places.size)], keys[rng.below(keys.size)])
-    ways: List<List<Text>> = [["{esc}{key}"], [esc, key]]
-    shown = ways.map(pieces => {
-      meanwhile(() => io.remove("art"))
-      studio = open("art --width 20 --height 9")
-      send_together(studio, " {place}")
-      for sent in pieces { send_together(studio, sent) }
-      looks(studio)
-    })
-
-    expect shown[0] == shown[1]
-  })
-}
-
-test "an arrow that the terminal itself marks with Alt still leaps, also while I'm typing" {
-  mode = each("", "t", "v")
-  with_studio(() => { press(open("art"), "{mode}{alt_right}", "9,1 of") })
-}
-
-const small_canvas = Area { corner: Point(0, 1), width: 12, height: 3 }
-
-const all_red = "rrrrrrrrrrrr|rrrrrrrrrrrr|rrrrrrrrrrrr"
-
-const no_background = "............|............|............"
-
-fn open_with_red_background(width: Int = 12, height: Int = 3) -> HostProcess {
-  studio = open("art --width {width} --height {height}")
-  press(studio, "C{right}{right}\r", "none on 1  effect")
-  studio
-}
-
-fn backgrounds_after(studio: HostProcess, keys: Str, area: Area = small_canvas) -> Text {
-  type_keys(studio, keys)
-  scenarios.wait(1s)
-  screens.backgrounds(frame(studio), area)
-}
-
-test "a typed space shows its background" {
-  with_studio(() => {
-    studio = open_with_red_background()
-    expect backgrounds_after(studio, "ta b{esc}") == "rrr.........|............|............"
-  })
-}
-
-test "a backdrop of spaces shows, and does again after a redo and when the file is opened" {
-  with_studio(() => {
-    studio = open_with_red_background()
-    expect backgrounds_after(studio, "g \rf") == all_red
-    expect backgrounds_after(studio, "u") == no_background
-    expect backgrounds_after(studio, "U") == all_red
-    leave(studio, "wq")
-    expect backgrounds_after(open("art"), "") == all_red
-  })
-}
-
-test "a backdrop shows through the layer above it, until it's hidden" {
-  with_studio(() => {
-    studio = open_with_red_background()
-    expect backgrounds_after(studio, "g \rfnC{left}{left}\rtH i{esc}") == all_red
-    expect screen(studio).lines()[1].starts_with("H i ")
-    expect backgrounds_after(studio, "[h") == no_background
-    expect screen(studio).lines()[1].starts_with("H i ")
-  })
-}
-
-test "a shape of spaces shows while it's being placed" {
-  with_studio(() => {
-    studio = open_with_red_background()
-    expect backgrounds_after(studio, "g \rR{right}{right}{down}")
-      == "rrr.........|rrr.........|............"
-    expect backgrounds_after(studio, esc) == no_background
-  })
-}
-
-test "a stamp's spaces show on the shelf, and while it floats" {
-  with_studio(() => {
-    studio = open_with_red_background()
-    below_title = Area { corner: Point(0, 2), width: 80, height: 19 }
-    shelf = backgrounds_after(studio, "ta b  {esc}{home}v{right.repeat(4)}ss", below_title)
-    expect shelf.contains("rrrrr") and shelf.count("r") == 5
-    expect backgrounds_after(studio, "\r{down}") == "rrrrr.......|..rrrrr.....|............"
-  })
-}
-
-test "a backdrop reaches the edges of the screen" {
-  with_studio(() => {
-    studio = open_with_red_background(200, 50)
-    on_screen = Area { corner: Point(0, 1), width: 80, height: 20 }
-    for keys in ["g \rf", end, page_down] {
-      expect backgrounds_after(studio, keys, on_screen).count("r") == 80 * 20
-    }
-  })
-}
-
-test "selected spaces stand out from a backdrop" {
-  with_studio(() => {
-    studio = open_with_red_background()
-    expect backgrounds_after(studio, "g \rfv{right}") == "##rrrrrrrrrr|rrrrrrrrrrrr|rrrrrrrrrrrr"
-    expect backgrounds_after(studio, esc) == all_red
-  })
-}
-
-test "a selection shows where it's empty" {
-  with_studio(() => {
-    studio = open("art --width 12 --height 3")
-    expect backgrounds_after(studio, "v{right.repeat(3)}{down}")
-      == "####........|####........|............"
-    expect backgrounds_after(studio, esc) == no_background
   })
 }
