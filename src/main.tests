@@ -1,14 +1,7 @@
-// These tests run the real main on a simulated machine, with a terminal and a disk.
-import bytes
+// Helpers that run the real main on a simulated machine, with a terminal and a disk. They're here
+// since only this file can see main. The tests that use them are in src/features/.
 import extra/tui
-import server/scenarios {
-  HostProcess, becomes_true, read_file_bytes, run_command, start_command, write_file,
-}
-import /test/key_codes { down, end, left, pasted, right, shift_right }
-import ./cell
-import ./geometry { Point }
-
-with scenarios
+import server/scenarios { HostProcess, becomes_true, run_command, start_command }
 
 pub const leave_full_screen = "\x1b[?1049l"
 
@@ -85,49 +78,4 @@ pub fn names_here() -> List<Text> {
 // Does something to the files behind the studio's back.
 pub fn meanwhile(change: fn() fails io.Error) {
   scenarios.main_host().run_function(() => change() catch e { panic("{e}") })
-}
-
-test "a size over the limit is refused, with a message that gives the limit" {
-  (option, size) = (each("--width", "--height"), each("1001", "1000000000000", "9".repeat(30)))
-  with_studio(() => {
-    result = run_command("art {option} {size}")
-    expect result.exit_code == 2
-    expect result.stderr.contains(option) and result.stderr.contains("1 to 1000")
-    expect read_file_bytes("art") is none
-  })
-}
-
-test "a canvas may be as large as the limit, and a resize stops there" {
-  with_studio(() => {
-    expect screen(open("large --width 1000 --height 1000")).contains("of 1000×1000")
-    studio = open("art --width 996 --height 3")
-    press(studio, "z{shift_right}\rw", "Saved")
-    expect screen(studio).contains("of 1000×3")
-  })
-}
-
-test "a work that's over the limit opens, prints and saves whole, and can't grow that side" {
-  with_studio(() => {
-    var wide = Artwork(1200, 3)
-    wide.layers[0].grid.set(Point(1199, 0), cell.Cell('Z', none, none))
-    write_file("art", bytes.encode(wide))
-    row = " ".repeat(1199) + "Z\n"
-    expect printed("art") == row
-    studio = open("art")
-    press(studio, "z{right}{down}\rw", "Saved")
-    expect screen(studio).contains("of 1200×4") and printed("art") == row
-    press(studio, "z{left}\r", "of 1199×4")
-  })
-}
-
-test "a long line of a sign that joins its neighbor shows whole, as it prints" {
-  sign = each("\u{ff9f}", "\u{ff9e}", "\u{e33}", "\u{93e}", "\u{bbe}", "\u{d4e}")
-  with_studio(() => {
-    studio = open("a --width 40 --height 2")
-    press(studio, "g{pasted(sign)}\rl{end}\rw", "Saved")
-    expect printed("a") == "{sign.repeat(40)}\n"
-    for shown in [studio, open("a")] {
-      expect screen(shown).lines()[1] == sign.repeat(40) + "·".repeat(40)
-    }
-  })
 }

@@ -3,13 +3,12 @@ import io
 import random
 import system { FakeDisk }
 import /test/key_codes {
-  backspace, down, end, esc, home, left, page_down, page_up, right, shift_down, shift_right,
-  to_far_corner, up,
+  backspace, down, end, esc, home, left, page_down, page_up, right, to_far_corner, up,
 }
 import ./art_file
 import ./artwork { Artwork }
 import ./cell { Cell, Color, Glyph }
-import ./geometry { Area, Point }
+import ./geometry { Point }
 import ./grid { Grid }
 import ./helpers/pictures { Sample, SampleColor, SampleGlyph, SampleLength, artwork_of, sketch }
 import ./helpers/player { Player, random_key, rows_of_bars }
@@ -167,31 +166,6 @@ test "a lifted selection can be dropped on another layer, but not on a hidden on
   expect layers.map(layer => sketch(layer.grid)).join(" ") == ".. .. .█"
 }
 
-test "resizing cuts off only what's outside the size that's kept" {
-  var player = Player(3, 1)
-  expect player.press("tabc{esc}z{left}{left}{left}").text().contains("of 1×1")
-  player.press("{right}{down}\r")
-  expect player.canvas() == "ab|.."
-  player.press("u")
-  expect player.canvas() == "abc"
-}
-
-test "a resize goes as far as the limit, or back to a side's length if that's over the limit" {
-  (start, longest) = each((996, 1000), (1000, 1000), (1200, 1200))
-  is_across = each(true, false)
-  (shrink, leap) = if is_across { (left, shift_right) } else { (up, shift_down) }
-  var player = if is_across { Player(start, 1) } else { Player(1, start) }
-  player.press("z{shrink}{leap}{leap}\r")
-  artwork = player.app.studio.workspace.artwork
-  expect (artwork.width, artwork.height) == if is_across { (longest, 1) } else { (1, longest) }
-}
-
-test "a side that's over the limit and has been shrunk comes back only by undo" {
-  var player = Player(1200, 1)
-  expect player.press("z{left}\rz{right}\r").text().contains("of 1199×1")
-  expect player.press("u").text().contains("of 1200×1")
-}
-
 test "the ink's character and colors are chosen from charts" {
   var player = Player(2, 1)
   player.press("g{down}{right}\rc{right}{right}\r")
@@ -346,65 +320,6 @@ test "a terminal shows what the export prints, and marks just the selected cells
     // Random keys would mostly stay in a dialog or a shape, so this often leaves it.
     viewer.press(if step % 6 == 0 { esc } else { random_key(edit rng) })
     if viewer.player.app.dialog is none { viewer.expect_export() }
-  }
-}
-
-test "the halves of a flag can't be given colors that the export wouldn't print" {
-  var viewer = Viewer(Artwork(3, 1), 80, 24)
-  viewer.press(each("t🇩{esc}c{right}{right}\rt🇪{esc}", "g🇩\r {right}c{right}{right}\r "))
-  viewer.expect_export()
-}
-
-test "a long line of any character that a cell can hold shows whole" {
-  set_time_limit(120s)
-  glyphs = List
-    .filled_by(0x20000, code => Char.of(u32(code)) else ' ')
-    .filter(
-      glyph => cell.is_glyph(glyph) and unicode.category(glyph) is not :unassigned | :private_use
-    )
-  expect glyphs.size > 30_000
-  for some_glyphs in glyphs.chunks(1000) {
-    grid = Grid.filled_by(20, some_glyphs.size, point => Cell(some_glyphs[point.y], none, none))
-    var player = Player.with_picture(grid, (20, grid.height + rows_of_bars))
-    screen = player.press("").text()
-    for y, row in screen.lines()[1..][..grid.height] {
-      expect row == "{some_glyphs[y]}".repeat(20).trim_end()
-    }
-  }
-}
-
-// Characters that take a column each, though Unicode joins some to the one before or after them.
-const joiners: List<Char> = "\u{ff9f}\u{ff9e}\u{e33}\u{93e}\u{bbe}\u{d4e}\u{915}☺a ".char_list()
-
-// Rows of 40 cells, in stretches that have one character or one pair of colors.
-fn stretches(edit rng: random.Rng) -> Grid {
-  var grid = Grid(40, 3), ink = Ink { glyph: joiners[0] }
-  spacing = 1 + rng.below(30)
-  for point in Area.between(Point(0, 0), Point(39, 2)).points() {
-    if rng.below(spacing) == 0 { ink.glyph = joiners[rng.below(joiners.size)] }
-    if rng.below(3 * spacing) == 0 { ink.foreground = u8(rng.below(3)) }
-    if rng.below(3 * spacing) == 0 { ink.background = u8(rng.below(3)) }
-    ink.paint(edit grid, [point])
-  }
-
-  grid
-}
-
-test "each cell shows by itself whatever is beside it, on the canvas and on the shelf" (seed: u64) {
-  var rng = random.new(seed)
-  grid = stretches(edit rng)
-  var viewer = Viewer(artwork_of([grid], stamps: [grid]), 80, 24)
-  viewer.press("")
-  viewer.expect_export()
-
-  viewer.press("s")
-  on_shelf = screens.spots(viewer.terminal.frame(0))
-  viewer.press("{esc}v{to_far_corner}")
-  selected = screens.spots(viewer.terminal.frame(0))
-  for point in viewer.player.app.studio.workspace.artwork.canvas().points() {
-    expect on_shelf[stamp_area.corner.y + point.y][stamp_area.corner.x + point.x].cell()
-      == grid.at(point)
-    expect selected[1 + point.y][point.x].glyph == grid.at(point).glyph
   }
 }
 
