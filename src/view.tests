@@ -2,9 +2,7 @@
 import io
 import random
 import system { FakeDisk }
-import /test/key_codes {
-  backspace, down, end, esc, home, left, page_down, page_up, right, to_far_corner, up,
-}
+import /test/key_codes { down, end, esc, home, left, page_down, page_up, right, to_far_corner, up }
 import ./art_file
 import ./artwork { Artwork }
 import ./cell { Cell, Color, Glyph }
@@ -70,30 +68,6 @@ test "a line is shown while its end is being placed" {
   expect player.press(esc).text().lines()[1].starts_with("    ·")
 }
 
-test "while typing, letters are text, and a new line starts under the first" {
-  var player = Player(5, 2)
-  player.press("{right}tq U\rén{backspace}x{esc} ")
-  expect player.canvas() == ".q.U.|.éx█."
-}
-
-test "text that passes an edge is cut off" {
-  var player = Player(3, 1)
-  player.press("tabcde{backspace}\rz")
-  expect player.canvas() == "abc"
-}
-
-test "a paste is one change, and is refused whole if a character wouldn't fit a cell" {
-  var player = Player(2, 2)
-  player.press("t")
-  player.session.send_event(:paste(each("a漢", "a\x1b[2J", "a\t")))
-  expect player.press("").text().contains("one column wide") and player.canvas() == "..|.."
-  player.session.send_event(:paste("ab\r\ncd"))
-  player.press(esc)
-  expect player.canvas() == "ab|cd"
-  player.press("u")
-  expect player.canvas() == "..|.."
-}
-
 test "a stamp is kept, chosen from the shelf and flipped, and stays on the shelf as it was" {
   var player = Player(6, 2)
   player.press("t(/{esc}{home}vsv{right}s")
@@ -137,157 +111,6 @@ test "the last stamp can be deleted, and undo brings it back" {
   var player = Player(2, 1)
   expect player.press(" vssx").text().contains("no stamps yet")
   expect player.press("{esc}us").text().contains("1. 1×1")
-}
-
-test "layers are added, named, reordered and deleted" {
-  var player = Player(2, 1)
-  expect player.press("tab{esc}ntc{esc}NTitle\r").text().contains("Title (2/2)")
-  expect player.canvas() == "ac" and player.press("]").text().contains("top layer")
-  expect player.press("\{").text().contains("Title (1/2)") and player.canvas() == "ab"
-  expect player.press("[").text().contains("bottom layer")
-  expect player.press("]XX").text().contains("only layer") and player.canvas() == ".c"
-}
-
-test "a hidden layer isn't shown, and can't be painted on" {
-  var player = Player(2, 1)
-  expect player.press("ta{esc}h").text().contains("(1/1, hidden)") and player.canvas() == ".."
-  expect player.press(each(" ", "d", "x", "f", "l", "t", "v"))
-    .text()
-    .contains("This layer is hidden")
-  expect player.press("h").text().contains("Pen up") and player.canvas() == "a."
-}
-
-test "a lifted selection can be dropped on another layer, but not on a hidden one" {
-  var player = Player(2, 1)
-  expect player.press(" nhn[[v\r]\r").text().contains("This layer is hidden")
-  expect player.canvas() == "█."
-  player.press("]{right}\r")
-  layers = player.app.studio.workspace.artwork.layers
-  expect layers.map(layer => sketch(layer.grid)).join(" ") == ".. .. .█"
-}
-
-test "the ink's character and colors are chosen from charts" {
-  var player = Player(2, 1)
-  player.press("g{down}{right}\rc{right}{right}\r")
-  expect player.press("C{down}{left}\r ").text().contains("│││ 1 on 51")
-  player.press("{right}gq\rc{right}{esc} ")
-  grid = player.app.studio.workspace.grid()
-  expect grid.rows[0].value == [Cell('│', 1, 51), Cell('q', 1, 51)]
-}
-
-// The backgrounds of the two brackets that mark a swatch, if they're on the screen.
-fn marked_swatch(screen: tui.Frame) -> (Color, Color)? {
-  for row in screens.spots(screen) {
-    for x in 1..row.size {
-      if row[x - 1].glyph == '[' and row[x].glyph == ']' {
-        return (row[x - 1].cell().background, row[x].cell().background)
-      }
-    }
-  }
-
-  none
-}
-
-test "the far end of a chart is in view on a narrow terminal" {
-  var player = Player(1, 1)
-  player.session.resize((each(60, 40), 24))
-  expect marked_swatch(player.press("c{down}{left}")) == (some(51), some(51))
-  expect player.press("{esc}g{left}").text().contains("[▞]")
-}
-
-type WideEnough = Int where 40 <= it <= 90
-type TallEnough = Int where 3 <= it <= 24  // A dialog's border takes two rows.
-
-test "from 40 columns up, a chart's choice is marked in view, and is what it is on any screen" (
-  columns: WideEnough,
-  rows: TallEnough,
-  seed: u64,
-) {
-  var player = Player(1, 1), roomy = Player(1, 1), rng = random.new(seed)
-  player.session.resize((columns, rows))
-  arrows = [left, right, up, down]
-  for chart in ["g", "c", "C"] {
-    for step in 0..12 {
-      typed = if step == 0 {
-        Text(chart)
-      } else {
-        Text(arrows[rng.below(4)].repeat(1 + rng.below(9)))
-      }
-
-      screen = player.press(typed)
-      roomy.press(typed)
-      expect player.app.dialog == roomy.app.dialog
-      some(:ink(cell_part, draft)) = player.app.dialog else panic("the chart has closed")
-      match cell_part {
-        :character => expect screen.text().contains("[{draft.glyph}]")
-        :foreground => expect marked_swatch(screen) == (draft.foreground, draft.foreground)
-        :background => expect marked_swatch(screen) == (draft.background, draft.background)
-      }
-    }
-
-    player.press("\r")
-    roomy.press("\r")
-  }
-}
-
-test "the help shows every key on a small terminal, and keys don't paint through it" {
-  var player = Player(1, 1)
-  screen = player.press("? ").text()
-  for binding in keys.bindings(:pen_up) { expect screen.contains("{binding.key} {binding.help}") }
-  expect not player.press(esc).text().contains("Keys") and player.canvas() == "."
-}
-
-// Opens the help, and returns each screen that's seen on the way down to its end.
-fn help_screens(columns: Int, rows: Int) -> List<Text> {
-  var player = Player.with_picture(Grid(1, 1), (columns, rows))
-  var seen: List<Text> = [player.press("?").text()]
-  loop {
-    screen = player.press(down).text()
-    if screen == seen.last() { return seen }
-    seen.push(screen)
-  }
-}
-
-test "on a narrow terminal, the help's last keys can be read too" {
-  seen = help_screens(each(40, 60), 24)
-  for entry in ["3 fill by background", "I bring in a file", "z resize canvas"] {
-    expect seen.any(screen => screen.contains(entry))
-  }
-}
-
-test "from 40 columns up, all of the help can be read, with the down arrow if need be" (
-  columns: WideEnough,
-  rows: TallEnough,
-) {
-  // The hints below the dialog name some of the keys too, so just what's inside it counts.
-  inside = help_screens(columns, rows).flat_map(
-    screen => screen.lines().filter_map(row => row.cut_text("│").1.map(rest => Text(rest)))
-  )
-  for binding in keys.bindings(:pen_up) {
-    expect inside.any(row => row.contains(" {binding.key} {binding.help} "))
-  }
-
-  for words in ["Arrows move", "pen.", "escape close"] {
-    expect inside.any(row => row.contains(words))
-  }
-}
-
-test "at 80 by 24, the help is in three columns, and doesn't scroll" {
-  [screen] = help_screens(80, 24) else panic("it scrolled")
-  rows = screen.lines()
-  expect rows[2].starts_with("·╭ Keys ") and rows[21].starts_with(" ╰")
-  expect rows[8]
-    == "·│     d pen down/up           m next ink effect       3 fill by background   │·"
-  expect rows[18]
-    == "·│     v select                R solid box                                    │·"
-}
-
-test "a character that isn't in the chart can be pasted into it, if it fits a cell" {
-  var player = Player(1, 1)
-  player.press("g")
-  player.session.send_event(:paste("♞"))
-  player.press("漢\r ")
-  expect player.canvas() == "♞"
 }
 
 type ScreenLength = Int where 1 <= it <= 30

@@ -33,6 +33,11 @@ pub fn Player.canvas(self) -> Text { sketch(@app.studio.workspace.artwork.flatte
 // The title bar, the pen's settings and the hints take four of the screen's rows.
 pub const rows_of_bars = 4
 
+// The screens on which the charts and the help have to work.
+pub type WideEnough = Int where 40 <= it <= 90
+
+pub type TallEnough = Int where 3 <= it <= 24  // A dialog's border takes two rows.
+
 // The keys that aren't single characters, with the most useful ones repeated.
 const special_keys: List<Text> = [
   right,
