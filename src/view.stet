@@ -4,7 +4,6 @@ import extra/term_ui as ui
 import extra/tui { Run }
 import ./app { App }
 import ./canvas_view
-import ./cell { Cell, Color }
 import ./dialogs
 import ./fill { Respects }
 import ./keys
