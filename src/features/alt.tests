@@ -114,3 +114,14 @@ test "an arrow that the terminal itself marks with Alt still leaps, also while I
   mode = each("", "t", "v")
   with_studio(() => { press(open("art"), "{mode}{alt_right}", "9,1 of") })
 }
+
+test "Alt-Ctrl-C is ignored while I'm typing, and elsewhere asks before it quits" {
+  with_studio(() => {
+    studio = open("a --width 5 --height 1")
+    send_together(studio, "ta{esc}{ctrl_c}b")
+    expect title(studio).contains("Typing") and screen(studio).lines()[1].starts_with("ab ")
+    press(studio, esc, "Pen up")
+    send_together(studio, "{esc}{ctrl_c}")
+    expect screen(studio).contains("Save before you quit?")
+  })
+}

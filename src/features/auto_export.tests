@@ -2,11 +2,11 @@
 import bytes
 import file_details
 import server/scenarios { HostProcess, read_file, run_command, write_file }
-import /test/key_codes { ctrl_c, ctrl_s, esc, home, right }
+import /test/key_codes { ctrl_c, ctrl_s, esc, home, pasted, right }
 import ../artwork { Artwork }
 import ../main {
-  bottom_rows, hang_up, leave, meanwhile, names_here, open, press, printed, title, type_keys,
-  with_studio,
+  bottom_row, bottom_rows, hang_up, leave, meanwhile, names_here, open, press, printed, title,
+  type_keys, with_studio,
 }
 
 with scenarios
@@ -152,5 +152,30 @@ test "--auto-export is in the help, and isn't for --print" {
     leave(open("a.art"), "wq")
     result = run_command("a.art --print --auto-export")
     expect result.exit_code == 2 and result.stderr.contains("doesn't take --auto-export")
+  })
+}
+
+test "overwriting another writer's file on the way out exports, and the studio stays open" {
+  with_studio(() => {
+    studio = open("a --width 5 --height 1 --auto-export")
+    press(studio, "tHi{esc}", "a *")
+    write_file("a", "notes\n")
+    press(studio, "qy", "Overwrite it?")
+    expect read_file("a.ans") is none
+    press(studio, "y", "Exported")
+    expect studio.wait_for_exit(1s) is none and read_file("a.ans") == "Hi\n"
+    expect bottom_rows(studio) == ["Saved a", "Exported a.ans"]
+    leave(studio, "q")
+  })
+}
+
+test "a stray paste neither hides why there's no export nor takes back the quit" {
+  with_studio(() => {
+    write_file("a.art.ans/readme", "")
+    studio = type_hi_with_auto_export()
+    press(studio, "l{ctrl_c}y", "Saved")
+    press(studio, pasted("x"), "Text can only be pasted")
+    expect bottom_row(studio) == "Couldn't export \"a.art.ans\": it's a folder"
+    leave(studio, "q")
   })
 }

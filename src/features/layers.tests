@@ -32,3 +32,10 @@ test "a lifted selection can be dropped on another layer, but not on a hidden on
   layers = player.app.studio.workspace.artwork.layers
   expect layers.map(layer => sketch(layer.grid)).join(" ") == ".. .. .█"
 }
+
+test "a layer's name is trimmed, and a blank one changes nothing" {
+  var player = Player(5, 1)
+  player.press(" vsvss{esc}N  Sky \rN \r")
+  expect player.app.studio.workspace.artwork.layers[0].name == "Sky"
+  expect player.press("u").text().contains("Layer 1 (1/1)")
+}

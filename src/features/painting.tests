@@ -2,7 +2,9 @@
 import random
 import system { FakeDisk }
 import /test/key_codes { down, right }
+import ../art_file
 import ../artwork { Artwork }
+import ../export
 import ../helpers/player { Player, random_key }
 import ../ink { Ink }
 
@@ -46,4 +48,10 @@ test "no run of keys, on a screen of any size, panics or does what undo can't ta
   }
 
   expect player.app.studio.workspace.artwork == Artwork(6, 4)
+}
+
+test "a new ink starts on the cell that a lowered pen leaves" {
+  var player = Player(6, 1)
+  player.press("d{right}{right}c{right}{right}\r{right}dw")
+  expect export.colored_text(art_file.load("art").flattened()) == "██\x1b[31m██\x1b[0m\n"
 }

@@ -2,7 +2,9 @@
 import random
 import system { FakeDisk }
 import /test/key_codes { down, end, esc, home, left, page_down, page_up, right, to_far_corner, up }
+import ../art_file
 import ../cell { Cell }
+import ../export
 import ../geometry { Point }
 import ../helpers/pictures { Sample, SampleColor, SampleGlyph, SampleLength, artwork_of }
 import ../helpers/player { Player, rows_of_bars }
@@ -89,4 +91,11 @@ test "a floating selection or stamp shows as it will be exported" (
     viewer.expect_export()
     viewer.press(choices[rng.below(choices.size)])
   }
+}
+
+test "the screen follows a selection to the far edge, and it's dropped there" {
+  var player = Player(200, 1)
+  expect player.press("tab{esc}{home}v{right}\r{end}").text().lines()[1] == " ".repeat(78) + "ab"
+  player.press("\rw")
+  expect export.colored_text(art_file.load("art").flattened()) == " ".repeat(198) + "ab\n"
 }

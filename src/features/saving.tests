@@ -1,7 +1,7 @@
 // Saving to the work's own file.
 import server/scenarios { read_file_bytes, set_disk_fault }
-import /test/key_codes { esc }
-import ../main { leave, open, press, screen, type_keys, with_studio }
+import /test/key_codes { ctrl_s, esc, home, left }
+import ../main { leave, open, press, printed, screen, title, type_keys, with_studio }
 
 with scenarios
 
@@ -48,5 +48,18 @@ test "of two studios that save one file at once, one has to ask before it overwr
     expect screen(asker).contains("Overwrite") and screen(open("art")).contains(other)
     press(asker, "y", "Saved")
     expect screen(open("art")).contains(own)
+  })
+}
+
+test "a save leaves out a size or a shape that hasn't been confirmed" {
+  with_studio(() => {
+    studio = open("a --width 5 --height 1")
+    press(studio, "tabc{esc}z{left.repeat(3)}{ctrl_s}", "Saved a")
+    expect title(studio).contains("Resizing") and title(studio).contains("of 2×1")
+    expect screen(studio).lines()[1].starts_with("ab·") and printed("a") == "abc\n"
+    press(studio, "{esc}R{home}", "draw it")
+    press(studio, ctrl_s, "Saved a")
+    expect screen(studio).lines()[1].starts_with("████ ·") and printed("a") == "abc\n"
+    leave(studio, "{esc}q")
   })
 }

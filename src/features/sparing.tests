@@ -1,8 +1,10 @@
 // With --auto-export, a new name's export doesn't replace a file that's already there.
 import io
 import server/scenarios { HostProcess, read_file, write_file }
-import /test/key_codes { ctrl_s, home, right }
-import ../main { bottom_row, leave, meanwhile, open, press, printed, title, with_studio }
+import /test/key_codes { ctrl_s, esc, home, right }
+import ../main {
+  bottom_row, bottom_rows, leave, meanwhile, open, press, printed, title, with_studio,
+}
 
 with scenarios
 
@@ -64,5 +66,21 @@ test "once a spared file has gone, saves export as usual" {
     expect read_file("motd.ans") == "Old\n"
     leave(studio, "xwq")
     expect read_file("motd.ans") == " ld\n" and read_file("keep.ans") == "Old\n"
+  })
+}
+
+test "a new name whose export failed is spared too, and the next name starts afresh" {
+  with_studio(() => {
+    write_file("b.ans/readme", "")
+    studio = open("a --width 5 --height 1 --auto-export")
+    press(studio, "tHi{esc}Wb\r", "Saved b")
+    expect bottom_rows(studio) == ["Saved b", "Couldn't export \"b.ans\": it's a folder"]
+    meanwhile(() => io.remove_tree("b.ans"))
+    write_file("b.ans", "Old\n")
+    press(studio, "w", "Not exported")
+    expect read_file("b.ans") == "Old\n"
+    expect bottom_row(studio) == "Not exported, since b.ans exists. To replace it, press e."
+    press(studio, "Wc\r", "Exported")
+    expect read_file("c.ans") == "Hi\n"
   })
 }

@@ -49,3 +49,9 @@ test "the shelf shows each stamp as it would be exported, and nothing of the can
     }
   }
 }
+
+test "a stamp isn't kept twice" {
+  var player = Player(5, 1)
+  shelf = player.press(" vsvss").text()
+  expect shelf.contains("1. 1×1") and not shelf.contains("2. ")
+}

@@ -1,6 +1,7 @@
 // Typing and pasting text on the canvas.
+import io
 import system { FakeDisk }
-import /test/key_codes { backspace, esc, right }
+import /test/key_codes { backspace, esc, pasted, right }
 import ../helpers/player { Player }
 
 with Fs, Disk, FileInfo, FileControl = FakeDisk.new()
@@ -27,4 +28,11 @@ test "a paste is one change, and is refused whole if a character wouldn't fit a 
   expect player.canvas() == "ab|cd"
   player.press("u")
   expect player.canvas() == "..|.."
+}
+
+test "with the pen up, a paste isn't taken for keys" {
+  var player = Player(5, 1)
+  rows = player.press(pasted("fwq")).text().lines().map(row => Text(row))
+  expect rows[22] == "Text can only be pasted while you're typing." and not rows[0].contains("*")
+  expect io.list_names(".").is_empty() and not player.app.has_quit
 }
