@@ -7,6 +7,7 @@ import ./artwork { Artwork }
 import ./export
 import ./geometry { Length, Point }
 import ./keys { AfterSave, Command, Dialog }
+import ./notice { Notice }
 import ./source_file
 import ./studio { Action, Studio }
 import ./text_reader { Imported }
@@ -24,9 +25,7 @@ pub type App {
   spares_export: Bool = false,
   pub scroll: Point = Point(0, 0),
   pub dialog: Dialog? = none,
-  pub readonly notice: Text = "",  // This is shown until the next key.
-  pub readonly export_notice: Text = "",  // So is this, about the export that followed a save.
-  is_quit_held: Bool = false,  // A quit is waiting for the user to read why there's no export.
+  pub readonly notice: Notice = Notice {},
   ignores_keys: Bool = false,  // Alt is down, and text is being typed.
   pub was_shown: Bool = false,
   pub has_quit: Bool = false,
@@ -69,9 +68,11 @@ pub fn App.starting_from(
 }
 
 // It takes both of the notice's rows, and the line's number is in view on a narrow terminal too.
-fn warning_for(imported: Imported) -> Text {
-  line = imported.inexact_line else return ""
-  "Not everything came in exactly.\nFrom line {line} on, something was skipped, replaced by ? or rounded."
+fn warning_for(imported: Imported) -> Notice {
+  line = imported.inexact_line else return Notice {}
+  Notice(
+    "Not everything came in exactly.\nFrom line {line} on, something was skipped, replaced by ? or rounded."
+  )
 }
 
 pub fn App.has_unsaved_work(self) -> Bool {
@@ -80,7 +81,7 @@ pub fn App.has_unsaved_work(self) -> Bool {
 
 // A work that can't be saved may still be looked at, so this only warns.
 pub fn App.warn_if_unsavable(edit self) {
-  art_file.check_can_save(@path) catch e { @notice = "You won't be able to save {e}" }
+  art_file.check_can_save(@path) catch e { @notice = Notice("You won't be able to save {e}") }
 }
 
 // Whether letters are text just now, on the canvas or in a box.
@@ -101,11 +102,11 @@ pub fn App.absorb_alt(edit self, event: tui.Event) -> Bool {
 pub fn App.handle(edit self, event: tui.Event) -> Bool {
   match event {
     // Ctrl-C can start a quit in a mode where q means something else.
-    :key(:char('q'), :plain) if @is_quit_held => @run(:quit)
+    :key(:char('q'), :plain) if @notice.holds_quit => @run(:quit)
     :key(key, mods) =>
       @run(keys.command_for(@studio.mode, tui.Keystroke { key, mods }) else return false)
     :paste(text) if @studio.mode is :typing(_) => @run(:act(:write(text)))
-    :paste(_) => @notice = "Text can only be pasted while you're typing."
+    :paste(_) => @notice.replace_first("Text can only be pasted while you're typing.")
     else => return false
   }
 
@@ -136,22 +137,20 @@ pub fn App.run(edit self, command: Command) {
 
   claim if command is :quit { @has_quit or @dialog is some(:unsaved) }
 
-  @notice = ""
-  @export_notice = ""
-  @is_quit_held = false
+  @notice = Notice {}
   match command {
-    :act(action) => @act(action) catch refusal { @notice = refusal.message }
+    :act(action) => @act(action) catch refusal { @notice = Notice(refusal.message) }
     :open(dialog) => @dialog = dialog
     :choose(cell_part) => @dialog = :ink(cell_part, @studio.ink)
     :save => @save(overwrites: false, :stay)
-    :export => @notice = @export(replaces: true).message
+    :export => _ = @export(replaces: true)
     :quit => if @has_unsaved_work() { @dialog = :unsaved } else { @has_quit = true }
   }
 }
 
 fn App.act(edit self, action: Action) {
   @studio.apply(action)
-  if action is :keep_stamp { @notice = "It's on the shelf of stamps." }
+  if action is :keep_stamp { @notice = Notice("It's on the shelf of stamps.") }
 }
 
 // Floats the picture in a file that the user has named.
@@ -174,7 +173,7 @@ pub fn App.bring_in(edit self, name: Str) {
   }
 
   @notice = warning_for(imported)
-  @act(:bring_in(imported.picture)) catch refusal { @notice = refusal.message }
+  @act(:bring_in(imported.picture)) catch refusal { @notice = Notice(refusal.message) }
 }
 
 const dash_advice = "For a file named -, write ./-"
@@ -219,7 +218,7 @@ pub fn App.save(edit self, overwrites: Bool, next: AfterSave) {
   @write_own_file(overwrites) catch e {
     match e {
       art_file.ChangedElsewhere(_) => @dialog = :overwrite(:stay)
-      io.Error(reason) => @notice = "Couldn't save {reason}"
+      io.Error(reason) => @notice = Notice("Couldn't save {reason}")
     }
 
     return
@@ -304,17 +303,11 @@ pub fn App.save_as(edit self, name: Str, replaces: Bool, next: AfterSave) {
 
 // Every save that succeeds ends here.
 fn App.finish_save(edit self, next: AfterSave) {
-  @notice = "Saved {@path.display()}"
-  if @auto_exports {
-    report = @export(replaces: not @spares_export)
-    @export_notice = report.message
-    if not report.is_written {
-      @is_quit_held = next is :quit
-      return
-    }
+  @notice = Notice("Saved {@path.display()}")
+  lacks_export = @auto_exports and not @export(replaces: not @spares_export)
+  if next is :quit {
+    if lacks_export { @notice.holds_quit = true } else { @has_quit = true }
   }
-
-  if next is :quit { @has_quit = true }
 }
 
 fn App.write_to(edit self, path: Path, replaces: Bool) {
@@ -342,10 +335,9 @@ fn App.write_own_file(edit self, overwrites: Bool) {
   @failed_saves.clear()
 }
 
-data ExportReport { message: Text, is_written: Bool = false }
-
-// Unless it `replaces`, this only writes to a name that's free.
-fn App.export(edit self, replaces: Bool) -> ExportReport {
+// Adds how it went to the notice, and returns whether it was written. Unless it `replaces`, this
+// only writes to a name that's free.
+fn App.export(edit self, replaces: Bool) -> Bool {
   path = art_file.export_path(@path)
   write_export(path, @studio.workspace.artwork, replaces) catch e {
     message = match e {
@@ -356,11 +348,13 @@ fn App.export(edit self, replaces: Bool) -> ExportReport {
       io.Error(reason) => "Couldn't export {reason}"
     }
 
-    return ExportReport { message }
+    @notice.messages.push(message)
+    return false
   }
 
   @spares_export = false
-  ExportReport { message: "Exported {path.display()}", is_written: true }
+  @notice.messages.push("Exported {path.display()}")
+  true
 }
 
 data HoldsArtwork {}

@@ -7,6 +7,7 @@ import ./canvas_view
 import ./dialogs
 import ./fill { Respects }
 import ./keys
+import ./notice { Notice }
 import ./studio { Mode, Outlook, Studio }
 import ./styles
 import ./workspace { Workspace }
@@ -16,7 +17,7 @@ pub fn show(edit app: App) {
   title_bar(app)
   canvas_view.show(app.studio, edit app.scroll)
   ui.styled_text(pen_settings(app.studio), wraps: false)
-  bottom_rows(app)
+  bottom_rows(app.notice, app.studio.mode)
   dialogs.show(edit app)
   ui.on_event(event => app.handle(event))
   ui.intercept_keys(event => app.absorb_alt(event))
@@ -83,19 +84,14 @@ fn respects_name(respects: Respects) -> Text {
 
 fn caption(text: Str) -> Run { Run { text, style: styles.muted } }
 
-fn bottom_rows(app: App) {
-  // This takes all the rows that it needs, so that a long name can't hide a failed export.
-  if not app.export_notice.is_empty() {
-    return ui.text("{app.notice}\n{app.export_notice}", style: styles.warning)
-  }
+fn bottom_rows(notice: Notice, mode: Mode) {
+  match notice.messages.size {
+    0 => ui.column(height: :fixed(2), () => hints(mode))
+    1 => ui.column(height: :fixed(2), () => ui.text(notice.text(), style: styles.warning))
 
-  ui.column(height: :fixed(2), () => {
-    if app.notice.is_empty() {
-      hints(app.studio.mode)
-    } else {
-      ui.text(app.notice, style: styles.warning)
-    }
-  })
+    // This takes all the rows that it needs, so that a long name can't hide a failed export.
+    else => ui.text(notice.text(), style: styles.warning)
+  }
 }
 
 // Shows as many of the mode's keys as fit.

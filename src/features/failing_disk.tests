@@ -44,14 +44,15 @@ test "on a failing disk, just the saves that succeed export, and only with the o
     after = io.read_text("art.ans")
     if auto_exports and command is :save and not app.has_unsaved_work() {
       is_current = after == export.colored_text(art_file.load("art").flattened())
-      expect app.notice == "Saved art"
-      if app.export_notice.starts_with("Couldn't export") {
+      [of_save, of_export] = app.notice.messages else panic("it said {app.notice.text()}")
+      expect of_save == "Saved art"
+      if of_export.starts_with("Couldn't export") {
         expect is_current or after == before
       } else {
-        expect is_current and app.export_notice == "Exported art.ans"
+        expect is_current and of_export == "Exported art.ans"
       }
     } else {
-      expect after == before and app.export_notice == ""
+      expect after == before and app.notice.messages.size <= 1
     }
   }
 }
@@ -163,11 +164,10 @@ test "no save replaces a file that I was told was spared, and other saves export
     }
 
     if name != old_name { has_exported = false }
-    is_exported = "Exported {name}.ans"
-      == if step is :export { app.notice } else { app.export_notice }
-    is_spared =
-      app.export_notice == "Not exported, since {name}.ans exists. To replace it, press e."
-    if app.notice == "Saved {name}" {
+    said = app.notice.messages
+    is_exported = said.get(if step is :export { 0 } else { 1 }) == "Exported {name}.ans"
+    is_spared = said.get(1) == "Not exported, since {name}.ans exists. To replace it, press e."
+    if said.first() == "Saved {name}" {
       must_spare = not has_exported and before[name] is not none
       if must_spare { expect export_of(name) == before[name] }
       if not is_faulty { expect is_spared == must_spare and is_exported != must_spare }
