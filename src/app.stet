@@ -2,7 +2,7 @@
 import io
 import extra/tui
 import ./alt_keys
-import ./art_file
+import ./art_file { IfChanged, IfTaken }
 import ./artwork { Artwork }
 import ./export
 import ./geometry { Length, Point }
@@ -34,18 +34,17 @@ pub type App {
   claim every method {
     (@path == old @path and @saved == old @saved and @failed_saves.size >= old @failed_saves.size)
       or (any art_file.save(path, written, _, _) returned _ { path == @path and written == @saved })
-      or (any art_file.save_over(path, written) returned _ { path == @path and written == @saved })
-      or any art_file.save_new(path, written) returned _ { path == @path and written == @saved }
+      or any art_file.save_as(path, written, _) returned _ { path == @path and written == @saved }
   }
 
   // The option lasts for the whole run.
   claim every method { @auto_exports == old @auto_exports }
 
   // Sparing starts with each new name, and lasts until an export has been written under it.
-  claim every method { @path == old @path or has_saved_elsewhere() }
+  claim every method { @path == old @path or art_file.save_as returned _ }
   claim every method {
     @spares_export
-      == ((old @spares_export or has_saved_elsewhere()) and not write_export returned _)
+      == ((old @spares_export or art_file.save_as returned _) and not write_export returned _)
   }
 
 pub fn App.new(path: Path, artwork: Artwork, auto_exports: Bool = false) -> App {
@@ -117,18 +116,23 @@ pub fn App.run(edit self, command: Command) {
   // An export writes whenever no work is in its way, and writes the export of what's seen.
   claim (command is :export or (old @auto_exports and art_file.save returned _))
     == (art_file.holds_artwork called)
-  claim (art_file.holds_artwork returned false) == (io.save called or art_file.write_new called)
+  claim (art_file.holds_artwork returned false) == (io.save called or art_file.write_if_free called)
   spec printed = export.colored_text(old @studio.workspace.artwork.flattened())
   claim before io.save(_, text, _) { text == printed }
-  claim before art_file.write_new(_, text) { text == printed }
+  claim before art_file.write_if_free(_, text) { text == printed }
 
   // Only the export command replaces a file that's being spared, and only such a file is spared.
   claim before io.save(_, _, _) { command is :export or not old @spares_export }
-  claim before art_file.write_new(_, _) { command is :save and old @spares_export }
+  claim before art_file.write_if_free(_, _) { command is :save and old @spares_export }
 
   // Nothing but a save writes to a file that was found to hold a work.
   claim before io.save(target, _, _) { last art_file.holds_artwork(target) returned false }
-  claim never uses files except [art_file.save, art_file.holds_artwork, io.save, art_file.write_new]
+  claim never uses files except [
+    art_file.save,
+    art_file.holds_artwork,
+    io.save,
+    art_file.write_if_free,
+  ]
 
   // No command quits while there's unsaved work. Quitting asks instead.
   claim if @has_quit and not old @has_quit {
@@ -142,7 +146,7 @@ pub fn App.run(edit self, command: Command) {
     :act(action) => @act(action) catch refusal { @notice = Notice(refusal.message) }
     :open(dialog) => @dialog = dialog
     :choose(cell_part) => @dialog = :ink(cell_part, @studio.ink)
-    :save => @save(overwrites: false, :stay)
+    :save => @save(:ask, :stay)
     :export => _ = @export(replaces: true)
     :quit => if @has_unsaved_work() { @dialog = :unsaved } else { @has_quit = true }
   }
@@ -178,29 +182,19 @@ pub fn App.bring_in(edit self, name: Str) {
 
 const dash_advice = "For a file named -, write ./-"
 
-spec fn has_saved() -> Bool {
-  art_file.save returned _ or art_file.save_new returned _ or art_file.save_over returned _
-}
-
-spec fn has_saved_elsewhere() -> Bool {
-  art_file.save_new returned _ or art_file.save_over returned _
-}
+spec fn has_saved() -> Bool { art_file.save returned _ or art_file.save_as returned _ }
 
 // Whether a save has written this work to the file whose export is `target`.
 spec fn is_export_of_save(target: Path, artwork: Artwork) -> Bool {
   (any art_file.save(path, saved, _, _) returned _ {
     target == art_file.export_path(path) and saved == artwork
   })
-    or (any art_file.save_over(path, saved) returned _ {
-      target == art_file.export_path(path) and saved == artwork
-    })
-    or any art_file.save_new(path, saved) returned _ {
+    or any art_file.save_as(path, saved, _) returned _ {
       target == art_file.export_path(path) and saved == artwork
     }
 }
 
-// Unless it `overwrites`, this asks before it replaces what something else has written.
-pub fn App.save(edit self, overwrites: Bool, next: AfterSave) {
+pub fn App.save(edit self, if_changed: IfChanged, next: AfterSave) {
   // After a save that didn't succeed, no version of the work counts as saved.
   claim @failed_saves.is_empty() == (art_file.save returned _)
 
@@ -215,7 +209,7 @@ pub fn App.save(edit self, overwrites: Bool, next: AfterSave) {
     == (old @has_quit or (next is :quit and has_saved() and not write_export failed _))
 
   @dialog = none
-  @write_own_file(overwrites) catch e {
+  @write_own_file(if_changed) catch e {
     match e {
       art_file.ChangedElsewhere(_) => @dialog = :overwrite(:stay)
       io.Error(reason) => @notice = Notice("Couldn't save {reason}")
@@ -227,25 +221,21 @@ pub fn App.save(edit self, overwrites: Bool, next: AfterSave) {
   @finish_save(next)
 }
 
-// Saves under a name that the user has typed, which is then the work's. Unless it `replaces`, this
-// asks before it replaces another file.
-pub fn App.save_as(edit self, name: Str, replaces: Bool, next: AfterSave) {
+// Saves under a name that the user has typed, which is then the work's.
+pub fn App.save_as(edit self, name: Str, if_taken: IfTaken, next: AfterSave) {
   // Only an ordinary save writes to the work's own file, and it still minds other writers.
-  claim before art_file.save(target, _, _, overwrites) {
-    if overwrites {
-      last art_file.is_same_file(target, old @path) returned false
-    } else {
-      target == old @path and last art_file.is_same_file(_, old @path) returned true
-    }
+  claim before art_file.save(target, _, _, if_changed) {
+    target == old @path
+      and if_changed is :ask
+      and last art_file.is_same_file(_, old @path) returned true
   }
 
-  claim before art_file.save_over(target, _) {
+  claim before art_file.save_as(target, _, _) {
     last art_file.is_same_file(target, old @path) returned false
   }
 
   // No other file is replaced without leave.
-  claim before art_file.save(_, _, _, overwrites) { replaces or not overwrites }
-  claim before art_file.save_over(_, _) { replaces }
+  claim before art_file.save_as(_, _, given) { given == if_taken }
 
   // Nor is an export, unless this is an ordinary save and the export isn't being spared.
   claim before write_export(_, _, replaces_export) {
@@ -256,8 +246,7 @@ pub fn App.save_as(edit self, name: Str, replaces: Bool, next: AfterSave) {
   claim never uses files except [
     art_file.is_same_file,
     art_file.save,
-    art_file.save_new,
-    art_file.save_over,
+    art_file.save_as,
     write_export,
   ]
 
@@ -265,8 +254,7 @@ pub fn App.save_as(edit self, name: Str, replaces: Bool, next: AfterSave) {
   claim identical(@studio, old @studio)
 
   // The work's file is then the one that was written.
-  claim every art_file.save_new(written, _) returned _ { written == @path }
-  claim every art_file.save_over(written, _) returned _ { written == @path }
+  claim every art_file.save_as(written, _, _) returned _ { written == @path }
   claim every art_file.save(written, _, _, _) returned _ { written == @path }
 
   // With the option, just a save that succeeds is followed by the export, of what it saved.
@@ -287,7 +275,7 @@ pub fn App.save_as(edit self, name: Str, replaces: Bool, next: AfterSave) {
 
   @dialog = none
   if name.is_empty() { return }
-  @write_to(art_file.path_named(name), replaces) catch e {
+  @write_to(art_file.path_named(name), if_taken) catch e {
     @dialog = match e {
       art_file.NameTaken(_) => :replace(name, next)
       art_file.ChangedElsewhere(_) => :overwrite(next)
@@ -310,23 +298,22 @@ fn App.finish_save(edit self, next: AfterSave) {
   }
 }
 
-fn App.write_to(edit self, path: Path, replaces: Bool) {
-  if art_file.is_same_file(path, @path) { return @write_own_file(overwrites: false) }
+fn App.write_to(edit self, path: Path, if_taken: IfTaken) {
+  if art_file.is_same_file(path, @path) { return @write_own_file(:ask) }
   artwork = @studio.workspace.artwork
-  if replaces { art_file.save_over(path, artwork) } else { art_file.save_new(path, artwork) }
-
+  art_file.save_as(path, artwork, if_taken)
   @path = path
   @saved = artwork
   @failed_saves.clear()
   @spares_export = true
 }
 
-fn App.write_own_file(edit self, overwrites: Bool) {
+fn App.write_own_file(edit self, if_changed: IfChanged) {
   artwork = @studio.workspace.artwork
 
   var expected = copy @failed_saves
   if @saved is some(saved) { expected.push(saved) }
-  art_file.save(@path, artwork, expected, overwrites) catch e {
+  art_file.save(@path, artwork, expected, if_changed) catch e {
     @failed_saves.push(artwork)
     fail e
   }
@@ -364,7 +351,7 @@ fn write_export(path: Path, artwork: Artwork, replaces: Bool) {
   spec printed = export.colored_text(artwork.flattened())
   claim if succeeds {
     (any io.save(target, text, _) returned _ { target == path and text == printed })
-      or any art_file.write_new(target, text) returned _ { target == path and text == printed }
+      or any art_file.write_if_free(target, text) returned _ { target == path and text == printed }
   }
 
   // It replaces no file without leave, and never a saved work.
@@ -372,10 +359,10 @@ fn write_export(path: Path, artwork: Artwork, replaces: Bool) {
     replaces and target == path and last art_file.holds_artwork(target) returned false
   }
 
-  claim before art_file.write_new(_, _) { not replaces }
-  claim never uses files except [art_file.holds_artwork, io.save, art_file.write_new]
+  claim before art_file.write_if_free(_, _) { not replaces }
+  claim never uses files except [art_file.holds_artwork, io.save, art_file.write_if_free]
 
   if art_file.holds_artwork(path) { fail HoldsArtwork {} }
   text = export.colored_text(artwork.flattened())
-  if replaces { io.save(path, text) } else { art_file.write_new(path, text) }
+  if replaces { io.save(path, text) } else { art_file.write_if_free(path, text) }
 }

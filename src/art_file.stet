@@ -73,9 +73,12 @@ pub fn holds_artwork(path: Path) -> Bool {
   io.stat(path)?.kind is some(:file) and decode(io.read(path)) is not none
 }
 
-// Replaces the file in one step. If it holds neither this work nor one of the `expected` versions,
-// it's left alone, unless this `overwrites`.
-pub fn save(path: Path, artwork: Artwork, expected: [Artwork], overwrites: Bool = false) {
+// What a save does if something else has written the work's own file.
+pub type IfChanged = ask | overwrite
+
+// Replaces the work's own file in one step. It has been changed elsewhere if it holds neither this
+// work nor one of the `expected` versions.
+pub fn save(path: Path, artwork: Artwork, expected: [Artwork], if_changed: IfChanged = :ask) {
   // A save that succeeds has gone through the one call that replaces a file whole.
   claim if succeeds {
     any io.update(updated, _) returned _ { updated == path }
@@ -86,7 +89,7 @@ pub fn save(path: Path, artwork: Artwork, expected: [Artwork], overwrites: Bool 
   io.update(path, contents => {
     claim if succeeds { decode(result) == artwork }
 
-    if not overwrites and contents is some(existing) {
+    if if_changed is :ask and contents is some(existing) {
       found = decode(existing) else fail ChangedElsewhere {}
       if found != artwork and not expected.has(found) { fail ChangedElsewhere {} }
     }
@@ -95,23 +98,47 @@ pub fn save(path: Path, artwork: Artwork, expected: [Artwork], overwrites: Bool 
   })
 }
 
-// Saves only if no file has this name. Like any save, it follows a link.
-pub fn save_new(path: Path, artwork: Artwork) {
+// What a save under a new name does if another file has that name.
+pub type IfTaken = ask | replace
+
+// A save reads the file first, as it takes its turn with other studios' saves. A file that's larger
+// than this, such as a film, might not fit in memory.
+const most_bytes_worth_reading = 1 << 28
+
+// Saves under a name that isn't the work's yet. Any file that it replaces goes in one step.
+pub fn save_as(path: Path, artwork: Artwork, if_taken: IfTaken) {
+  // If it succeeds, it has written the work to that file.
   claim if succeeds {
-    any io.save_new(written, contents, _) returned _ {
-      decode(contents) == artwork and any file_details.resolve_link(named) returned target {
-        named == path and target == written
-      }
-    }
+    (any write_if_free(written, contents) returned _ {
+      written == path and decode(contents) == artwork
+    })
+      or (any io.save(written, contents, _) returned _ {
+        written == path and decode(contents) == artwork
+      })
+      or any io.update(updated, _) returned _ { updated == path }
   }
 
-  claim never uses files except [file_details.resolve_link, io.save_new, check_can_save]
+  // It replaces no file without leave.
+  claim before io.save(_, _, _) { if_taken is :replace }
+  claim before io.update(_, _) { if_taken is :replace }
+  claim never uses files except [files.read, write_if_free, io.save, io.update]
 
-  write_new(path, encode(artwork))
+  if if_taken is :ask {
+    write_if_free(path, encode(artwork))
+  } else if io.stat(path)?.size is some(size) and size > most_bytes_worth_reading {
+    io.save(path, encode(artwork))
+  } else {
+    io.update(path, _ => {
+      claim decode(result) == artwork
+
+      encode(artwork)
+    })
+  }
 }
 
-// Does the same with any contents, such as an export.
-pub fn write_new(path: Path, contents: [u8]) {
+// Writes a new file, or fails with NameTaken. Like any save it follows a link, so a link that leads
+// to no file yet is a free name.
+pub fn write_if_free(path: Path, contents: [u8]) {
   claim if succeeds {
     any io.save_new(written, data, _) returned _ {
       data == contents and any file_details.resolve_link(named) returned target {
@@ -126,26 +153,6 @@ pub fn write_new(path: Path, contents: [u8]) {
   io.save_new(target, contents) catch io.Error { reason: :exists, .. } {
     check_can_save(path)  // There's no point in offering to replace a folder, say.
     fail NameTaken {}
-  }
-}
-
-// A save reads the file first, as it takes its turn with other studios' saves. A file that's larger
-// than this, such as a film, might not fit in memory.
-const most_bytes_worth_reading = 1 << 28
-
-// Replaces a file in one step, whatever it holds.
-pub fn save_over(path: Path, artwork: Artwork) {
-  claim if succeeds {
-    (any save(written, saved, _, _) returned _ { written == path and saved == artwork })
-      or any io.save(written, contents, _) returned _ {
-        written == path and decode(contents) == artwork
-      }
-  }
-
-  if io.stat(path)?.size is some(size) and size > most_bytes_worth_reading {
-    io.save(path, encode(artwork))
-  } else {
-    save(path, artwork, [], overwrites: true)
   }
 }
 

@@ -39,8 +39,8 @@ test "a file can't smuggle an escape character into a cell" {
 
 test "a link that leads to no file yet is a free name, and is taken once it leads to one" {
   file_details.make_symlink("art", "link")
-  save_new("link", Artwork(1, 1))
-  expect save_new("link", Artwork(2, 2)) fails NameTaken {}
+  save_as("link", Artwork(1, 1), :ask)
+  expect save_as("link", Artwork(2, 2), :ask) fails NameTaken {}
   expect load("art") == Artwork(1, 1)
 }
 

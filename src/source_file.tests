@@ -31,7 +31,7 @@ test "the limit is on a saved work's picture, and not on its canvas" {
   var wide = Artwork(1200, 1)
   for (x, expected) in [(1200, "nothing visible"), (999, "none"), (1000, "1000 columns")] {
     wide.layers[0].grid.set(Point(x, 0), Cell('Z', none, none))
-    art_file.save_over("art", wide)
+    art_file.save_as("art", wide, :replace)
     expect refusal("art", max_source_bytes).contains(expected)
   }
 }

@@ -146,8 +146,8 @@ test "no save replaces a file that I was told was spared, and other saves export
     if is_faulty { Disk.failing_changes = [rng.below(20)] }
     match step {
       :change => app.run(:act(if turn % 2 == 0 { :paint } else { :erase }))
-      :save => app.save(overwrites: true, next)
-      :save_as => app.save_as(named, replaces: true, next)
+      :save => app.save(:overwrite, next)
+      :save_as => app.save_as(named, :replace, next)
       :export => app.run(:export)
       :remove_file => io.remove("./{named}.ans")
       :write_file => io.save("./{named}.ans", "written in turn {turn}")
