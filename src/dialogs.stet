@@ -137,7 +137,7 @@ fn help_page(edit app: App, width: Int) {
 fn unsaved(edit app: App) {
   ui.dialog("unsaved", "Unsaved work", width: :fixed(56), gap: 1, () => {
     ui.text("Save before you quit?")
-    if ui.is_pressed(:char('y'), help: "save and quit") { app.save(:ask, :quit) }
+    if ui.is_pressed(:char('y'), help: "save and quit") { app.save(:own_file(:ask), :quit) }
     offer_save_as(edit app, :quit)
     if ui.is_pressed(:char('n'), help: "discard and quit") { app.has_quit = true }
     close_on_escape(edit app)
@@ -147,7 +147,7 @@ fn unsaved(edit app: App) {
 fn overwrite(edit app: App, next: AfterSave) {
   ui.dialog("overwrite", "The file has changed", gap: 1, () => {
     ui.text("Overwrite it? Something else has written it since you opened or saved it.")
-    if ui.is_pressed(:char('y'), help: "overwrite") { app.save(:overwrite, next) }
+    if ui.is_pressed(:char('y'), help: "overwrite") { app.save(:own_file(:overwrite), next) }
     offer_save_as(edit app, next)
     close_on_escape(edit app)
   })
@@ -170,7 +170,7 @@ fn save_as(edit app: App, take typed: Text, problem: Str, next: AfterSave) {
   ui.dialog("save as", "Save as", gap: 1, () => {
     is_entered = file_name_input(edit typed, problem)
     app.dialog = :save_as(typed, problem, next)
-    if is_entered { app.save_as(typed, :ask, next) }
+    if is_entered { app.save(:typed_name(typed, :ask), next) }
     close_on_escape(edit app)
   })
 }
@@ -178,7 +178,7 @@ fn save_as(edit app: App, take typed: Text, problem: Str, next: AfterSave) {
 fn replace_other(edit app: App, name: Str, next: AfterSave) {
   ui.dialog("replace", "Another file has that name", gap: 1, () => {
     ui.text("Replace it? What {name} holds now would be lost.")
-    if ui.is_pressed(:char('y'), help: "replace") { app.save_as(name, :replace, next) }
+    if ui.is_pressed(:char('y'), help: "replace") { app.save(:typed_name(name, :replace), next) }
     if ui.is_pressed(:char('n'), help: "keep it") { app.dialog = none }
     close_on_escape(edit app)
   })

@@ -124,7 +124,7 @@ fn run_studio(take app: App) -> u8 {
   if app.has_quit or not app.was_shown or not app.has_unsaved_work() { return exit_code }
 
   // The terminal closed or a signal came, so there was no chance to ask.
-  rescued = art_file.rescue(app.path, app.studio.workspace.artwork) catch e {
+  rescued = art_file.rescue(app.file.path, app.studio.workspace.artwork) catch e {
     return io.report(1, "textart: your unsaved work was lost: {e}")
   }
 
@@ -143,7 +143,7 @@ fn main() -> u8 {
 
   // Saves export only if the command line says so.
   claim before run_studio(app) {
-    any cli.read<Options>(_) returned given { app.auto_exports == given.auto_export }
+    any cli.read<Options>(_) returned given { app.file.auto_exports == given.auto_export }
   }
 
   // What --print prints is the export of the work that was opened.

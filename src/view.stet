@@ -37,7 +37,7 @@ fn title_bar(app: App) {
   ui.row(gap: 2, padding: (1, 0), style: styles.chosen, () => {
     ui.label(mode_name(app.studio.mode), style: tui.Style { bold: true })
     ui.label(layer_summary(app.studio.workspace), width: :fill)
-    name = unicode.truncate_start(app.path.display(), 22)
+    name = unicode.truncate_start(app.file.path.display(), 22)
     ui.label(if app.has_unsaved_work() { "{name} *" } else { name })
     ui.label("{pen.x + 1},{pen.y + 1} of {canvas.width}×{canvas.height}")
   })

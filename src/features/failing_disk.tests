@@ -87,7 +87,7 @@ test "however saves under other names go, they harm no other file and lose no ch
     player.app.studio.ink.foreground = u8(rng.below(3))
     player.press(" ")
     (target, name) = spellings[rng.below(spellings.size)]
-    (own_name, is_faulty) = (player.app.path.display(), rng.below(3) == 0)
+    (own_name, is_faulty) = (player.app.file.path.display(), rng.below(3) == 0)
     (was_unsaved, is_own) = (player.app.has_unsaved_work(), file_named(own_name) == target)
     before = Map.of(spellings, spelling => (spelling.0, contents(spelling.0)))
 
@@ -108,16 +108,17 @@ test "however saves under other names go, they harm no other file and lose no ch
     }
 
     if screen.contains("Saved") {
-      expect player.app.path.display() == if is_own { own_name } else { name.replace("/./", "/") }
+      expect player.app.file.path.display()
+        == if is_own { own_name } else { name.replace("/./", "/") }
       expect not player.app.has_unsaved_work()
     } else {
       expect is_declined or (is_faulty and screen.contains("Couldn't save"))
-      expect player.app.path.display() == own_name
+      expect player.app.file.path.display() == own_name
       expect player.app.has_unsaved_work() == (was_unsaved or is_own)
     }
 
     if not player.app.has_unsaved_work() {
-      expect art_file.load(player.app.path) == player.app.studio.workspace.artwork
+      expect art_file.load(player.app.file.path) == player.app.studio.workspace.artwork
     }
   }
 }
@@ -138,7 +139,7 @@ test "no save replaces a file that I was told was spared, and other saves export
   var has_exported = true  // The name that a run starts with counts as having been exported.
   for turn in 0..40 {
     (step, named) = (Step.all[rng.below(Step.all.size)], names[rng.below(names.size)])
-    (old_name, before) = (app.path.display(), Map.of(names, name => (name, export_of(name))))
+    (old_name, before) = (app.file.path.display(), Map.of(names, name => (name, export_of(name))))
     is_faulty = step is :save | :save_as | :export and rng.below(4) == 0
     next: AfterSave = if rng.below(2) == 0 { :stay } else { :quit }
     app.run(:act(:cancel))  // Any key clears the notices.
@@ -146,8 +147,8 @@ test "no save replaces a file that I was told was spared, and other saves export
     if is_faulty { Disk.failing_changes = [rng.below(20)] }
     match step {
       :change => app.run(:act(if turn % 2 == 0 { :paint } else { :erase }))
-      :save => app.save(:overwrite, next)
-      :save_as => app.save_as(named, :replace, next)
+      :save => app.save(:own_file(:overwrite), next)
+      :save_as => app.save(:typed_name(named, :replace), next)
       :export => app.run(:export)
       :remove_file => io.remove("./{named}.ans")
       :write_file => io.save("./{named}.ans", "written in turn {turn}")
@@ -156,7 +157,7 @@ test "no save replaces a file that I was told was spared, and other saves export
     Disk.failing_changes = []
     if step is :remove_file { _ = spared.swap_remove(named) }
     if step is :remove_file | :write_file { continue }
-    name = app.path.display()
+    name = app.file.path.display()
     for each_name in spared {
       if step is not :export or each_name != name {
         expect export_of(each_name) == before[each_name]
