@@ -72,10 +72,7 @@ fn warning_for(imported: Imported) -> Notice {
 
 pub fn App.has_unsaved_work(self) -> Bool { not @file.holds(@studio.workspace.artwork) }
 
-// A work that can't be saved may still be looked at, so this only warns.
-pub fn App.warn_if_unsavable(edit self) {
-  art_file.check_can_save(@file.path) catch e { @notice = Notice("You won't be able to save {e}") }
-}
+pub fn App.warn(edit self, message: Str) { @notice = Notice(message) }
 
 // Whether letters are text just now, on the canvas or in a box.
 fn App.is_taking_text(self) -> Bool {

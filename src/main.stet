@@ -66,57 +66,97 @@ fn run_on_screen(edit app: App) -> u8 {
   }
 }
 
-data AlreadySized {}
+// Why a command can't go ahead.
+data Refused { exit_code: u8, reason: LogLine }
 
-fn open_artwork(options: Options) -> Artwork {
+fn load(file: cli.File) -> Artwork {
+  art_file.load(file.path()) catch art_file.NotAnArtwork(_) {
+    fail Refused {
+      exit_code: 1,
+      reason: "{file} isn't a textart file, or it's damaged. To bring in colored text, use textart NEW --from {file}",
+    }
+  }
+}
+
+fn print_work(file: cli.File) -> u8 {
+  io.write_stdout(export.colored_text(load(file).flattened()))
+  0
+}
+
+// What the studio starts with. `is_new` says that the work's file doesn't exist yet.
+data Start { app: App, is_new: Bool }
+
+// Opens the work in FILE, or starts a blank one if there's no such file.
+fn open_work(options: Options) -> Start {
   // A work that was loaded is passed on as it is.
   claim if succeeds and art_file.load returned _ {
-    any art_file.load(_) returned loaded { result == loaded }
+    any art_file.load(_) returned loaded { result.app.studio.workspace.artwork == loaded }
   }
 
-  if options.print { return art_file.load(options.file.path()) }
-  artwork = art_file.load(options.file.path()) catch io.Error { reason: :missing, .. } {
-    // Say so now if the work could never be saved, and not after it has been painted.
-    art_file.check_can_save(options.file.path())
-    return Artwork(options.width else default_width, options.height else default_height)
+  path = options.file.path()
+  artwork = load(options.file) catch io.Error { reason: :missing, .. } {
+    blank = Artwork(options.width else default_width, options.height else default_height)
+    return Start { app: App(path, blank, options.auto_export), is_new: true }
   }
 
   if (options.width else artwork.width) != artwork.width
       or (options.height else artwork.height) != artwork.height {
-    fail AlreadySized {}
+    fail Refused {
+      exit_code: 2,
+      reason: "--width and --height are for a new file. To resize this one, open it and press z",
+    }
   }
 
-  artwork
+  Start { app: App(path, artwork, options.auto_export), is_new: false }
 }
 
-data AlreadyExists {}
-data ExportsOverSource {}
+// Starts a new work from the picture in SOURCE.
+fn start_from(source: cli.File, options: Options) -> Start {
+  claim never uses files except [files.read]
+
+  (file, path) = (options.file, options.file.path())
+  if io.stat(path) is not none {
+    fail Refused {
+      exit_code: 2,
+      reason: "--from is for a new file, and {file} exists. To add to a work, open it and press I",
+    }
+  }
+
+  if would_export_over(source.path(), path) {
+    fail Refused {
+      exit_code: 2,
+      reason: "exporting {file} would replace {source}. Give the new work another name, such as {file}-new",
+    }
+  }
+
+  imported = source_file.read(source.path()) catch e {
+    fail Refused { exit_code: 1, reason: "can't bring in {source}: {e}" }
+  }
+
+  width = options.width else imported.picture.width
+  height = options.height else imported.picture.height
+  Start { app: App.starting_from(path, imported, width, height, options.auto_export), is_new: true }
+}
 
 // A name that can't be followed can be neither brought in nor exported to.
 fn would_export_over(source: Path, work: Path) -> Bool {
   io.is_same_file(source, art_file.export_path(work)) catch _ { false }
 }
 
-fn start_from(source: Path, options: Options) -> App {
-  // It only reads, apart from trying whether the new work could be saved.
-  claim before art_file.check_can_save(path) { path == options.file.path() }
-  claim never uses files except [files.read, art_file.check_can_save]
-
-  if io.stat(options.file.path()) is not none { fail AlreadyExists {} }
-  if would_export_over(source, options.file.path()) { fail ExportsOverSource {} }
-  imported = source_file.read(source)
-  art_file.check_can_save(options.file.path())
-  App.starting_from(
-    options.file.path(),
-    imported,
-    options.width else imported.picture.width,
-    options.height else imported.picture.height,
-    options.auto_export,
-  )
-}
-
 // Runs the studio, and rescues any work that it leaves unsaved. Returns the exit code.
-fn run_studio(take app: App) -> u8 {
+fn run_studio(take start: Start) -> u8 {
+  // The studio never opens before a save to its file has been tried, whether that's new or not.
+  claim before run_on_screen(_) { art_file.check_can_save(start.app.file.path) called }
+
+  var app = take start.app
+
+  // Say so now if the work couldn't be saved, and not after it has been painted. One that exists
+  // may still be looked at.
+  art_file.check_can_save(app.file.path) catch e {
+    if start.is_new { fail e }
+    app.warn("You won't be able to save {e}")
+  }
+
   exit_code = run_on_screen(edit app) catch e {
     io.report(1, "textart: can't use the terminal: {e}")
   }
@@ -135,65 +175,38 @@ fn main() -> u8 {
   // No signal starts a countdown, which could end the program before it has rescued the work.
   claim before terminal.full_screen(grace, _) { grace == forever }
 
-  // The studio never opens before a save has been tried, whether its file is new or not.
+  // The studio opens only on FILE, and never before a save has been tried.
   claim before run_on_screen(_) { art_file.check_can_save called }
+  claim before run_studio(start) {
+    any cli.read<Options>(_) returned given { start.app.file.path == given.file.path() }
+  }
 
   // No command line makes a canvas of more than 1000 by 1000.
   claim before Artwork.new(width, height) { width <= 1000 and height <= 1000 }
 
   // Saves export only if the command line says so.
-  claim before run_studio(app) {
-    any cli.read<Options>(_) returned given { app.file.auto_exports == given.auto_export }
+  claim before run_studio(start) {
+    any cli.read<Options>(_) returned given { start.app.file.auto_exports == given.auto_export }
   }
 
   // What --print prints is the export of the work that was opened.
   claim before io.write_stdout(text) {
-    any open_artwork(_) returned opened { text == export.colored_text(opened.flattened()) }
+    any art_file.load(_) returned opened { text == export.colored_text(opened.flattened()) }
   }
 
   options = cli.read<Options>("textart") catch e { return cli.report(with_limit(e)) }
-  if options.from is some(source) {
-    app = start_from(source.path(), options) catch e {
-      return match e {
-        AlreadyExists(_) => io.report(
-          2,
-          "textart: --from is for a new file, and {options.file} exists. To add to a work, open it and press I",
-        )
-        ExportsOverSource(_) => io.report(
-          2,
-          "textart: exporting {options.file} would replace {source}. Give the new work another name, such as {options.file}-new",
-        )
-        source_file.Refused(reason) => io.report(1, "textart: can't bring in {source}: {reason}")
-        io.Error(reason) => io.report(1, "textart: {reason}")
-      }
+  {
+    if options.print {
+      print_work(options.file)
+    } else if options.from is some(source) {
+      run_studio(start_from(source, options))
+    } else {
+      run_studio(open_work(options))
     }
-
-    return run_studio(app)
-  }
-
-  artwork = open_artwork(options) catch e {
-    return match e {
-      art_file.NotAnArtwork(_) => io.report(
-        1,
-        "textart: {options.file} isn't a textart file, or it's damaged. To bring in colored text, use textart NEW --from {options.file}",
-      )
-      AlreadySized(_) => io.report(
-        2,
-        "textart: --width and --height are for a new file. To resize this one, open it and press z",
-      )
+  } catch e {
+    match e {
+      Refused(refused) => io.report(refused.exit_code, "textart: {refused.reason}")
       io.Error(reason) => io.report(1, "textart: {reason}")
     }
   }
-
-  if options.print {
-    io.write_stdout(export.colored_text(artwork.flattened())) catch e {
-      return io.report(1, "textart: {e}")
-    }
-
-    return 0
-  }
-
-  var app = App(options.file.path(), artwork, options.auto_export)
-  app.warn_if_unsavable()
-  run_studio(app)
 }
