@@ -240,11 +240,7 @@ pub fn App.save(edit self, destination: Destination, next: AfterSave) {
       return
     }
     :typed_name("", _) => return
-    :typed_name(name, if_taken) => @file.save_as(
-      artwork,
-      art_file.path_named(name),
-      if_taken,
-    ) catch e {
+    :typed_name(name, if_taken) => @file.save_as(artwork, name, if_taken) catch e {
       @dialog = match e {
         art_file.NameTaken(_) => :replace(name, next)
         art_file.ChangedElsewhere(_) => :overwrite(next)

@@ -43,8 +43,10 @@ pub fn WorkFile.save(edit self, artwork: Artwork, if_changed: IfChanged) {
   @failed_saves.clear()
 }
 
-// Saves to a file that's then the work's. If it's the work's already, this is an ordinary save.
-pub fn WorkFile.save_as(edit self, artwork: Artwork, path: Path, if_taken: IfTaken) {
+// Saves under a name that the user has typed, which is then the work's. If it leads to the work's
+// own file, this is an ordinary save.
+pub fn WorkFile.save_as(edit self, artwork: Artwork, name: Str, if_taken: IfTaken) {
+  path = art_file.path_named(name)
   if art_file.is_same_file(path, @path) { return @save(artwork, :ask) }
   art_file.save_as(path, artwork, if_taken)
   self = WorkFile { path, saved: artwork, auto_exports: @auto_exports, if_export_exists: :spare }
