@@ -17,12 +17,11 @@ pub fn show(studio: Studio, edit scroll: Point) {
       following(scroll.y, pen.y, rows, canvas.height),
     )
 
-    shown = studio.preview(Area { corner: scroll, width: columns, height: rows })
+    preview = studio.preview(Area { corner: scroll, width: columns, height: rows })
     selection = studio.selection()
     cells(columns, rows, cursor: pen.minus(scroll), place => {
       point = scroll.plus(place)
-      if not canvas.has(point) { return tui.Run { text: "·", style: styles.muted } }
-      cell = shown.seen_at(point)
+      cell = preview.seen_at(point) else return tui.Run { text: "·", style: styles.muted }
       is_selected = selection is some(area) and area.has(point)
       if is_selected { highlighted(cell) } else { styles.cell_run(cell) }
     })

@@ -40,21 +40,23 @@ pub fn dropping_where_lifted_changes_nothing(take studio: Studio) -> Bool {
 }
 
 // What's shown while a shape, a selection or a size is being placed is what confirming gives, at
-// each point of the canvas, in any window.
+// each point of any window.
 pub fn confirming_gives_the_preview(take studio: Studio, window: Area, point: Point) -> Bool {
   claim result
 
   spec mode = studio.mode
-  (outlook, shown) = (studio.outlook(), studio.preview(window))
+  (outlook, preview) = (studio.outlook(), studio.preview(window))
+  spec shown = preview.draft_for_proofs()
   studio.apply(:confirm) catch _ {}
   work = studio.workspace.artwork
   if outlook != (Outlook { canvas: work.canvas(), pen: studio.workspace.pen }) { return false }
-  if not window.has(point) or not outlook.canvas.has(point) { return true }
+  if not window.has(point) { return true }
+  if not work.canvas().has(point) { return preview.seen_at(point) is none }
   prove if mode is :floating(_) { artwork.agree_at(shown.layers, work.layers, point) }
   prove if mode is :shaping(_, _) { artwork.agree_at(shown.layers, work.layers, point) }
   prove if mode is :resizing(_, _) { artwork.agree_at(shown.layers, work.layers, point) }
   proof artwork.same_cells_look_alike(shown, work, point)
-  shown.seen_at(point) == work.seen_at(point)
+  preview.seen_at(point) == work.seen_at(point)
 }
 
 // Flags and the size limit aside, bringing in an export gives back each of its cells, with no

@@ -1,7 +1,9 @@
 // The editor: its state, and what each action does. It knows nothing of keys, screens or files.
+part studio_placing
+
 import ./artwork { Artwork, max_side }
 import ./caret { Caret }
-import ./cell { CellPart, blank }
+import ./cell { Cell, CellPart, blank }
 import ./fill { Respects }
 import ./floating { Floating, Source }
 import ./geometry { Area, Length, Point }
@@ -268,41 +270,6 @@ pub fn Studio.apply(edit self, action: Action) {
   }
 }
 
-// The canvas and the pen, as they would be if the user confirmed what they're doing.
-pub data Outlook { canvas: Area, pen: Point }
-
-pub fn Studio.outlook(self) -> Outlook {
-  :resizing(width, height) = @mode
-    else return Outlook { canvas: @workspace.artwork.canvas(), pen: @workspace.pen }
-  Outlook { canvas: Area { corner: Point(0, 0), width, height }, pen: Point(width - 1, height - 1) }
-}
-
-// What to show in a window onto that canvas. If confirming would be refused, the work stays as it
-// is. This runs several times for each key, so cells outside the window aren't brought up to date.
-pub fn Studio.preview(self, window: Area) -> Artwork {
-  var workspace = copy @workspace
-  match @mode {
-    :shaping(shape, anchor) => workspace.draw(shape, anchor, @ink, @brush, window) catch _ {}
-    :floating(floating) => floating.within(window).drop_on(edit workspace) catch _ {}
-    :resizing(_, _) | :pen_up | :pen_down | :typing(_) | :selecting(_) => {}
-  }
-
-  workspace.artwork
-}
-
-fn Studio.confirmed(self) -> Workspace {
-  var workspace = copy @workspace
-  match @mode {
-    :shaping(shape, anchor) =>
-      workspace.draw(shape, anchor, @ink, @brush, @workspace.artwork.canvas())
-    :floating(floating) => floating.drop_on(edit workspace)
-    :resizing(width, height) => workspace.resize(width, height)
-    :pen_up | :pen_down | :typing(_) | :selecting(_) => {}
-  }
-
-  workspace
-}
-
 pub fn Studio.selection(self) -> Area? {
   if @mode is :selecting(anchor) { Area.between(anchor, @workspace.pen) } else { none }
 }
@@ -406,11 +373,6 @@ fn Studio.perform(edit self, action: Action) {
       @mode = :pen_up
     }
   }
-}
-
-fn Studio.confirm(edit self) {
-  @workspace = @confirmed()
-  @mode = :pen_up
 }
 
 fn Studio.move(edit self, direction: Direction, stride: Stride) {

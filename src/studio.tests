@@ -11,7 +11,14 @@ fn after(start: Str, actions: [Action]) -> Studio {
 }
 
 fn Studio.canvas(self) -> Text { sketch(@workspace.artwork.flattened()) }
-fn Studio.shown(self) -> Text { sketch(@preview(@outlook().canvas).flattened()) }
+
+fn Studio.shown(self) -> Text {
+  canvas = @outlook().canvas
+  preview = @preview(canvas)
+  sketch(Grid.filled_by(canvas.width, canvas.height, point => {
+    preview.seen_at(point) else panic("it's on the canvas")
+  }))
+}
 
 test "the pen paints only while it's down" {
   actions: List<Action> = [

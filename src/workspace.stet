@@ -48,9 +48,12 @@ pub fn Workspace.move_pen(edit self, to: Point) {
   @pen = Point(to.x.clamp(0, @artwork.width - 1), to.y.clamp(0, @artwork.height - 1))
 }
 
-pub fn Workspace.resize(edit self, width: Length, height: Length) {
+// The pen needs a new place, since its old one may be cut off.
+pub fn Workspace.resize(edit self, width: Length, height: Length, pen: Point) {
+  proved require 0 <= pen.x < width and 0 <= pen.y < height
+
   @artwork = @artwork.resized(width, height)
-  @pen = Point(width - 1, height - 1)  // This keeps the corner that moved in sight.
+  @pen = pen
 }
 
 // The cells of the current layer.
