@@ -1,4 +1,6 @@
 // Brushes, lines, ellipses and boxes.
+part shapes_spec
+
 import ./cell { Glyph }
 import ./geometry { Area, Length, Point }
 import ./grid { Grid }
@@ -63,12 +65,12 @@ pub fn Shape.draw(
   claim every point: Point {
     if window.covers(point) and grid.has(point) {
       before = (old grid).at(point)
-      is_covered = @covers(from, to, ink, brush, point)
-      grid.at(point) == if is_covered { @ink_at(from, to, ink, point).on(before) } else { before }
+      is_painted = @should_paint(from, to, ink, brush, point)
+      grid.at(point) == if is_painted { @ink_at(from, to, ink, point).on(before) } else { before }
     }
   }
 
-  cells = @cells(from, to, ink, brush, window)
+  cells = @cells_to_paint(from, to, ink, brush, window)
   for done, cell in cells {
     invariant every point: Point {
       before = (old grid).at(point)
@@ -81,50 +83,40 @@ pub fn Shape.draw(
 }
 
 // Lists all of the shape's cells that are in the window, and some that are near it.
-fn Shape.cells(self, from: Point, to: Point, ink: Ink, brush: Brush, window: Area) -> List<Point> {
+fn Shape.cells_to_paint(
+  self,
+  from: Point,
+  to: Point,
+  ink: Ink,
+  brush: Brush,
+  window: Area,
+) -> List<Point> {
   claim every point: Point {
-    if window.covers(point) { result.has(point) == @covers(from, to, ink, brush, point) }
+    if window.covers(point) {
+      result.has(point) == @should_paint(from, to, ink, brush, point)
+    }
   }
 
-  path = @path(from, to, brush.reach(window))
-  if @is_solid() or @border(ink) is not none { return path }
-  path.flat_map(center => brush.footprint(center))
-}
-
-spec fn Shape.covers(self, from: Point, to: Point, ink: Ink, brush: Brush, point: Point) -> Bool {
-  if @is_solid() or @border(ink) is not none { return @passes(from, to, point) }
-  any center: Point { @passes(from, to, center) and brush.touches(center, point) }
-}
-
-spec fn Shape.passes(self, from: Point, to: Point, point: Point) -> Bool {
-  if self is :line {
-    return line(from, to) returns _ and line(from, to).has(point)
-  }
-
-  if not Area.between(from, to) returns _ { return false }
-  area = Area.between(from, to)
-  area.covers(point) and @has(area, point) returns _ and @has(area, point)
-}
-
-spec fn Brush.touches(self, center: Point, point: Point) -> Bool {
-  @footprint(center) returns _ and @footprint(center).has(point)
+  skeleton = @skeleton(from, to, brush.reach(window))
+  if @is_solid() or @border(ink) is not none { return skeleton }
+  skeleton.flat_map(center => brush.footprint(center))
 }
 
 fn Shape.is_solid(self) -> Bool { self is :solid_ellipse | :solid_box }
 
 // Lists the shape's cells in an area, before any brush thickens them.
-fn Shape.path(self, from: Point, to: Point, within: Area) -> List<Point> {
+fn Shape.skeleton(self, from: Point, to: Point, within: Area) -> List<Point> {
   claim every point: Point {
-    result.has(point) == (within.covers(point) and @passes(from, to, point))
+    result.has(point) == (within.covers(point) and @is_on_skeleton(from, to, point))
   }
 
   if self is :line { return line(from, to).filter(point => within.has(point)) }
   area = Area.between(from, to)
-  (area.overlap(within) else return []).points().filter(point => @has(area, point))
+  (area.overlap(within) else return []).points().filter(point => @is_on_box_or_ellipse(area, point))
 }
 
 // Whether a cell is on the box or the ellipse that fits an area.
-fn Shape.has(self, area: Area, point: Point) -> Bool {
+fn Shape.is_on_box_or_ellipse(self, area: Area, point: Point) -> Bool {
   is_round = self is :ellipse | :solid_ellipse
   if not is_inside(area, is_round, point) { return false }
   @is_solid() or sides.any(side => not is_inside(area, is_round, point.plus(side)))
