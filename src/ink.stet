@@ -32,11 +32,20 @@ pub fn Ink.paint(self, edit grid: Grid, points: [Point]) {
   claim grid.width == old grid.width and grid.height == old grid.height
   claim is_painted(old grid, grid, self, points)
 
+  paint_each(edit grid, points, _ => self)
+}
+
+// Paints each point with an ink of its own.
+pub inline fn paint_each(edit grid: Grid, points: [Point], ink_at: pure fn(Point) -> Ink) {
   for done, point in points {
     // A point may be listed twice, which is harmless, since a second coat changes nothing.
-    invariant is_painted(old grid, grid, self, points[..done])
+    invariant every other: Point {
+      before = (old grid).at(other)
+      is_done = points[..done].has(other) and grid.has(other)
+      grid.at(other) == if is_done { ink_at(other).on(before) } else { before }
+    }
 
-    grid.set(point, @on(grid.at(point)))
+    grid.set(point, ink_at(point).on(grid.at(point)))
   }
 }
 

@@ -4,7 +4,7 @@ part shapes_spec
 import ./cell { Glyph }
 import ./geometry { Area, Length, Point }
 import ./grid { Grid }
-import ./ink { Ink }
+import ./ink { Ink, paint_each }
 
 // A brush is a solid ellipse around the pen. Cells are about twice as tall as they are wide, so a
 // brush has to be wider than it's tall to look round.
@@ -71,15 +71,7 @@ pub fn Shape.draw(
   }
 
   cells = @cells_to_paint(from, to, ink, brush, window)
-  for done, cell in cells {
-    invariant every point: Point {
-      before = (old grid).at(point)
-      is_done = cells[..done].has(point) and grid.has(point)
-      grid.at(point) == if is_done { @ink_at(from, to, ink, point).on(before) } else { before }
-    }
-
-    grid.set(cell, @ink_at(from, to, ink, cell).on(grid.at(cell)))
-  }
+  paint_each(edit grid, cells, cell => @ink_at(from, to, ink, cell))
 }
 
 // Lists all of the shape's cells that are in the window, and some that are near it.
