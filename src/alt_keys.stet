@@ -2,20 +2,21 @@
 // Alt if they arrive together.
 //
 // term_ui can read these as Alt everywhere or nowhere, and the studio needs both, since Alt is Esc
-// unless text is being typed. So it reads them as two keys, which this puts between marks.
+// unless text is being typed. So it reads them as two keys, and this brackets them with
+// two pretend keys.
 import screen_io { ScreenIo }
 import tasks
 import extra/term_ui as ui
 import extra/tui
 
-// The marks are keys that nobody presses. `sent` is what a terminal would send for each.
-pub table Mark | sent: Str     | mods: tui.Mods {
-  alt_down     | "\x1b[27;15u" | :super_ctrl_alt
-  alt_up       | "\x1b[27;16u" | :super_ctrl_alt_shift
+// Nobody presses these. `sent` is what a terminal would send for each.
+pub table PretendKey | sent: Str     | mods: tui.Mods {
+  alt_down           | "\x1b[27;15u" | :super_ctrl_alt
+  alt_up             | "\x1b[27;16u" | :super_ctrl_alt_shift
 }
 
-pub fn mark_of(event: tui.Event) -> Mark? {
-  Mark.all.first_where(mark => event == :key(:escape, mark.mods))
+pub fn pretend_key_of(event: tui.Event) -> PretendKey? {
+  PretendKey.all.first_where(key => event == :key(:escape, key.mods))
 }
 
 // Unlike a bare Esc, this can't be the start of another key, so term_ui doesn't wait for more.
@@ -41,28 +42,28 @@ pub Unread is Input {
   // Takes more bytes, or none if they didn't come in time. Returns the keys that are now complete.
   fn receive(edit self, bytes: [u8]?) -> List<u8> {
     if bytes is some(more) { @parser.push(more) } else { @parser.flush() }
-    var marked = List<u8>()
+    var output = List<u8>()
     while @parser.next_without_alt() is some(event) {
       is_escape = event is :key(:escape, :plain)
       is_alt = @has_escape and not is_escape and event is :key(_, _) | :unknown(_)
-      if is_alt { marked.extend(Mark.alt_down.sent) }
-      if @has_escape { marked.extend(escape) }
+      if is_alt { output.extend(PretendKey.alt_down.sent) }
+      if @has_escape { output.extend(escape) }
       if event is :paste(text) {
-        marked.extend("\x1b[200~{text}\x1b[201~")
+        output.extend("\x1b[200~{text}\x1b[201~")
       } else if not is_escape and not may_be_unfinished(event) {
-        marked.extend(@parser.last_bytes())
+        output.extend(@parser.last_bytes())
       }
 
-      if is_alt { marked.extend(Mark.alt_up.sent) }
+      if is_alt { output.extend(PretendKey.alt_up.sent) }
       @has_escape = is_escape
     }
 
     if @has_escape and not @parser.is_waiting() {
-      marked.extend(escape)
+      output.extend(escape)
       @has_escape = false
     }
 
-    marked
+    output
   }
 }
 
@@ -71,10 +72,10 @@ fn may_be_unfinished(event: tui.Event) -> Bool {
   event is :unknown(_) | :key(:char('[' | 'O'), :alt)
 }
 
-// The terminal, with the marks in its input.
-pub data MarkingScreen {}
+// The terminal, with the pretend keys in its input.
+pub data BracketingScreen {}
 
-pub MarkingScreen is ScreenIo {
+pub BracketingScreen is ScreenIo {
   forward size, palette, is_full_screen, hold, release, draw, write, wait_for_resize, suspend
 
   fn read(self, max_bytes: Size) -> ScreenIo.read {

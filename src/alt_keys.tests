@@ -20,7 +20,7 @@ fn events_from(edit parser: tui.InputParser) -> List<tui.Event> {
   events
 }
 
-test "apart from pairs of marks, term_ui gets the keys and pastes that were sent, without a wait" (
+test "apart from pairs of pretend keys, term_ui gets the keys and pastes sent, without a wait" (
   pieces: List<Piece>,
   read_size: u8,
 ) {
@@ -43,8 +43,8 @@ test "apart from pairs of marks, term_ui gets the keys and pastes that were sent
     expect not after.is_waiting()
   }
 
-  expect found.filter(event => mark_of(event) is none)
+  expect found.filter(event => pretend_key_of(event) is none)
     == expected.filter(event => not may_be_unfinished(event))
-  marks = found.filter_map(mark_of)
-  expect marks.chunks(2).all(pair => pair == [Mark.alt_down, Mark.alt_up])
+  pretend_keys = found.filter_map(pretend_key_of)
+  expect pretend_keys.chunks(2).all(pair => pair == [PretendKey.alt_down, PretendKey.alt_up])
 }

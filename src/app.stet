@@ -83,8 +83,8 @@ fn App.is_taking_text(self) -> Bool {
 // Returns true if nothing else is to see the event. Alt counts as Esc, so while text is being
 // typed, it would turn the letters that follow into commands.
 pub fn App.absorb_alt(edit self, event: tui.Event) -> Bool {
-  mark = alt_keys.mark_of(event) else return @ignores_keys
-  @ignores_keys = mark is :alt_down and @is_taking_text()
+  pretend_key = alt_keys.pretend_key_of(event) else return @ignores_keys
+  @ignores_keys = pretend_key is :alt_down and @is_taking_text()
   true
 }
 

@@ -7,9 +7,9 @@ import ./motion { Direction, Stride }
 import ./workspace { Refusal, Workspace }
 
 // Where a picture was lifted from. That area is cleared when it's dropped.
-pub data Source { layer: Size, area: Area }
+pub data Origin { layer: Size, area: Area }
 
-pub data Floating { picture: Grid, corner: Point, source: Source? = none }
+pub data Floating { picture: Grid, corner: Point, origin: Origin? = none }
 
 // Whether this holds just what a grid has in an area, and hovers right over it.
 pub spec fn Floating.is_copy_of(self, grid: Grid, area: Area) -> Bool {
@@ -21,7 +21,7 @@ pub spec fn Floating.is_copy_of(self, grid: Grid, area: Area) -> Bool {
 // Picks up a copy of an area of the current layer.
 pub fn Floating.copied(workspace: Workspace, area: Area) -> Floating {
   claim if succeeds {
-    result.is_copy_of(workspace.grid(), area) and result.source is none
+    result.is_copy_of(workspace.grid(), area) and result.origin is none
   }
 
   claim fails == every point: Point {
@@ -35,7 +35,7 @@ pub fn Floating.copied(workspace: Workspace, area: Area) -> Floating {
 }
 
 pub fn Floating.lifted(workspace: Workspace, area: Area) -> Floating {
-  Floating { ..Floating.copied(workspace, area), source: Source { layer: workspace.layer, area } }
+  Floating { ..Floating.copied(workspace, area), origin: Origin { layer: workspace.layer, area } }
 }
 
 // Takes a copy of a stamp from the shelf, centered on the pen.
@@ -62,8 +62,8 @@ pub fn Floating.within(self, window: Area) -> Floating {
   Floating {
     picture: @picture.crop(Area { ..window, corner: window.corner.minus(@corner) }),
     corner: window.corner,
-    source: if @source is some(source) and source.area.overlap(window) is some(area) {
-      Source { ..source, area }
+    origin: if @origin is some(origin) and origin.area.overlap(window) is some(area) {
+      Origin { ..origin, area }
     } else {
       none
     },
@@ -110,13 +110,13 @@ spec fn Floating.cell_after_drop(self, before: Workspace, layer: Int, point: Poi
   if layer == before.layer { @picture.placed_at(@corner, point).over(beneath) } else { beneath }
 }
 
-pub spec fn Floating.has_no_hidden_source(self, workspace: Workspace) -> Bool {
-  source = @source else return true
-  workspace.artwork.layers.get(source.layer) is some(layer) and layer.is_visible
+pub spec fn Floating.has_no_hidden_origin(self, workspace: Workspace) -> Bool {
+  origin = @origin else return true
+  workspace.artwork.layers.get(origin.layer) is some(layer) and layer.is_visible
 }
 
 pub spec fn Floating.was_lifted_from(self, layer: Int, point: Point) -> Bool {
-  @source is some(source) and source.layer == layer and source.area.covers(point)
+  @origin is some(origin) and origin.layer == layer and origin.area.covers(point)
 }
 
 pub fn Floating.drop_on(self, edit workspace: Workspace) {
@@ -125,7 +125,7 @@ pub fn Floating.drop_on(self, edit workspace: Workspace) {
   claim workspace.layer == old workspace.layer
 
   workspace.check_visible()
-  if @source is some(source) { workspace.clear(source.layer, source.area) }
+  if @origin is some(origin) { workspace.clear(origin.layer, origin.area) }
   workspace.change_grid((edit grid) => grid.overlay(@picture, @corner))
 }
 

@@ -11,7 +11,7 @@ test "a drop changes only where the picture came from and where it holds somethi
   (before, picture, corner) = (canvas.grid(), carried.grid(), Point(x, y))
   area = Area { corner: Point(1, 1), width: picture.width, height: picture.height }
   var workspace = Workspace(artwork_of([before, before]))
-  Floating { picture, corner, source: Source { layer: 1, area } }.drop_on(edit workspace)
+  Floating { picture, corner, origin: Origin { layer: 1, area } }.drop_on(edit workspace)
 
   expect workspace.artwork.layers[0].grid == before
   for point in workspace.artwork.canvas().points() {

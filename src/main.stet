@@ -51,7 +51,7 @@ fn run_on_screen(edit app: App) -> u8 {
   (ending, received) = terminal.full_screen(grace: forever, screen => with ScreenIo = screen.io() {
     app.was_shown = true
     options = ui.Options { uses_mouse: false, uses_alt: false }
-    with alt_keys.Input = alt_keys.Unread(), ScreenIo = alt_keys.MarkingScreen {} {
+    with alt_keys.Input = alt_keys.Unread(), ScreenIo = alt_keys.BracketingScreen {} {
       ui.run(edit app, options, (edit draft, edit provider) => with ui.View = edit provider {
         view.show(edit draft)
       })

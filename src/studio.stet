@@ -5,7 +5,7 @@ import ./artwork { Artwork, max_side }
 import ./caret { Caret }
 import ./cell { Cell, CellPart, blank }
 import ./fill { Respects }
-import ./floating { Floating, Source }
+import ./floating { Floating, Origin }
 import ./geometry { Area, Length, Point }
 import ./grid { Grid }
 import ./history { History }
@@ -66,7 +66,7 @@ pub type Studio {
   claim @mode is :pen_up | :floating(_) | :resizing(_, _) or @workspace.is_on_visible_layer()
 
   // The layer that a drop will clear is still there, and can be seen.
-  claim if @mode is :floating(held) { held.has_no_hidden_source(@workspace) }
+  claim if @mode is :floating(held) { held.has_no_hidden_origin(@workspace) }
 
   // No size is on offer that would grow a side beyond 1000.
   claim if @mode is :resizing(width, height) {
@@ -149,7 +149,7 @@ pub fn Studio.apply(edit self, action: Action) {
       @mode is :floating(held)
         and @workspace.layer == old @workspace.layer
         and held.is_copy_of(old @workspace.grid(), area)
-        and (action is :lift_copy or held.source == Source { layer: old @workspace.layer, area })
+        and (action is :lift_copy or held.origin == Origin { layer: old @workspace.layer, area })
     } else {
       every point: Point {
         not area.covers(point) or (old @workspace).grid().at(point) == blank
@@ -203,13 +203,13 @@ pub fn Studio.apply(edit self, action: Action) {
 
   // Only a lifted selection has a place to clear, and not a copy or a stamp.
   claim if old @mode is not :floating(_) and @mode is :floating(held) and action is not :lift {
-    held.source is none
+    held.origin is none
   }
 
   // Carrying it changes neither that place nor, apart from a flip, its picture.
   claim if old @mode is :floating(held) and action is not :confirm | :paint | :cancel {
     @mode is :floating(carried)
-      and carried.source == held.source
+      and carried.origin == held.origin
       and (action is :flip(_) or carried.picture == held.picture)
   }
 
@@ -223,7 +223,7 @@ pub fn Studio.apply(edit self, action: Action) {
             == if action is :confirm {
               :pen_up
             } else {
-              :floating(Floating { ..held, source: none })
+              :floating(Floating { ..held, origin: none })
             }
       }
   }
@@ -285,7 +285,7 @@ fn Studio.carry(edit self, take floating: Floating, action: Action) {
     :flip(flip) => floating.picture = mirror.flipped(floating.picture, flip)
     :paint => {
       floating.drop_on(edit @workspace)
-      floating.source = none
+      floating.origin = none
     }
     :keep_stamp => @workspace.keep_stamp(floating.picture)
     :layer(:go(neighbor)) => @workspace.change_layers(:go(neighbor))
@@ -302,7 +302,7 @@ fn Studio.carry(edit self, take floating: Floating, action: Action) {
 
 // The pen rides in the middle of what it carries, so the screen scrolls to follow.
 fn Studio.hold(edit self, take floating: Floating) {
-  proved require floating.has_no_hidden_source(@workspace)
+  proved require floating.has_no_hidden_origin(@workspace)
 
   @workspace.move_pen(floating.area().center())
   @mode = :floating(floating)
