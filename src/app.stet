@@ -4,9 +4,10 @@ import extra/tui
 import ./alt_keys
 import ./art_file { IfChanged, IfTaken }
 import ./artwork { Artwork }
+import ./dialog { AfterSave, Dialog }
 import ./export
 import ./geometry { Length, Point }
-import ./keys { AfterSave, Command, Dialog }
+import ./keys { Command }
 import ./notice { Notice }
 import ./source_file
 import ./studio { Action, Studio }

@@ -1,24 +1,10 @@
 // What each key does in each mode. The hints on the screen come from the same lists.
 import extra/tui { Keystroke }
 import ./cell { CellPart }
+import ./dialog { Dialog }
 import ./ink { Ink }
 import ./motion { Direction }
 import ./studio { Action, Mode }
-
-// What the studio does once a save has succeeded.
-pub type AfterSave = stay | quit
-
-// Each dialog holds the choice that hasn't been confirmed yet.
-pub type Dialog =
-  | stamps(selected: Size)
-  | layer_name(typed: Text)
-  | ink(CellPart, draft: Ink)
-  | help
-  | unsaved
-  | overwrite(AfterSave)
-  | save_as(typed: Text, problem: Text, AfterSave)
-  | replace(name: Text, AfterSave)
-  | bring_in(typed: Text, problem: Text)
 
 pub type Command = act(Action) | open(Dialog) | choose(CellPart) | save | export | quit
 

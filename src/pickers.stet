@@ -6,6 +6,7 @@ import ./cell { Color, Glyph, is_typable }
 import ./geometry { Point }
 import ./keys
 import ./styles
+import ./viewport
 
 // The basic colors, the six slices of the color cube, and the grays.
 const color_rows: List<List<Color>> = chart_of_colors()
@@ -56,8 +57,8 @@ fn steer<T>(rows: [List<T>], edit marker: Point) {
 fn first_shown<T>(rows: [List<T>], marker: Point, across: Size, down: Size) -> Point {
   widest = rows.map(row => row.size).max() else panic("a chart has rows")
   Point(
-    canvas_view.following(marker.x - across / 2, marker.x, across, widest),
-    canvas_view.following(marker.y - down / 2, marker.y, down, rows.size),
+    viewport.scroll_to_show(marker.x - across / 2, marker.x, across, widest),
+    viewport.scroll_to_show(marker.y - down / 2, marker.y, down, rows.size),
   )
 }
 

@@ -4,7 +4,7 @@ import extra/term_ui as ui
 import extra/tui { Run }
 import ./app { App }
 import ./canvas_view
-import ./dialogs
+import ./dialog_view
 import ./fill { Respects }
 import ./keys
 import ./notice { Notice }
@@ -18,7 +18,7 @@ pub fn show(edit app: App) {
   canvas_view.show(app.studio, edit app.scroll)
   ui.styled_text(pen_settings(app.studio), wraps: false)
   bottom_rows(app.notice, app.studio.mode)
-  dialogs.show(edit app)
+  dialog_view.show(edit app)
   ui.on_event(event => app.handle(event))
   ui.intercept_keys(event => app.absorb_alt(event))
 

@@ -8,9 +8,10 @@ import /test/key_codes { esc }
 import ../app { App }
 import ../art_file
 import ../artwork { Artwork }
+import ../dialog { AfterSave }
 import ../export
 import ../helpers/player { Player }
-import ../keys { AfterSave, Command }
+import ../keys { Command }
 
 with Fs, Disk, FileInfo, FileControl = FakeDisk.new()
 

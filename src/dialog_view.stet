@@ -1,14 +1,16 @@
-// The boxes that open over the canvas.
+// Draws the open dialog, and handles its keys.
 import extra/term_ui as ui
 import extra/tui { Run }
 import ./app { App }
 import ./canvas_view
 import ./cell { CellPart }
+import ./dialog { AfterSave }
 import ./grid { Grid }
 import ./ink { Ink }
-import ./keys { AfterSave }
+import ./keys
 import ./pickers
 import ./styles
+import ./viewport
 
 pub fn show(edit app: App) {
   match app.dialog else return {
@@ -59,7 +61,7 @@ fn stamp_shelf(edit app: App, was_selected: Size) {
 
 fn picture(grid: Grid) {
   ui.with_size((columns, rows) => {
-    canvas_view.cells(columns, rows, point => styles.cell_run(grid.at(point)))
+    viewport.draw_cells(columns, rows, point => styles.cell_run(grid.at(point)))
   })
 }
 
