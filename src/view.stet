@@ -20,16 +20,17 @@ pub fn show(edit app: App) {
   bottom_rows(app.notice, app.studio.mode)
   dialog_view.show(edit app)
   ui.on_event(event => app.handle(event))
-  ui.intercept_keys(event => app.absorb_alt(event))
 
-  // Ctrl-C would otherwise end the program at once.
-  ui.intercept_keys(event => {
-    should_ask = event is :key(:char('c'), :ctrl) and app.has_unsaved_work()
-    if should_ask { app.run(:quit) }
-    should_ask
-  })
-
+  // The order matters. Alt goes first, so that Alt-Ctrl-C is ignored while text is being typed.
+  ui.intercept_keys(event => app.absorb_alt(event) or ask_on_ctrl_c(edit app, event))
   if app.has_quit { ui.quit() }
+}
+
+// Ctrl-C would otherwise end the program at once. Returns whether it asked.
+fn ask_on_ctrl_c(edit app: App, event: tui.Event) -> Bool {
+  should_ask = event is :key(:char('c'), :ctrl) and app.has_unsaved_work()
+  if should_ask { app.run(:quit) }
+  should_ask
 }
 
 fn title_bar(app: App) {
