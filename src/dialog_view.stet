@@ -2,7 +2,6 @@
 import extra/term_ui as ui
 import extra/tui { Run }
 import ./app { App }
-import ./canvas_view
 import ./cell { CellPart }
 import ./dialog { AfterSave }
 import ./grid { Grid }

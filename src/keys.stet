@@ -2,7 +2,6 @@
 import extra/tui { Keystroke }
 import ./cell { CellPart }
 import ./dialog { Dialog }
-import ./ink { Ink }
 import ./motion { Direction }
 import ./studio { Action, Mode }
 

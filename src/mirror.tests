@@ -1,6 +1,6 @@
 import unicode
 import ./cell { is_glyph }
-import ./helpers/pictures { Sample, picture, sketch }
+import ./helpers/pictures { picture, sketch }
 
 test "a flip swaps slashes, brackets and corners for their partners" {
   stamp = picture(`╔(/a|╰[{<`)

@@ -1,7 +1,6 @@
 // The charts from which a color or a character is chosen.
 import extra/term_ui as ui
 import extra/tui { Style }
-import ./canvas_view
 import ./cell { Color, Glyph, is_typable }
 import ./geometry { Point }
 import ./keys

@@ -1,7 +1,7 @@
 // Helpers that read the characters and the styles on a screen, which its text alone doesn't show.
 import extra/tui { Frame, Style }
 import ../cell { Cell, Color }
-import ../geometry { Area, Point }
+import ../geometry { Area }
 import ../grid { Grid }
 
 // What one cell of the screen shows.
