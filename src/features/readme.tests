@@ -1,7 +1,7 @@
 // README.md's examples.
 import server/scenarios { read_file }
 import /test/key_codes { down, end, esc, home, left, right, shift_right, to_far_corner, up }
-import ../main { leave, open, type_keys, with_studio }
+import ../main { leave, open, press, printed, screen, type_keys, with_studio }
 
 with scenarios
 
@@ -25,5 +25,16 @@ test "the README's first banner" {
       ╚════════════════════════════╝\x1b[0m
 
       """
+  })
+}
+
+test "the commands that the README gives after that banner" {
+  with_studio(() => {
+    make_first_banner()
+    banner = read_file("welcome.art.ans")
+    expect screen(open("welcome.art")).contains("Welcome, club!")
+    expect banner == printed("welcome.art")
+    press(open("welcome.art --auto-export"), "w", "Exported welcome.art.ans")
+    expect screen(open("copy.art --from welcome.art.ans")).contains("Welcome, club!")
   })
 }
