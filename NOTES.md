@@ -32,103 +32,91 @@ None.
 13. A key with Alt never turns what I'm typing into commands.
 
 ## Other rules
+### Painting
 - Cells that touch only at a corner aren't connected, so a fill stays inside a thin ellipse or a
-  slanted line.
-- The respects in which cells can match are the character, the foreground and the background. With
-  none chosen, every cell matches.
+  slanted line. With no respect chosen, every cell matches.
 - A space with no background is see-through, and a character with no background takes the one
   beneath it. That holds between layers and in a drop. A space has no foreground.
+- Painting, filling and selecting look only at the current layer. Picking up ink takes what's seen.
+- A pen that's down paints the cell that it leaves too, so a new ink starts there.
+- A box that's drawn with a line-drawing character gets that family's sides and corners.
+- Whatever is painted, typed or dropped beyond an edge is cut off. So is what a resize leaves out.
+- A hidden layer can't be painted on, selected from or dropped on, and refuses a stamp or a picture
+  that's brought in. A selection may be carried to one, where it can't be seen.
+- A selection with nothing in it can't be lifted or kept, and a stamp isn't kept twice.
+- Flipping a stamp flips the floating copy, and not the one on the shelf.
+- There's no undo while a selection floats, and a save then keeps it where it was lifted from.
+- A --width or --height over the limit is refused with exit code 2, even if it's the size that the
+  file has.
+- An older work that's over the limit opens, prints and saves whole. A resize may keep or shrink such
+  a side, and only undo brings it back.
+
+### The screen and the keys
 - A space's background shows wherever a picture does: on the canvas, in a shape that's being placed,
   in a floating selection and on the shelf of stamps.
 - A selected cell is shown in reverse video, with █ as ▒ and ▒ as ░. If its two colors might look
   alike, another stands in for its foreground, on the screen only.
-- Painting, filling and selecting look only at the current layer. Picking up ink takes what's seen.
-- A pen that's down paints the cell that it leaves too, so a new ink starts there.
-- A hidden layer isn't exported, and can't be painted on, selected from or dropped on.
 - A shape, a floating selection or a resize is shown as it would be if I confirmed it. A step takes
   about as long however large it is.
-- A selection may be carried to a hidden layer, where it can't be seen or dropped.
-- An action that's refused changes nothing.
-- Whatever is painted, typed or dropped beyond an edge is cut off. So is what a resize leaves out.
-- A selection with nothing in it can't be lifted or kept, and a stamp isn't kept twice.
-- Flipping a stamp flips the floating copy, and not the one on the shelf.
-- There's no undo while a selection floats, and a save then keeps it where it was lifted from.
-- From 40 columns up, a chart's marked choice is always in view. A chart that's too wide or too tall
-  for the terminal scrolls to follow it.
-- From 40 columns up, `?` shows every key with its whole description, in as many columns as fit.
-- A box that's drawn with a line-drawing character gets that family's sides and corners.
-- Wide characters, flags, marks that take no column and control characters, tabs included, can't be
-  typed or pasted. A flag that an older work holds prints in one color.
+- From 40 columns up, a chart scrolls to keep its marked choice in view, and `?` shows every key with
+  its whole description, in as many columns as fit.
+- What the bottom rows say lasts until the next key. If the report of a save and its export needs
+  more than two rows, it takes them from the canvas, and only what wouldn't fit the screen is cut off.
 - Esc and a key arrive together if the key comes within 50 ms, or both are waiting while the studio
   is busy.
-- The export is UTF-8 with the 256 indexed colors. Its rows wrap on a narrower terminal.
-- A color code is redundant if it could be deleted without changing a cell's colors. The export
-  needn't be the shortest text that shows the picture.
-- The export leaves out blank cells at the end of a row and blank rows at the bottom. It replaces
-  FILE.ans without asking, but is refused if that's a saved work or can't be read.
+
+### Saving
 - A new file that couldn't be saved is refused before the studio opens. One that exists opens with a
   warning.
 - A save asks first if something else has written the file in the meantime.
 - After a save to my own file that didn't succeed, the work counts as unsaved until a save does,
   even if I undo.
-- "Save as" reads a name as FILE is read: from the folder that the studio was started in, with its
+- `W` and `I` read a name as FILE is read: from the folder that the studio was started in, with its
   spaces, following links, and refusing `-`. There's no shell, so `~` is just a character.
-- Once it succeeds, the title, saving, the export and the rescue follow the new name, and undo
-  carries on. Until then I'm on the old file. A failure says why, and keeps the name to correct.
-- It asks before it replaces another file. Esc, an empty name or declining goes back to the canvas,
-  and changes nothing.
+- At either, a failure says why, and keeps the name to correct. Esc, an empty name or declining to
+  replace a file goes back to the canvas, and changes nothing.
+- Once `W` succeeds, the title, saving, the export and the rescue follow the new name, and undo
+  carries on. Until then I'm on the old file.
 - A name that leads to my own file, even by a symbolic or hard link or before the file exists, is an
   ordinary save, and the title stays as it is.
-- `W` at "Save before you quit?" quits once the save succeeds, whatever it had to ask on the way,
-  unless an export that should follow isn't written. If `y` there leads to "The file has changed",
-  the studio stays open after either answer.
-- If the terminal closes or a signal comes, unsaved work goes to FILE.rescued-N, which opens like any
-  other file. If that can't be written, it goes to textart.rescued-N in the folder that HOME names.
-  N is the first number that's free, and the last message says where the work is. It's reported lost
-  only if neither can be written.
+- `W` at "Save before you quit?" quits once the save succeeds, whatever it had to ask on the way. If
+  `y` there leads to "The file has changed", the studio stays open after either answer.
+- A rescue's N is the first number that's free, and its home folder is the one that HOME names. The
+  last message says where the work is, or that it's lost if neither place can be written.
 - Before a rescue, the studio catches up with the keys that it has read, and waits for a stalled
-  terminal to resume or close, however long that takes. A SIGKILL, a second SIGINT or a power cut
-  loses what wasn't saved.
-- A canvas may be given at most 1000 columns and 1000 rows, and a resize stops there. A larger
-  --width or --height is refused with exit code 2, even if it's the size that the file has.
-- A larger work that was saved earlier opens, prints and saves whole. A resize may keep or shrink a
-  side that's over the limit, but never grow it. Undo can still bring it back.
-- Only memory limits the layers, the stamps and undo. The undo history isn't saved.
+  terminal to resume or close, however long that takes. If the terminal can't be used at all, nothing
+  is rescued.
 
-### Exporting with each save
-- With --auto-export, each save that succeeds is followed by the export, even if nothing had changed.
-  A save that fails or is declined exports nothing. Nor does a rescue, or a quit with nothing to save.
+### Exporting
+- A color code is redundant if it could be deleted without changing a cell's colors. The export
+  needn't be the shortest text that shows the picture.
+- The export leaves out blank cells at the end of a row and blank rows at the bottom. A flag that an
+  older work holds prints in one color.
+- The export is refused if FILE.ans is a saved work or can't be read.
+- With --auto-export, a save exports even if nothing had changed, but a quit with nothing to save
+  doesn't. The option exits with 2 with --print.
 - After `W` to another file, a save writes the export only if its name is free, until an export has
-  succeeded under that name (rule 6). That holds too if `W`'s export failed for another reason.
-- The bottom rows name both files, or say that the work was saved and why it wasn't exported. If that
-  needs more than two rows, it takes them from the canvas until the next key. Only what wouldn't fit
-  on the whole screen is cut off.
-- If the export isn't written, the save still counts, but a quit is held up. If my next key is `q`,
-  it quits, even if I was typing or a selection floats.
-- The option lasts for that run, and exits with 2 with --print.
+  succeeded under that name. That holds too if `W`'s export failed for another reason.
+- The `q` that finishes a quit which the export held up has to be my next key. It quits even if I was
+  typing or a selection floats.
 
 ### Bringing in
-- `I` reads a name as "save as" does. Esc or an empty name changes nothing. A failure says why, and
-  keeps the name to correct. On a hidden layer the picture is refused, as a stamp is.
-- The picture floats with its top left at the pen, and is then like a stamp. The pen stays where it
-  was until I do something with the picture, so Esc and another `I` start from the same place.
-- `--from` starts a work that's unsaved even if I change nothing. --width and --height keep the
-  picture's top left, and don't let in one that's over the limit. It exits with 2 with --print or if
-  NEW exists, and a link that leads to no file yet is a free name. If the terminal can't be used at
-  all, nothing is rescued.
-- `--from` also exits with 2, and suggests another name for NEW, if SOURCE is the file that NEW's
-  export would go to, even by a symbolic or hard link.
+- The pen stays where it was until I do something with the picture, so Esc and another `I` start from
+  the same place.
+- With `--from`, --width and --height keep the picture's top left, and don't let in one that's over
+  the limit.
+- `--from` exits with 2 with --print, if FILE exists, or if SOURCE is the file that its export would
+  go to, even by a symbolic or hard link. A link that leads to no file yet is a free name.
 - A saved work is read as its export would be, so a flag in it becomes `??`, and a warning's line is
-  its row. Any other file is text, even a damaged work, and ends at its first Ctrl-Z.
+  its row. A damaged work is read as text.
 - The picture starts at row 1 and column 1, even if they're blank, and ends at the last row and
   column that hold something. A space holds something only if it has a background.
 - LF or CR LF starts a row. A tab moves to column 9, 17 and so on, and `ESC[nC` moves n columns
   right, or 1 if n is absent or 0. Both leave blank cells, whatever the background.
-- Text that isn't UTF-8 is code page 437, whose bytes below 32 are control characters too. Writing
-  in column 80 moves on at once, so a line end just after it leaves a blank row. A move may pass
-  column 80, and that row then doesn't wrap.
-- A wide character becomes `??`, and each letter of a flag `?`. Marks that take no column, such as a
-  byte-order mark, are skipped. So is every other control character or escape sequence, whole.
+- In code page 437, the bytes below 32 are control characters too. Writing in column 80 moves on at
+  once. A move may pass that column, and its row then doesn't wrap.
+- Each letter of a flag becomes one `?`. Marks that take no column, such as a byte-order mark, are
+  skipped. So is every other control character or escape sequence, whole.
 - A sequence that meets a character which can't be part of it ends there, and that character is read
   as usual. A title or another string runs to its terminator, the next escape or the text's end.
 - Colors carry on from row to row. Codes 0, 30–37, 39, 40–47, 49, 90–97, 100–107, `38;5;n` and
@@ -139,5 +127,3 @@ None.
   until 27 or 0) then swaps the colors, taking a missing foreground as 7 and background as 0.
 - Other styles are skipped, including an underline's color (58) with its numbers, and any code with
   a colon. A malformed color is skipped with the rest of its sequence, but the codes before it count.
-- If anything was skipped, replaced or rounded, the bottom row names the first such line of the file,
-  until the next key.
