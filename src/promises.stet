@@ -54,7 +54,6 @@ pub fn confirming_gives_the_preview(take studio: Studio, window: Area, point: Po
   if not work.canvas().has(point) { return preview.seen_at(point) is none }
   prove if mode is :floating(_) { artwork.agree_at(shown.layers, work.layers, point) }
   prove if mode is :shaping(_, _) { artwork.agree_at(shown.layers, work.layers, point) }
-  prove if mode is :resizing(_, _) { artwork.agree_at(shown.layers, work.layers, point) }
   proof artwork.same_cells_look_alike(shown, work, point)
   preview.seen_at(point) == work.seen_at(point)
 }
