@@ -79,8 +79,9 @@ None.
   carries on. Until then I'm on the old file.
 - A name that leads to my own file, even by a symbolic or hard link or before the file exists, is an
   ordinary save, and the title stays as it is.
-- `W` at "Save before you quit?" quits once the save succeeds, whatever it had to ask on the way. If
-  `y` there leads to "The file has changed", the studio stays open after either answer.
+- `W` at "Save before you quit?" quits once the save succeeds, whatever it had to ask on the way,
+  unless an export that should follow isn't written. If `y` there leads to "The file has changed",
+  the studio stays open after either answer.
 - A rescue's N is the first number that's free, and its home folder is the one that HOME names. The
   last message says where the work is, or that it's lost if neither place can be written.
 - Before a rescue, the studio catches up with the keys that it has read, and waits for a stalled

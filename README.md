@@ -142,13 +142,13 @@ they say so. `stet prove --list-claims` gives their exact words.
 - **Undo.** Undo goes back through every version of the work, and redo goes forward again. An action
   that's refused changes nothing.
 - **Saving.** The bytes of a save or a rescue decode to the same work. Until a change has been saved,
-  the quit command asks first. Saving under another name replaces a file only when it's told to, and a
-  rescue never does.
+  the quit command asks first. Saving under a new name replaces another file only when it's told to,
+  and a rescue never does.
 - **Exporting.** The export shows every character and color of the visible layers, has no color code
   that goes unseen, and leaves the terminal in its usual colors. That's proved of a model of a
   terminal, which starts in those colors, gives each character one column and never wraps.
 - **Exporting with a save.** With `--auto-export`, and only then, each save that succeeds tries to
-  export what it saved. After a new name, it replaces no file until an export has succeeded.
+  export what it saved. Under a new name, that export replaces no file until one has been written.
 - **Bringing in.** Reading a source changes no file, and nothing in the open work. Reading any text
   ends without a panic. An export's text gives back each character and color in its place, if it has
   no flags and is within the size limit.
